@@ -1,0 +1,72 @@
+// How one tier is cut for one bar. Steps are counted clockwise from 0, which is at the top.
+
+pub const min_steps = 2
+pub const max_steps = 32
+
+pub type Steps = Int where min_steps <= it <= max_steps
+pub type Step = Int where 0 <= it < max_steps
+
+// Slice i begins at cut i, and runs clockwise to the next cut. A tier with no guests stays whole,
+// and has neither cuts nor slices.
+pub type Division {
+  pub readonly steps: Steps,
+  pub readonly cuts: List<Step>,
+  pub readonly slices: List<Int>,
+}
+  claim @slices.size == @cuts.size
+  // Every cut is on the tier, and no two are in the same place.
+  claim every cut in @cuts { cut < @steps }
+  claim every later in 0..@cuts.size {
+    every earlier in 0..later { @cuts[earlier] != @cuts[later] }
+  }
+  // Nobody's slice is empty, or more than a step bigger than anyone else's.
+  claim every slice in @slices { 1 <= slice <= @steps }
+  claim every mine in @slices {
+    every yours in @slices { mine - yours <= 1 }
+  }
+  // The slices are the real gaps between the cuts.
+  claim every i in 0..@cuts.size {
+    turned(@cuts[i], @slices[i], @steps) == @cuts[if i + 1 == @cuts.size { 0 } else { i + 1 }]
+  }
+  // No cake is left over.
+  claim @cuts.is_empty() or @slices.sum() == @steps
+
+// The step that's `turn` steps clockwise from `step`.
+pub fn turned(step: Step, turn: Int, steps: Steps) -> Step {
+  require step < steps, 0 <= turn <= steps
+
+  if step + turn < steps { step + turn } else { step + turn - steps }
+}
+
+// How far each cut is from the first, and then the whole way round. Each is its exact share of the
+// circle, rounded up to a whole step. That spreads the long slices among the short ones, which
+// gives a Euclidean rhythm.
+fn even_offsets(steps: Steps, guests: Int) -> List<Int> {
+  require 1 <= guests <= steps
+  claim result.size == guests + 1 and result[0] == 0 and result[guests] == steps
+  claim every i in 0..guests { 0 <= result[i] < steps }
+  claim every later in 0..=guests { every earlier in 0..later { result[earlier] < result[later] } }
+  claim every i in 0..guests { 0 <= result[i + 1] - result[i] - steps / guests <= 1 }
+
+  List.filled_by(guests + 1, i => (i * steps + guests - 1) / guests)
+}
+
+// Cuts a tier as evenly as whole steps allow, with the first cut at `first`.
+pub fn divide(steps: Steps, guests: Int, first: Step) -> Division {
+  require 0 <= guests <= steps, first < steps
+  claim result.steps == steps and result.cuts.size == guests
+  claim if guests > 0 { result.cuts[0] == first }
+
+  if guests == 0 { return Division { steps, cuts: [], slices: [] } }
+
+  offsets = even_offsets(steps, guests)
+  cuts: List<Step> = List.filled_by(guests, i => turned(first, offsets[i], steps))
+  slices = List.filled_by(guests, i => offsets[i + 1] - offsets[i])
+  prove every i in 0..=guests { slices[..i].sum() == offsets[i] }
+  Division { steps, cuts, slices }
+}
+
+// The rhythm as drummers write it, such as "x..x..x.".
+pub fn Division.pattern(self) -> Text {
+  List.filled_by(@steps, step => if @cuts.has(step) { "x" } else { "." }).join("")
+}
