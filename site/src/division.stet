@@ -45,7 +45,10 @@ fn even_offsets(steps: Steps, guests: Int) -> List<Int> {
   require 1 <= guests <= steps
   claim result.size == guests + 1 and result[0] == 0 and result[guests] == steps
   claim every i in 0..guests { 0 <= result[i] < steps }
-  claim every later in 0..=guests { every earlier in 0..later { result[earlier] < result[later] } }
+  claim every later in 0..=guests {
+    every earlier in 0..later { result[earlier] < result[later] }
+  }
+
   claim every i in 0..guests { 0 <= result[i + 1] - result[i] - steps / guests <= 1 }
 
   List.filled_by(guests + 1, i => (i * steps + guests - 1) / guests)
@@ -64,6 +67,19 @@ pub fn divide(steps: Steps, guests: Int, first: Step) -> Division {
   slices = List.filled_by(guests, i => offsets[i + 1] - offsets[i])
   prove every i in 0..=guests { slices[..i].sum() == offsets[i] }
   Division { steps, cuts, slices }
+}
+
+// The same slices, rotated clockwise.
+pub fn Division.rotated(self, turn: Int) -> Division {
+  require 0 <= turn < @steps
+  claim result.steps == @steps and result.slices == @slices
+  claim result.cuts == cuts_after_turn(@cuts, turn, @steps)
+
+  Division { ..self, cuts: @cuts.map(cut => turned(cut, turn, @steps)) }
+}
+
+pub spec fn cuts_after_turn(cuts: [Step], turn: Int, steps: Steps) -> [Int] {
+  cuts.map(cut => (cut + turn) % steps)
 }
 
 // The rhythm as drummers write it, such as "x..x..x.".

@@ -1,0 +1,100 @@
+// Which way round a new division goes, so that it disturbs the old cuts least.
+import ./division { Division, Step, Steps, cuts_after_turn, divide }
+
+// One way to place a division, and how well it does.
+pub data Rotation { division: Division, honors_pin: Bool, kept: Int }
+
+// A pinned step has to be cut, unless there's nobody to cut the tier for.
+spec fn honors(cuts: [Int], pin: Step?) -> Bool {
+  if pin is some(step) { cuts.is_empty() or cuts.has(step) } else { true }
+}
+
+spec fn kept_by(cuts: [Int], previous: [Step]) -> Int {
+  previous.count(old_cut => cuts.has(old_cut))
+}
+
+fn judge(take division: Division, pin: Step?, previous: [Step]) -> Rotation {
+  claim result.division == old division
+  claim result.honors_pin == honors(result.division.cuts, pin)
+  claim result.kept == kept_by(result.division.cuts, previous)
+
+  honors_pin = division.cuts.is_empty() or division.cuts.has(pin else division.cuts[0])
+  kept = previous.count(old_cut => division.cuts.has(old_cut))
+  Rotation { division, honors_pin, kept }
+}
+
+// Every rotation of the even division, starting with the one whose first cut is on the pin.
+pub fn rotations(steps: Steps, guests: Int, pin: Step?, previous: [Step]) -> List<Rotation> {
+  require 0 <= guests <= steps, (pin else 0) < steps
+  claim result.size == steps and result[0].honors_pin
+  claim every turn, candidate in result {
+    cuts = candidate.division.cuts
+    candidate.division.steps == steps
+      and cuts == cuts_after_turn(divide(steps, guests, pin else 0).cuts, turn, steps)
+      and candidate.honors_pin == honors(cuts, pin)
+      and candidate.kept == kept_by(cuts, previous)
+  }
+
+  home = divide(steps, guests, pin else 0)
+  List.filled_by(steps, turn => judge(home.rotated(turn), pin, previous))
+}
+
+// Cuts a tier for the next bar. If several rotations keep as many cuts, it takes the one that moves
+// the others least, and then the first.
+pub fn recut(steps: Steps, guests: Int, pin: Step?, previous: [Step]) -> Division {
+  require 0 <= guests <= steps, (pin else 0) < steps
+  claim result.steps == steps and result.cuts.size == guests
+  claim honors(result.cuts, pin)
+  claim every turn in 0..steps {
+    if honors(cuts_after_turn(result.cuts, turn, steps), pin) {
+      kept_by(cuts_after_turn(result.cuts, turn, steps), previous) <= kept_by(result.cuts, previous)
+    }
+  }
+
+  candidates = rotations(steps, guests, pin, previous)
+  var best = 0
+  for turn, candidate in candidates {
+    invariant 0 <= best < steps and candidates[best].honors_pin
+    invariant every other in candidates[..turn] {
+      if other.honors_pin { other.kept <= candidates[best].kept }
+    }
+
+    if candidate.honors_pin and is_gentler(candidate, candidates[best], previous) { best = turn }
+  }
+
+  // Turning the winner any further just gives one of the other candidates.
+  spec home = divide(steps, guests, pin else 0).cuts
+  spec chosen = candidates[best].division.cuts
+  prove every turn in 0..steps {
+    cuts_after_turn(chosen, turn, steps) == candidates[(best + turn) % steps].division.cuts
+  } by {
+    turns_add_up(home, chosen, best, turn, steps)
+  }
+
+  candidates[best].division
+}
+
+proof fn turns_add_up(home: [Step], once: [Step], first: Int, second: Int, steps: Steps) {
+  require 0 <= first < steps, 0 <= second < steps, every cut in home { cut < steps }
+  require once == cuts_after_turn(home, first, steps)
+  claim cuts_after_turn(once, second, steps)
+    == cuts_after_turn(home, (first + second) % steps, steps)
+}
+
+fn is_gentler(one: Rotation, other: Rotation, previous: [Step]) -> Bool {
+  if one.kept != other.kept { return one.kept > other.kept }
+  movement(one.division, previous) < movement(other.division, previous)
+}
+
+// How far the old cuts are from the nearest new ones, in all.
+fn movement(division: Division, previous: [Step]) -> Int {
+  previous.sum(
+    old_cut => division.cuts.map(cut => distance(cut, old_cut, division.steps)).min() else 0
+  )
+}
+
+// How many steps apart two steps are, by the shorter way round.
+pub fn distance(a: Step, b: Step, steps: Steps) -> Int {
+  apart = (a - b).abs()
+  min(apart, steps - apart)
+}

@@ -1,0 +1,58 @@
+test "with no old cuts, the first cut is on the pin, or else at the top" {
+  expect recut(8, 3, none, []).pattern() == "x..x..x."
+  expect recut(8, 3, 2, []).pattern() == "x.x..x.."
+}
+
+test "two more guests join the tresillo without moving any of its cuts" {
+  // "x.xx.xx." keeps all three too, but it's further round.
+  expect recut(8, 5, 0, [0, 3, 6]).pattern() == "xx.x.xx."
+}
+
+test "the pin wins over the old cuts" {
+  expect recut(8, 4, none, [1, 3, 5]).pattern() == ".x.x.x.x"
+  expect recut(8, 4, 0, [1, 3, 5]).pattern() == "x.x.x.x."
+}
+
+test "of the rotations that keep as many cuts, the one that moves the rest least wins" {
+  // Cuts at 0 and 6 would keep step 0, but the others would be 1 and 2 steps away, not 1 and 1.
+  expect recut(12, 2, none, [0, 1, 2]).pattern() == ".x.....x...."
+}
+
+test "the same guests keep the same cuts, however they lie" (
+  steps: Steps,
+  guests: Step,
+  first: Step,
+) {
+  before = divide(steps, guests % steps + 1, first % steps)
+  for pin in [none, before.cuts.last()] {
+    expect recut(steps, before.cuts.size, pin, before.cuts).pattern() == before.pattern()
+  }
+}
+
+// This works on the drummer's notation, and shares no code with `recut`.
+fn most_kept(steps: Int, guests: Int, pin: Step?, before: Str) -> Int {
+  hits = List.filled_by(steps * 2, step => step * guests % steps < guests)
+  var most = 0
+  for start in 0..steps {
+    if pin is some(step) and not hits[start + step] { continue }
+    most =
+      max(most, List.filled_by(steps, at => hits[start + at] and before[at] == 'x').count(it => it))
+  }
+
+  most
+}
+
+test "no rotation keeps more cuts" (
+  steps: Steps,
+  from: Step,
+  to: Step,
+  first: Step,
+  pinned: Step?,
+) {
+  before = divide(steps, from % steps + 1, first % steps)
+  pin: Step? = pinned.map(step => step % steps)
+  guests = to % steps + 1
+  after = recut(steps, guests, pin, before.cuts)
+  expect after.cuts.count(cut => before.cuts.has(cut))
+    == most_kept(steps, guests, pin, before.pattern())
+}
