@@ -1,0 +1,52 @@
+// Someone who wants a slice, and the bars that they're at the party for.
+import json { Json }
+
+pub const max_bars = 16
+pub const max_name_bytes = 64
+
+// Bars are counted from 0 here, and from 1 on the page.
+pub type Bar = Int where 0 <= it < max_bars
+pub type Bars = Int where 1 <= it <= max_bars
+pub type Name = Text where it.size <= max_name_bytes
+
+pub data Guest { name: Name, is_here: [Bool; max_bars] = [false; max_bars] }
+pub Guest is Json
+
+// A guest who's here from bar `first` to bar `last`, including both.
+pub fn Guest.new(name: Name, first: Bar, last: Bar = max_bars - 1) -> Guest {
+  var guest = Guest { name }
+  for bar in first..=last { guest.is_here[bar] = true }
+  guest
+}
+
+// Their name, or a stand-in while it's blank.
+pub fn Guest.label(self) -> Str {
+  if @name.is_blank() { "Someone" } else { @name.trim() }
+}
+
+// How many of the bars from `first` to the party's end they're here for.
+pub fn Guest.bars_left(self, first: Bar, bars: Bars) -> Int {
+  require first < bars
+
+  @is_here[first..bars].count(is_here => is_here)
+}
+
+pub fn Guest.set_from(edit self, first: Bar, is_here: Bool) {
+  claim every bar in 0..max_bars {
+    @is_here[bar] == if bar < first { (old @is_here)[bar] } else { is_here }
+  }
+
+  for bar in first..max_bars { @is_here[bar] = is_here }
+}
+
+const stock_names: List<Name> = [
+  "Ada", "Bo", "Cleo", "Dev", "Eli", "Fay", "Gus", "Hana", "Ivo", "Jun", "Kai", "Lena", "Milo",
+  "Nia", "Otto", "Pia", "Quin", "Ravi", "Sol", "Tess", "Uma", "Vic", "Wren", "Xia", "Yuki", "Zed",
+  "Ari", "Bea", "Cy", "Dot", "Ezra", "Finn", "Gia", "Hugo", "Ines", "Joy", "Kofi", "Lou", "Mei",
+  "Noor", "Omar", "Paz", "Rex", "Sana", "Teo", "Una", "Vera", "Will", "Yara", "Zoe",
+]
+
+// The first of the stock names that the fewest guests have.
+pub fn fresh_name(taken: [Name]) -> Name {
+  stock_names.min_by(name => taken.count(other => other == name)) else panic("there are no names")
+}

@@ -1,0 +1,68 @@
+// Everything that a person chooses: the cake, its guests, and how long and how fast it plays.
+import json { Json }
+import ./drum { Drum }
+import ./guest { Bars, Guest, Name, fresh_name, max_bars }
+import ./tier { Flavor, Tier }
+
+pub const min_tempo = 50
+pub const max_tempo = 180
+
+// In beats a minute. The knife goes round once a bar, which is four beats.
+pub type Tempo = Int where min_tempo <= it <= max_tempo
+
+// The tiers go from the bottom, which is the outermost ring, to the top. Each is known by its
+// flavor.
+pub data Party { tiers: List<Tier>, bars: Bars, tempo: Tempo }
+  where not tiers.is_empty() and has_distinct_flavors(tiers)
+
+pub Party is Json
+
+fn has_distinct_flavors(tiers: [Tier]) -> Bool {
+  Flavor.all.all(flavor => tiers.count(tier => tier.flavor == flavor) <= 1)
+}
+
+pub fn Party.bar_seconds(self) -> F64 { 240.0 / F64(@tempo) }
+
+pub fn Party.level_of(self, flavor: Flavor) -> Int? {
+  @tiers.find_where(tier => tier.flavor == flavor)
+}
+
+pub fn Party.spare_flavor(self) -> Flavor? {
+  Flavor.all.first_where(flavor => @level_of(flavor) is none)
+}
+
+pub fn Party.fresh_name(self) -> Name {
+  fresh_name(@tiers.flat_map(tier => tier.guests.map(guest => guest.name)))
+}
+
+// Puts a tier on top, if there's a flavor left. It has three guests, so that it's heard at once.
+pub fn Party.add_tier(edit self) {
+  flavor = @spare_flavor() else return
+  favorites = [Drum.clave, Drum.glass, Drum.conga, Drum.shaker, Drum.bass]
+  drum = favorites.first_where(drum => @tiers.all(tier => tier.drum != drum)) else Drum.clave
+
+  // allow(slow-guard): There are at most five tiers.
+  @tiers.push(Tier(flavor, drum, 8, 0))
+  for _ in 0..3 {
+    guest = Guest(@fresh_name(), 0)
+    @tiers[@tiers.size - 1].invite(guest)
+  }
+}
+
+// The last tier stays, since there'd be no cake without it.
+pub fn Party.remove_tier(edit self, flavor: Flavor) {
+  // allow(slow-guard): There are at most five tiers.
+  if @tiers.size > 1 { @tiers.retain(tier => tier.flavor != flavor) }
+}
+
+// The new bar has the same guests as the one before it.
+pub fn Party.add_bar(edit self) {
+  bars = @bars
+  if bars == max_bars { return }
+  for edit tier in @tiers { tier.copy_bar(bars - 1, bars) }
+  @bars += 1
+}
+
+pub fn Party.remove_bar(edit self) {
+  if @bars > 1 { @bars -= 1 }
+}

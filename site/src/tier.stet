@@ -1,0 +1,132 @@
+// One tier of the cake, and its guest list.
+import json { Json }
+import ./division { Step, Steps, min_steps }
+import ./drum { Drum }
+import ./guest { Bar, Bars, Guest, Name, max_bars }
+
+pub table Flavor | label: Str {
+  chocolate      | "Chocolate"
+  strawberry     | "Strawberry"
+  lemon          | "Lemon"
+  pistachio      | "Pistachio"
+  blueberry      | "Blueberry"
+}
+
+pub Flavor is Json
+
+pub type Tier {
+  pub readonly flavor: Flavor,
+  pub readonly steps: Steps,
+  pub readonly pin: Step?,
+  pub readonly guests: List<Guest>,
+  pub drum: Drum,
+  pub is_muted: Bool = false,
+}
+  // There's a step for everyone, even if they all come at once.
+  claim @guests.size <= @steps
+  claim (@pin else 0) < @steps
+
+pub Tier is Json
+
+pub fn Tier.new(flavor: Flavor, drum: Drum, steps: Steps, pin: Step?) -> Tier {
+  require (pin else 0) < steps
+  claim result.flavor == flavor
+
+  Tier { flavor, steps, pin, guests: [], drum }
+}
+
+// The places on the guest list of those who are here in this bar.
+pub fn Tier.present(self, bar: Bar) -> List<Int> {
+  claim result.size == @headcount(bar)
+  claim every place in result { 0 <= place < @guests.size and @guests[place].is_here[bar] }
+  claim every place, guest in @guests {
+    if guest.is_here[bar] { result.has(place) }
+  }
+
+  claim every later in 0..result.size {
+    every earlier in 0..later { result[earlier] < result[later] }
+  }
+
+  var places = List<Int>()
+  for place, guest in @guests {
+    if guest.is_here[bar] { places.push(place) }
+  }
+
+  places
+}
+
+pub fn Tier.headcount(self, bar: Bar) -> Int { @guests.count(guest => guest.is_here[bar]) }
+
+pub fn Tier.is_full(self) -> Bool { @guests.size == @steps }
+
+// Returns false if the list is full.
+pub fn Tier.invite(edit self, take guest: Guest) -> ignorable Bool {
+  claim result == not (old self).is_full()
+  claim @guests == if result { old @guests + [old guest] } else { old @guests }
+
+  if @is_full() { return false }
+  @guests.push(guest)
+  true
+}
+
+pub fn Tier.uninvite(edit self, place: Int) { _ = @guests.remove(place) }
+
+pub fn Tier.rename(edit self, place: Int, take name: Name) { @guests[place].name = name }
+
+pub fn Tier.set_here(edit self, place: Int, bar: Bar, is_here: Bool) {
+  @guests[place].is_here[bar] = is_here
+}
+
+// Has one more guest here from this bar on, unless every step is taken. That's someone on the list
+// who wasn't going to come again, or else a newcomer called `name`. If the list is full, someone
+// comes early.
+pub fn Tier.welcome_one(edit self, bar: Bar, bars: Bars, name: Name) {
+  require bar < bars
+
+  if @guests.find_where(guest => guest.bars_left(bar, bars) == 0) is some(place) {
+    @guests[place].set_from(bar, true)
+  } else if not @is_full() {
+    @guests.push(Guest(name, bar))
+  } else if @guests.find_where(guest => not guest.is_here[bar]) is some(place) {
+    @guests[place].set_from(bar, true)
+  }
+}
+
+// Has one guest fewer from this bar on. Whoever would have stayed longest goes, so that the later
+// bars thin out too, and among those it's the last on the list.
+pub fn Tier.send_one_home(edit self, bar: Bar, bars: Bars) {
+  require bar < bars
+
+  leaver = @present(bar).max_by(place => (@guests[place].bars_left(bar, bars), place)) else return
+  @guests[leaver].set_from(bar, false)
+}
+
+// Those who are here for bar `from` are also the ones who are here for bar `to`.
+pub fn Tier.copy_bar(edit self, from: Bar, to: Bar) {
+  for edit guest in @guests { guest.is_here[to] = guest.is_here[from] }
+}
+
+pub fn Tier.set_pin(edit self, pin: Step?) {
+  require (pin else 0) < @steps
+
+  @pin = pin
+}
+
+// The tier can't have fewer steps than guests who come.
+pub fn Tier.fewest_steps(self, bars: Bars) -> Int {
+  max(min_steps, @guests.count(guest => guest.bars_left(0, bars) > 0))
+}
+
+// Comes as near to `wanted` as the guests allow. Those who never come give up their places if they
+// have to, and the pin goes to the step that's nearest to where it was on the circle.
+pub fn Tier.set_steps(edit self, wanted: Steps, bars: Bars) {
+  claim @steps == max(wanted, (old self).fewest_steps(bars))
+  claim every guest in old @guests {
+    if guest.bars_left(0, bars) > 0 { @guests.has(guest) }
+  }
+
+  steps = max(wanted, @fewest_steps(bars))
+  if @guests.size > steps { @guests.retain(guest => guest.bars_left(0, bars) > 0) }
+  if @pin is some(pin) { @pin = (2 * pin * steps + @steps) / (2 * @steps) % steps }
+  @steps = steps
+}

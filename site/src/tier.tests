@@ -1,0 +1,69 @@
+fn tier_of(steps: Steps, guests: [Guest]) -> Tier {
+  var tier = Tier(:lemon, :kick, steps, 0)
+  for guest in guests { tier.invite(guest) }
+  tier
+}
+
+fn headcounts(tier: Tier) -> List<Int> { List.filled_by(4, bar => tier.headcount(bar)) }
+
+fn names(tier: Tier) -> List<Text> { tier.guests.map(guest => guest.name) }
+
+test "one more guest stays from this bar on" {
+  var tier = tier_of(8, [Guest("Ada", 0), Guest("Bo", 3)])
+  tier.welcome_one(1, 4, "Cleo")
+  expect headcounts(tier) == [1, 2, 2, 3]
+  expect names(tier) == ["Ada", "Bo", "Cleo"]
+}
+
+test "one guest fewer thins out the later bars too" {
+  var tier = tier_of(8, [Guest("Ada", 0), Guest("Bo", 0, last: 1)])
+  tier.send_one_home(1, 4)
+  expect headcounts(tier) == [2, 1, 0, 0]
+}
+
+test "a guest who was sent home is the first to be asked back" {
+  before = tier_of(8, [Guest("Ada", 0), Guest("Bo", 0)])
+  var tier = copy before
+  tier.send_one_home(0, 4)
+  tier.welcome_one(0, 4, "Cleo")
+  expect tier == before
+}
+
+test "when the list is full, a latecomer comes early" {
+  var tier = tier_of(2, [Guest("Ada", 0), Guest("Bo", 3)])
+  tier.welcome_one(1, 4, "Cleo")
+  expect headcounts(tier) == [1, 2, 2, 2]
+  expect names(tier) == ["Ada", "Bo"]
+}
+
+test "the headcount goes up or down by one, and earlier bars stay as they were" (
+  before: Tier,
+  bar: Bar,
+) {
+  var more = copy before, fewer = copy before
+  more.welcome_one(bar, max_bars, "Ada")
+  fewer.send_one_home(bar, max_bars)
+  expect more.headcount(bar) == min(before.headcount(bar) + 1, before.steps)
+  expect fewer.headcount(bar) == max(before.headcount(bar) - 1, 0)
+  for earlier in 0..bar {
+    expect more.present(earlier) == before.present(earlier)
+    expect fewer.present(earlier) == before.present(earlier)
+  }
+}
+
+test "steps stop at the number of guests who come" {
+  var tier = tier_of(8, [Guest("Ada", 0), Guest { name: "Bo" }, Guest("Cy", 1), Guest("Dot", 3)])
+  tier.set_steps(4, 4)
+  expect names(tier) == ["Ada", "Bo", "Cy", "Dot"]
+  tier.set_steps(2, 4)
+  expect tier.steps == 3 and names(tier) == ["Ada", "Cy", "Dot"]
+}
+
+test "the pin keeps its place on the circle as the steps change" {
+  var tier = Tier(:lemon, :snare, 16, 4)
+  tier.set_steps(12, 4)
+  expect tier.pin == 3
+  tier.set_pin(11)
+  tier.set_steps(3, 4)
+  expect tier.pin == 0
+}
