@@ -1,7 +1,7 @@
 // Everything that a person chooses: the cake, its guests, and how long and how fast it plays.
 import json { Json }
 import ./drum { Drum }
-import ./guest { Bars, Guest, Name, fresh_name, max_bars }
+import ./guest { Bars, Name, max_bars }
 import ./tier { Flavor, Tier }
 
 pub const min_tempo = 50
@@ -31,8 +31,9 @@ pub fn Party.spare_flavor(self) -> Flavor? {
   Flavor.all.first_where(flavor => @level_of(flavor) is none)
 }
 
-pub fn Party.fresh_name(self) -> Name {
-  fresh_name(@tiers.flat_map(tier => tier.guests.map(guest => guest.name)))
+// Everyone's name, on every tier.
+pub fn names_on(tiers: [Tier]) -> List<Name> {
+  tiers.flat_map(tier => tier.guests.map(guest => guest.name))
 }
 
 // Puts a tier on top, if there's a flavor left. It has three guests, so that it's heard at once.
@@ -40,13 +41,11 @@ pub fn Party.add_tier(edit self) {
   flavor = @spare_flavor() else return
   favorites = [Drum.clave, Drum.glass, Drum.conga, Drum.shaker, Drum.bass]
   drum = favorites.first_where(drum => @tiers.all(tier => tier.drum != drum)) else Drum.clave
+  var tier = Tier(flavor, drum, 8, 0)
+  tier.invite_enough_for([3], names_on(@tiers))
 
   // allow(slow-guard): There are at most five tiers.
-  @tiers.push(Tier(flavor, drum, 8, 0))
-  for _ in 0..3 {
-    guest = Guest(@fresh_name(), 0)
-    @tiers[@tiers.size - 1].invite(guest)
-  }
+  @tiers.push(tier)
 }
 
 // The last tier stays, since there'd be no cake without it.

@@ -1,3 +1,5 @@
+import ./guest { Guest }
+
 fn small_party() -> Party {
   var tier = Tier(:lemon, :kick, 8, 0)
   tier.invite(Guest("Ada", 0, last: 0))

@@ -13,6 +13,14 @@ spec fn kept_by(cuts: [Int], previous: [Step]) -> Int {
   previous.count(old_cut => cuts.has(old_cut))
 }
 
+// The cuts honor the pin, and no rotation of them that also does keeps more of the previous cuts.
+pub spec fn is_best_turn(cuts: [Step], steps: Steps, pin: Step?, previous: [Step]) -> Bool {
+  honors(cuts, pin) and every turn in 0..steps {
+    other = cuts_after_turn(cuts, turn, steps)
+    if honors(other, pin) { kept_by(other, previous) <= kept_by(cuts, previous) }
+  }
+}
+
 fn judge(take division: Division, pin: Step?, previous: [Step]) -> Rotation {
   claim result.division == old division
   claim result.honors_pin == honors(result.division.cuts, pin)
@@ -44,12 +52,7 @@ pub fn rotations(steps: Steps, guests: Int, pin: Step?, previous: [Step]) -> Lis
 pub fn recut(steps: Steps, guests: Int, pin: Step?, previous: [Step]) -> Division {
   require 0 <= guests <= steps, (pin else 0) < steps
   claim result.steps == steps and result.cuts.size == guests
-  claim honors(result.cuts, pin)
-  claim every turn in 0..steps {
-    if honors(cuts_after_turn(result.cuts, turn, steps), pin) {
-      kept_by(cuts_after_turn(result.cuts, turn, steps), previous) <= kept_by(result.cuts, previous)
-    }
-  }
+  claim is_best_turn(result.cuts, steps, pin, previous)
 
   candidates = rotations(steps, guests, pin, previous)
   var best = 0

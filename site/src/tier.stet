@@ -2,7 +2,7 @@
 import json { Json }
 import ./division { Step, Steps, min_steps }
 import ./drum { Drum }
-import ./guest { Bar, Bars, Guest, Name, max_bars }
+import ./guest { Bar, Bars, Guest, Name, fresh_name, max_bars }
 
 pub table Flavor | label: Str {
   chocolate      | "Chocolate"
@@ -67,6 +67,20 @@ pub fn Tier.invite(edit self, take guest: Guest) -> ignorable Bool {
   if @is_full() { return false }
   @guests.push(guest)
   true
+}
+
+// Invites guests so that each bar has its headcount, and the last headcount lasts to the end. They
+// get names that aren't `taken`, and the last to come is the first to go.
+pub fn Tier.invite_enough_for(edit self, headcounts: [Int], take taken: List<Name>) {
+  for place in 0..(headcounts.max() else 0) {
+    var guest = Guest { name: fresh_name(taken) }
+    for bar in 0..max_bars {
+      guest.is_here[bar] = place < headcounts[min(bar, headcounts.size - 1)]
+    }
+
+    taken.push(guest.name)
+    @invite(guest)
+  }
 }
 
 pub fn Tier.uninvite(edit self, place: Int) { _ = @guests.remove(place) }

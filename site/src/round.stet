@@ -1,0 +1,47 @@
+// Once through the guest list, for the whole cake.
+import ./guest { Bar }
+import ./party { Party }
+import ./serving { Serving, cuts_of, is_served_well, serve_bars }
+import ./tier { Flavor, Tier }
+
+// A tier, and how it's cut in one bar.
+pub data Layer { tier: Tier, serving: Serving }
+
+// The cake in one bar, from the bottom tier to the top.
+pub data Cake { layers: List<Layer> = [] }
+
+pub fn Cake.layer(self, flavor: Flavor) -> read Layer? {
+  @layers.first_where(layer => layer.tier.flavor == flavor)
+}
+
+// The cake in each bar. When the music loops, the first bar has to keep the most cuts of the last,
+// so `before` is the cake that the last round left. For the first round it has no layers.
+pub fn plan_round(party: Party, before: Cake) -> List<Cake> {
+  claim result.size == party.bars
+  claim every bar, cake in result {
+    cake.layers.size == party.tiers.size and every level, tier in party.tiers {
+      last = if bar == 0 {
+        leftover(before, tier)
+      } else {
+        some(result[bar - 1].layers[level].serving)
+      }
+
+      cake.layers[level].tier == tier
+        and is_served_well(cake.layers[level].serving, tier, bar, cuts_of(last))
+    }
+  }
+
+  by_tier = party.tiers.map(tier => serve_bars(tier, party.bars, leftover(before, tier)))
+  List.filled_by(party.bars, bar => Cake {
+    layers: List.filled_by(party.tiers.size, level => Layer {
+      tier: party.tiers[level],
+      serving: by_tier[level][bar],
+    }),
+  })
+}
+
+// Old cuts mean nothing once a tier's steps have been changed.
+fn leftover(before: Cake, tier: Tier) -> Serving? {
+  layer = try before.layer(tier.flavor)
+  if layer.tier.steps == tier.steps { layer.serving } else { none }
+}

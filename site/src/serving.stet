@@ -1,0 +1,64 @@
+// What becomes of a tier in each bar, as its guests come and go.
+import ./division { Division, Step }
+import ./guest { Bar, Bars }
+import ./rotation { is_best_turn, recut }
+import ./seating { hand_out }
+import ./tier { Tier }
+
+// One tier in one bar. `guests` has places on the tier's guest list, and `seats` has each one's
+// cut. `previous` is the cuts of the bar before.
+pub type Serving {
+  pub readonly division: Division,
+  pub readonly previous: List<Step>,
+  pub readonly guests: List<Int>,
+  pub readonly seats: List<Step>,
+}
+  // Every guest has one cut, and every cut has one guest.
+  claim @seats.size == @guests.size and is_permutation(@seats, @division.cuts)
+
+pub fn Serving.seat_of(self, guest: Int) -> Step? { @seats[try @guests.find(guest)] }
+
+pub fn Serving.guest_at(self, cut: Step) -> Int {
+  @guests[@seats.find(cut) else panic("there's no cut there")]
+}
+
+pub fn Serving.kept(self) -> Int { @previous.count(cut => @division.cuts.has(cut)) }
+
+// The old cuts that have been iced over.
+pub fn Serving.lost(self) -> List<Step> { @previous.filter(cut => not @division.cuts.has(cut)) }
+
+pub spec fn cuts_of(serving: Serving?) -> [Step] {
+  if serving is some(it) { it.division.cuts } else { [] }
+}
+
+// This is all that the brief asks of a bar, besides what's true of any Division.
+pub spec fn is_served_well(serving: Serving, tier: Tier, bar: Bar, previous: [Step]) -> Bool {
+  serving.division.steps == tier.steps
+    and serving.division.cuts.size == tier.guests.count(guest => guest.is_here[bar])
+    and serving.previous == previous
+    and is_best_turn(serving.division.cuts, tier.steps, tier.pin, previous)
+}
+
+fn serve(tier: Tier, bar: Bar, before: Serving?) -> Serving {
+  claim is_served_well(result, tier, bar, cuts_of(before))
+  claim result.guests == tier.present(bar)
+
+  guests = tier.present(bar)
+  previous: List<Step> = if before is some(it) { it.division.cuts } else { [] }
+  division = recut(tier.steps, guests.size, tier.pin, previous)
+  seats = hand_out(division.cuts, guests.map(guest => before?.seat_of(guest)), tier.steps)
+  Serving { division, previous, guests, seats }
+}
+
+// Serves each bar in turn. The first follows `before`, which is the last bar of the round before.
+pub fn serve_bars(tier: Tier, bars: Bars, before: Serving?) -> List<Serving> {
+  claim result.size == bars
+  claim is_served_well(result[0], tier, 0, cuts_of(before))
+  claim every bar in 1..bars {
+    is_served_well(result[bar], tier, bar, result[bar - 1].division.cuts)
+  }
+
+  var servings: List<Serving> = [serve(tier, 0, before)]
+  for bar in 1..bars { servings.push(serve(tier, bar, servings[bar - 1])) }
+  servings
+}
