@@ -1,0 +1,44 @@
+.cake { display: block; width: 100%; overflow: visible; user-select: none; }
+
+.shadow { fill: rgb(50 15 5 / 0.075); }
+.plate-edge { fill: light-dark(#fffefb, #e9e1d8); }
+.plate-trim { fill: none; stroke: #d9b45f; stroke-width: 3; stroke-dasharray: 0 9.3; stroke-linecap: round; }
+.plate-well { fill: light-dark(#f6efe6, #d9cfc3); }
+
+.beads {
+  fill: none;
+  stroke: color-mix(in oklab, var(--icing), white 45%);
+  stroke-width: 11;
+  stroke-dasharray: 0 1;
+  stroke-linecap: round;
+}
+
+.gloss { fill: none; stroke: rgb(255 255 255 / 0.13); pointer-events: none; }
+.sponge { fill: var(--sponge); }
+.sponge.whole, .slice path { fill: var(--icing); }
+.silent { filter: saturate(0.25); }
+
+.slice text {
+  fill: var(--lettering);
+  font: italic 600 16px var(--font-heading);
+  text-anchor: middle;
+  dominant-baseline: central;
+}
+
+.crumb { stroke: var(--sponge); stroke-width: 6; }
+.groove { stroke: #3a1a10; stroke-width: 2; }
+.new .crumb { stroke: var(--new-cut); stroke-width: 8; }
+.new .groove { stroke: #fff; stroke-width: 2.5; }
+.lost .crumb { display: none; }
+.lost .groove { stroke: var(--lettering); stroke-dasharray: 3 5; opacity: 0.45; }
+
+.cream { fill: #fffaf0; stroke: rgb(90 40 20 / 0.25); stroke-width: 0.8; }
+.swirl { fill: none; stroke: #e3cfb2; stroke-width: 1; stroke-linecap: round; }
+.berry { fill: #c4123a; }
+.shine { fill: rgb(255 255 255 / 0.75); }
+
+.candle { pointer-events: none; }
+.wax { fill: #fff; stroke: rgb(60 20 10 / 0.45); stroke-width: 0.8; }
+.stripes { stroke: #e0457b; stroke-width: 2.2; }
+.flame { fill: #ffb21e; stroke: #f2711c; stroke-width: 1; }
+.glow { fill: rgb(255 226 130 / 0.45); }

@@ -1,0 +1,129 @@
+// The cake, seen from above.
+import ./division { Step }
+import ./geometry { Ring, angle_of, fitted_name, point, reading_degrees, ring, wedge }
+import ./round { Cake, Layer }
+
+pub view CakeView(cake: Cake) {
+  <svg class="cake" viewBox="-330 -330 660 660" role="img" aria-label={description(cake)}>
+    <Plate/>
+    for level, layer in cake.layers key layer.tier.flavor {
+      <TierView layer={layer} ring={ring(level, cake.layers.size)}/>
+    }
+    for level, layer in cake.layers key layer.tier.flavor {
+      if layer.tier.pin is some(pin) {
+        <Candle
+          radius={ring(level, cake.layers.size).outer - rim}
+          angle={angle_of(pin, layer.tier.steps)}
+        />
+      }
+    }
+  </svg>
+}
+
+// How far in from a tier's edge its steps are piped.
+const rim = 9.0
+
+fn description(cake: Cake) -> Text {
+  tiers = cake.layers.map(layer => {
+    slices = layer.serving.division.cuts.size.with_noun("slice", "slices")
+    "{layer.tier.flavor.label} has {slices} on {layer.tier.steps} steps."
+  })
+
+  "The cake. {tiers.join(" ")}"
+}
+
+view Plate() {
+  <g class="plate">
+    <Shadow radius={304.0}/>
+    <circle class="plate-edge" r="304"/>
+    <circle class="plate-trim" r="296"/>
+    <circle class="plate-well" r="284"/>
+  </g>
+}
+
+// Layered circles are much cheaper than a blur to repaint while the slices move.
+view Shadow(radius: F64) {
+  for spread in 1..=4 {
+    <circle class="shadow" cx={F64(spread) * 0.6} cy={F64(spread) * 1.6} r={radius + F64(spread)}/>
+  }
+}
+
+view TierView(layer: Layer, ring: Ring) {
+  live division = layer.serving.division
+
+  <g class="tier {layer.tier.flavor.name}" class.silent={layer.tier.is_muted}>
+    <Shadow radius={ring.outer + 3.0}/>
+    <circle class="beads" r={ring.outer} pathLength={(ring.outer * 0.6).round()}/>
+    <circle class="sponge" class.whole={@division.cuts.is_empty()} r={ring.outer}/>
+    for index, cut in @division.cuts key cut {
+      <Slice layer={layer} ring={ring} cut={cut} size={@division.slices[index]}/>
+    }
+    <circle class="gloss" r={ring.outer - rim} stroke-width={rim * 2.0}/>
+    for cut in layer.serving.lost() {
+      <Cut ring={ring} angle={angle_of(cut, @division.steps)} class="lost"/>
+    }
+    for cut in @division.cuts {
+      is_new = not layer.serving.previous.is_empty() and not layer.serving.previous.has(cut)
+      <Cut
+        ring={ring}
+        angle={angle_of(cut, @division.steps)}
+        class={if is_new { "cut new" } else { "cut" }}
+      />
+    }
+    for step in 0..@division.steps {
+      <Piping layer={layer} ring={ring} step={step}/>
+    }
+  </g>
+}
+
+view Slice(layer: Layer, ring: Ring, cut: Step, size: Int) {
+  from = angle_of(cut, layer.tier.steps)
+  share = angle_of(size, layer.tier.steps)
+  middle = from + share / 2.0
+  radius = ring.middle() - 5.0
+  at = point(radius, middle)
+  name = layer.tier.guests[layer.serving.guest_at(cut)].label()
+
+  <g class="slice">
+    <path d={wedge(ring.outer, from, from + share)}/>
+    <text transform="translate({at.x} {at.y}) rotate({reading_degrees(middle)})">
+      {fitted_name(name, radius, share)}
+    </text>
+  </g>
+}
+
+view Cut(ring: Ring, angle: F64, ...g) {
+  <g transform="rotate({angle * 360.0})" ...>
+    <line class="crumb" y1="0" y2={-ring.outer}/>
+    <line class="groove" y1="0" y2={-ring.outer}/>
+  </g>
+}
+
+// Each step has a swirl of cream, and one that's cut has a berry on it.
+view Piping(layer: Layer, ring: Ring, step: Step) {
+  at = point(ring.outer - rim, angle_of(step, layer.tier.steps))
+  size = min(1.0, (ring.outer - rim) / F64(layer.tier.steps) / 3.2)
+
+  <g class="step" transform="translate({at.x} {at.y}) scale({size})">
+    if layer.serving.division.cuts.has(step) {
+      <circle class="cream" r="8"/>
+      <circle class="berry" r="6.5"/>
+      <circle class="shine" cx="-2" cy="-2.2" r="1.6"/>
+    } else {
+      <circle class="cream" r="4.6"/>
+      <path class="swirl" d="M-2.2 0.6 A2.3 2.3 0 1 1 0.8 2"/>
+    }
+  </g>
+}
+
+// The candle marks the pinned step.
+view Candle(radius: F64, angle: F64) {
+  at = point(radius, angle)
+
+  <g class="candle" transform="translate({at.x} {at.y})">
+    <circle class="glow" cy="-31" r="13"/>
+    <rect class="wax" x="-3.5" y="-23" width="7" height="24" rx="2"/>
+    <path class="stripes" d="M-3.5 -3 l7 -4 M-3.5 -10 l7 -4 M-3.5 -17 l7 -4"/>
+    <path class="flame" d="M0 -39 C5 -32 6 -25 0 -24 C-6 -25 -5 -32 0 -39 Z"/>
+  </g>
+}

@@ -1,0 +1,16 @@
+// Ways to read the page back, for the page tests.
+import test_tabs { BrowserTab, css }
+
+// The angles of the matching lines on the cake, in degrees, in clockwise order.
+pub fn angles(tab: BrowserTab, selector: Str) -> List<F64> {
+  var found = List<F64>()
+  for nth in 1..=tab.count(css(selector)) {
+    transform = tab.attribute(css(":nth-child({nth} of {selector})"), "transform") else ""
+    found.push(
+      transform.replace("rotate(", "").replace(")", "").to_float() else panic("{transform}")
+    )
+  }
+
+  found.sort_with((a, b) => a < b)
+  found
+}

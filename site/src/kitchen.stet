@@ -1,0 +1,4 @@
+// The party that's being edited.
+import ./recipes
+
+pub var party = recipes.birthday()
