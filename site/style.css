@@ -48,6 +48,15 @@ body { background: var(--paper); }
 
 .stand { position: relative; display: grid; place-items: center; }
 
+.deck {
+  display: grid;
+  gap: 0.5rem;
+  padding: 0.6rem 0.75rem;
+  border-radius: 1rem;
+  background: var(--paper);
+  box-shadow: 0 2px 10px rgb(50 15 5 / 0.14);
+}
+
 /* A wide window has the cake on the left, and the controls scroll by themselves on the right. */
 @media (min-width: 60rem) and (min-height: 34rem) {
   .app { display: grid; grid-template-rows: auto minmax(0, 1fr); height: 100dvh; }

@@ -1,7 +1,8 @@
 import site
+import widgets/tooltips
+import ./bar_strip { BarStrip }
 import ./cake_view { CakeView }
-import ./kitchen
-import ./round { Cake, plan_round }
+import ./playhead
 
 const config = site.Config { base: "./" }
 
@@ -15,8 +16,10 @@ view Page() {
     </header>
     <main>
       <section class="stage" aria-label="The cake">
-        <div class="stand"><CakeView cake={plan_round(kitchen.party, Cake {})[0]}/></div>
+        <div class="stand"><CakeView cake={playhead.cake}/></div>
+        <div class="deck"><BarStrip/></div>
       </section>
     </main>
+    <tooltips.Tooltips/>
   </div>
 }

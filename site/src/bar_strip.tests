@@ -1,0 +1,35 @@
+import test_tabs { css, open_tab }
+import ./helpers { angles }
+
+with test_tabs
+
+test "choosing a bar shows its cuts, with the new ones and those that have gone" {
+  tab = open_tab("/")
+  expect tab.count(css(".cake .new")) == 0
+  tab.click("Bar 5")
+
+  // The kick's tresillo, x..x..x., becomes four on the floor.
+  expect angles(tab, ".tier.chocolate .cut") == [0.0, 90.0, 180.0, 270.0]
+  expect angles(tab, ".tier.chocolate .new") == [90.0, 180.0]
+  expect angles(tab, ".tier.chocolate .lost") == [135.0]
+  expect tab.texts(css(".bar[aria-pressed=true]")) == ["5"]
+}
+
+test "each small cake has its own bar's cuts" {
+  tab = open_tab("/")
+  counts = List.filled_by(8, bar => tab.count(css(".bar:nth-child({bar + 1}) .strawberry line")))
+  expect counts == [5, 5, 6, 7, 7, 9, 9, 7]
+  expect tab.attribute(css(".bar:nth-child(1) .lemon line:nth-of-type(1)"), "x2") == "86.5"
+  expect tab.attribute("Bar 1", "data-tip") == "14 guests"
+}
+
+test "removing the bar that's showing shows the one before" {
+  tab = open_tab("/")
+  tab.click("Bar 8")
+  tab.click("Remove the last bar")
+  expect tab.texts(css(".bar[aria-pressed=true]")) == ["7"]
+  for _ in 0..6 { tab.click("Remove the last bar") }
+  expect tab.is_disabled("Remove the last bar")
+  for _ in 0..15 { tab.click("Add a bar") }
+  expect tab.count(css(".bar")) == 16 and tab.is_disabled("Add a bar")
+}
