@@ -3,6 +3,7 @@ import widgets/tooltips
 import ./bar_strip { BarStrip }
 import ./cake_view { CakeView }
 import ./playhead
+import ./tier_panel { TierPanel }
 
 const config = site.Config { base: "./" }
 
@@ -19,6 +20,7 @@ view Page() {
         <div class="stand"><CakeView cake={playhead.cake}/></div>
         <div class="deck"><BarStrip/></div>
       </section>
+      <TierPanel/>
     </main>
     <tooltips.Tooltips/>
   </div>

@@ -32,6 +32,10 @@
 .lost .crumb { display: none; }
 .lost .groove { stroke: var(--lettering); stroke-dasharray: 3 5; opacity: 0.45; }
 
+.tier { cursor: pointer; }
+.chosen .beads { stroke: var(--accent-ink); }
+.target { fill: transparent; }
+.step:hover .target { fill: rgb(255 255 255 / 0.55); }
 .cream { fill: #fffaf0; stroke: rgb(90 40 20 / 0.25); stroke-width: 0.8; }
 .swirl { fill: none; stroke: #e3cfb2; stroke-width: 1; stroke-linecap: round; }
 .berry { fill: #c4123a; }

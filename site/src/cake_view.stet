@@ -1,6 +1,7 @@
 // The cake, seen from above.
 import ./division { Step }
 import ./geometry { Ring, angle_of, fitted_name, point, reading_degrees, ring, wedge }
+import ./kitchen
 import ./round { Cake, Layer }
 
 pub view CakeView(cake: Cake) {
@@ -51,7 +52,12 @@ view Shadow(radius: F64) {
 view TierView(layer: Layer, ring: Ring) {
   live division = layer.serving.division
 
-  <g class="tier {layer.tier.flavor.name}" class.silent={layer.tier.is_muted}>
+  <g
+    class="tier {layer.tier.flavor.name}"
+    class.silent={layer.tier.is_muted}
+    class.chosen={layer.tier.flavor == kitchen.tier.flavor}
+    on.click={kitchen.choose(layer.tier.flavor)}
+  >
     <Shadow radius={ring.outer + 3.0}/>
     <circle class="beads" r={ring.outer} pathLength={(ring.outer * 0.6).round()}/>
     <circle class="sponge" class.whole={@division.cuts.is_empty()} r={ring.outer}/>
@@ -103,8 +109,18 @@ view Cut(ring: Ring, angle: F64, ...g) {
 view Piping(layer: Layer, ring: Ring, step: Step) {
   at = point(ring.outer - rim, angle_of(step, layer.tier.steps))
   size = min(1.0, (ring.outer - rim) / F64(layer.tier.steps) / 3.2)
+  is_pinned = layer.tier.pin == step
 
-  <g class="step" transform="translate({at.x} {at.y}) scale({size})">
+  <g
+    class="step"
+    transform="translate({at.x} {at.y}) scale({size})"
+    data-tip={if is_pinned { "Take the pin out" } else { "Pin step {step + 1}" }}
+    on.click={
+      kitchen.choose(layer.tier.flavor)
+      kitchen.change_tier(tier => tier.set_pin(if is_pinned { none } else { step }))
+    }
+  >
+    <circle class="target" r="13"/>
     if layer.serving.division.cuts.has(step) {
       <circle class="cream" r="8"/>
       <circle class="berry" r="6.5"/>

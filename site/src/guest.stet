@@ -46,6 +46,8 @@ const stock_names: List<Name> = [
   "Noor", "Omar", "Paz", "Rex", "Sana", "Teo", "Una", "Vera", "Will", "Yara", "Zoe",
 ]
 
+pub fn Guest.has_stock_name(self) -> Bool { stock_names.has(@name) }
+
 // The first of the stock names that the fewest guests have.
 pub fn fresh_name(taken: [Name]) -> Name {
   stock_names.min_by(name => taken.count(other => other == name)) else panic("there are no names")

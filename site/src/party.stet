@@ -36,6 +36,14 @@ pub fn names_on(tiers: [Tier]) -> List<Name> {
   tiers.flat_map(tier => tier.guests.map(guest => guest.name))
 }
 
+pub fn Party.change_tier(edit self, level: Int, make_change: fn(edit Tier)) {
+  var tier = @tiers[level]
+  make_change(edit tier)
+
+  // allow(slow-guard): There are at most five tiers.
+  @tiers[level] = tier
+}
+
 // Puts a tier on top, if there's a flavor left. It has three guests, so that it's heard at once.
 pub fn Party.add_tier(edit self) {
   flavor = @spare_flavor() else return

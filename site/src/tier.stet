@@ -94,7 +94,7 @@ pub fn Tier.set_here(edit self, place: Int, bar: Bar, is_here: Bool) {
 // Has one more guest here from this bar on, unless every step is taken. That's someone on the list
 // who wasn't going to come again, or else a newcomer called `name`. If the list is full, someone
 // comes early.
-pub fn Tier.welcome_one(edit self, bar: Bar, bars: Bars, name: Name) {
+fn Tier.welcome_one(edit self, bar: Bar, bars: Bars, name: Name) {
   require bar < bars
 
   if @guests.find_where(guest => guest.bars_left(bar, bars) == 0) is some(place) {
@@ -108,11 +108,30 @@ pub fn Tier.welcome_one(edit self, bar: Bar, bars: Bars, name: Name) {
 
 // Has one guest fewer from this bar on. Whoever would have stayed longest goes, so that the later
 // bars thin out too, and among those it's the last on the list.
-pub fn Tier.send_one_home(edit self, bar: Bar, bars: Bars) {
+fn Tier.send_one_home(edit self, bar: Bar, bars: Bars) {
   require bar < bars
 
   leaver = @present(bar).max_by(place => (@guests[place].bars_left(bar, bars), place)) else return
   @guests[leaver].set_from(bar, false)
+
+  // A name that someone has typed is worth keeping, even for a guest who now never comes.
+  if @guests[leaver].bars_left(0, bars) == 0 and @guests[leaver].has_stock_name() {
+    @uninvite(leaver)
+  }
+}
+
+// Has guests come or go, from this bar on, until it has as near to `wanted` as there are steps for.
+// Newcomers get names that aren't `taken`.
+pub fn Tier.set_headcount(edit self, wanted: Int, bar: Bar, bars: Bars, take taken: List<Name>) {
+  require bar < bars
+
+  headcount = @headcount(bar)
+  for _ in wanted..headcount { @send_one_home(bar, bars) }
+  for _ in headcount..wanted {
+    name = fresh_name(taken)
+    @welcome_one(bar, bars, name)
+    taken.push(name)
+  }
 }
 
 // Those who are here for bar `from` are also the ones who are here for bar `to`.

@@ -21,8 +21,16 @@ test "one guest fewer thins out the later bars too" {
   expect headcounts(tier) == [2, 1, 0, 0]
 }
 
-test "a guest who was sent home is the first to be asked back" {
-  before = tier_of(8, [Guest("Ada", 0), Guest("Bo", 0)])
+test "a guest who now never comes leaves the list, if they had a stock name" {
+  var tier = tier_of(8, [Guest("Ada", 0), Guest("Bo", 0)])
+  tier.set_headcount(1, 0, 4, [])
+  expect names(tier) == ["Ada"]
+  tier.set_headcount(3, 0, 4, ["Ada", "Bo"])
+  expect names(tier) == ["Ada", "Cleo", "Dev"]
+}
+
+test "a guest with a typed name who was sent home is the first to be asked back" {
+  before = tier_of(8, [Guest("Ada", 0), Guest("Grandma", 0)])
   var tier = copy before
   tier.send_one_home(0, 4)
   tier.welcome_one(0, 4, "Cleo")

@@ -1,0 +1,77 @@
+import test_tabs { css, open_tab, role }
+import ./helpers { angles }
+
+with test_tabs
+
+test "the steps and the guests set the cuts" {
+  tab = open_tab("/")
+  tab.type("Steps", "12")
+  tab.type("Guests in bar 1", "4")
+  expect angles(tab, ".tier.strawberry .cut") == [0.0, 90.0, 180.0, 270.0]
+  tab.click("One guest fewer")
+  expect angles(tab, ".tier.strawberry .cut") == [0.0, 120.0, 240.0]
+  expect tab.texts(css(".share")) == ["3/12", "4/16", "3/8", "2/8"]
+  expect tab.texts(css("output")) == ["12", "3"]
+}
+
+test "a guest who's added stays for the later bars, and the earlier ones are left alone" {
+  tab = open_tab("/")
+  tab.click("Bar 3")
+  tab.click("One guest more")
+  counts = List.filled_by(8, bar => tab.count(css(".bar:nth-child({bar + 1}) .strawberry line")))
+  expect counts == [5, 5, 7, 8, 8, 10, 10, 8]
+}
+
+test "a tier has from no guests to one for each step" {
+  tab = open_tab("/")
+  tab.type("Guests in bar 1", "0")
+  expect tab.count(css(".tier.strawberry .cut")) == 0 and tab.is_disabled("One guest fewer")
+  tab.type("Guests in bar 1", "16")
+  expect tab.count(css(".tier.strawberry .cut")) == 16 and tab.is_disabled("One guest more")
+}
+
+test "too few steps for the guests are refused, with the reason" {
+  tab = open_tab("/")
+  tab.type("Steps", "4")
+  expect tab.value("Steps") == "9"
+  expect tab.has_text(role(:alert), "9 guests come to this tier")
+  tab.type("Steps", "3")
+  expect tab.value("Steps") == "9"
+  tab.click("One step more")
+  expect tab.value("Steps") == "10" and tab.count(role(:alert)) == 0
+}
+
+test "a slider that's dragged too far and back leaves the guest list as it was" {
+  tab = open_tab("/")
+  box = tab.bounding_box("Guests in bar 1")
+  start = 8.0 + (box.width - 16.0) * 5.0 / 16.0
+  tab.point_at("Guests in bar 1", start, box.height / 2.0)
+  tab.pointer_down()
+  tab.point_at("Guests in bar 1", box.width, box.height / 2.0)
+  expect tab.count(css(".tier.strawberry .cut")) == 16
+  tab.point_at("Guests in bar 1", start, box.height / 2.0)
+  tab.pointer_up()
+  counts = List.filled_by(8, bar => tab.count(css(".bar:nth-child({bar + 1}) .strawberry line")))
+  expect counts == [5, 5, 6, 7, 7, 9, 9, 7]
+}
+
+test "a step on the cake pins its own tier, and a second click takes the pin out" {
+  tab = open_tab("/")
+  second_step = css(".tier.chocolate :nth-child(2 of .step)")
+  tab.click(second_step)
+  expect angles(tab, ".tier.chocolate .cut") == [45.0, 180.0, 315.0]
+  expect tab.value("Pin") == "1" and tab.value("Sound") == "kick"
+  tab.click(second_step)
+  expect tab.value("Pin") == "-1" and tab.count(css(".candle")) == 2
+  tab.type("Pin", "Step 3")
+  expect angles(tab, ".tier.chocolate .cut") == [0.0, 90.0, 225.0]
+}
+
+test "a cake has from one tier to five" {
+  tab = open_tab("/")
+  tab.click("Add a tier")
+  expect tab.texts(css("[aria-selected=true] .sound")) == ["Clave"]
+  expect tab.count(css(".tier")) == 5 and not tab.is_visible("Add a tier")
+  for _ in 0..4 { tab.click("Remove this tier") }
+  expect tab.texts(css(".sound")) == ["Clap"] and tab.is_disabled("Remove this tier")
+}
