@@ -8,7 +8,6 @@
   --paper: light-dark(#fffaf3, #1f1715);
   --cloth: light-dark(#f3f8f4, #172123);
   --check: light-dark(rgb(84 168 170 / 0.14), rgb(84 168 170 / 0.06));
-  --new-cut: #0a8fa8;
 }
 
 body { background: var(--paper); }
@@ -56,6 +55,9 @@ body { background: var(--paper); }
   background: var(--paper);
   box-shadow: 0 2px 10px rgb(50 15 5 / 0.14);
 }
+
+.panel h2 { display: flex; flex-wrap: wrap; align-items: baseline; gap: 0 0.6rem; margin: 0; font: italic 700 1.25rem var(--font-heading); }
+.panel h2 small { font: 0.8125rem var(--font-sans); letter-spacing: 0; color: var(--muted-foreground); }
 
 /* A wide window has the cake on the left, and the controls scroll by themselves on the right. */
 @media (min-width: 60rem) and (min-height: 34rem) {

@@ -4,6 +4,7 @@ import widgets/tabs
 import ./dial { Dial }
 import ./division { Step, Steps, max_steps, min_steps }
 import ./drum { Drum }
+import ./guest_list { GuestList }
 import ./kitchen
 import ./party { names_on }
 import ./playhead
@@ -35,6 +36,7 @@ pub view TierPanel() {
     <tabs.Panel id="tiers" class="tier-body">
       <Numbers key={kitchen.tier.flavor}/>
       <Choices/>
+      <GuestList key={kitchen.tier.flavor}/>
     </tabs.Panel>
   </section>
 }
