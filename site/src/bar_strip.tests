@@ -12,6 +12,7 @@ test "choosing a bar shows its cuts, with the new ones and those that have gone"
   expect angles(tab, ".tier.chocolate .cut") == [0.0, 90.0, 180.0, 270.0]
   expect angles(tab, ".tier.chocolate .new") == [90.0, 180.0]
   expect angles(tab, ".tier.chocolate .lost") == [135.0]
+  expect tab.count(css(".tier.chocolate .star")) == 2
   expect tab.texts(css(".bar[aria-pressed=true]")) == ["5"]
 }
 

@@ -27,8 +27,7 @@
 
 .crumb { stroke: var(--sponge); stroke-width: 6; }
 .groove { stroke: #3a1a10; stroke-width: 2; }
-.new .crumb { stroke: var(--new-cut); stroke-width: 8; }
-.new .groove { stroke: #fff; stroke-width: 2.5; }
+.new .crumb { stroke: #ffb52e; stroke-width: 7; }
 .lost .crumb { display: none; }
 .lost .groove { stroke: var(--lettering); stroke-dasharray: 3 5; opacity: 0.45; }
 
@@ -39,6 +38,7 @@
 .cream { fill: #fffaf0; stroke: rgb(90 40 20 / 0.25); stroke-width: 0.8; }
 .swirl { fill: none; stroke: #e3cfb2; stroke-width: 1; stroke-linecap: round; }
 .berry { fill: #c4123a; }
+.star { fill: #ffc233; stroke: #7a3f00; stroke-width: 1.2; stroke-linejoin: round; }
 .shine { fill: rgb(255 255 255 / 0.75); }
 
 .candle { pointer-events: none; }

@@ -69,11 +69,10 @@ view TierView(layer: Layer, ring: Ring) {
       <Cut ring={ring} angle={angle_of(cut, @division.steps)} class="lost"/>
     }
     for cut in @division.cuts {
-      is_new = not layer.serving.previous.is_empty() and not layer.serving.previous.has(cut)
       <Cut
         ring={ring}
         angle={angle_of(cut, @division.steps)}
-        class={if is_new { "cut new" } else { "cut" }}
+        class={if layer.serving.is_new(cut) { "cut new" } else { "cut" }}
       />
     }
     for step in 0..@division.steps {
@@ -105,7 +104,7 @@ view Cut(ring: Ring, angle: F64, ...g) {
   </g>
 }
 
-// Each step has a swirl of cream, and one that's cut has a berry on it.
+// Each step has a swirl of cream, and one that's cut has a berry, or a star if the cut is new.
 view Piping(layer: Layer, ring: Ring, step: Step) {
   at = point(ring.outer - rim, angle_of(step, layer.tier.steps))
   size = min(1.0, (ring.outer - rim) / F64(layer.tier.steps) / 3.2)
@@ -121,7 +120,12 @@ view Piping(layer: Layer, ring: Ring, step: Step) {
     }
   >
     <circle class="target" r="13"/>
-    if layer.serving.division.cuts.has(step) {
+    if layer.serving.is_new(step) {
+      <path
+        class="star"
+        d="M0 -11 L3.4 -4.7 L10.5 -3.4 L5.5 1.8 L6.5 8.9 L0 5.8 L-6.5 8.9 L-5.5 1.8 L-10.5 -3.4 L-3.4 -4.7 Z"
+      />
+    } else if layer.serving.division.cuts.has(step) {
       <circle class="cream" r="8"/>
       <circle class="berry" r="6.5"/>
       <circle class="shine" cx="-2" cy="-2.2" r="1.6"/>

@@ -24,6 +24,11 @@ pub fn Serving.guest_at(self, cut: Step) -> Int {
 
 pub fn Serving.kept(self) -> Int { @previous.count(cut => @division.cuts.has(cut)) }
 
+// Whether the step is cut now and wasn't before. A tier's first cuts don't count.
+pub fn Serving.is_new(self, step: Step) -> Bool {
+  @division.cuts.has(step) and not @previous.is_empty() and not @previous.has(step)
+}
+
 // The old cuts that have been iced over.
 pub fn Serving.lost(self) -> List<Step> { @previous.filter(cut => not @division.cuts.has(cut)) }
 
