@@ -87,7 +87,7 @@ view Slice(layer: Layer, ring: Ring, cut: Step, size: Int) {
   middle = from + share / 2.0
   radius = ring.middle() - 5.0
   at = point(radius, middle)
-  name = layer.tier.guests[layer.serving.guest_at(cut)].label()
+  name = layer.name_at(cut)
 
   <g class="slice">
     <path d={wedge(ring.outer, from, from + share)}/>

@@ -1,11 +1,14 @@
 // Once through the guest list, for the whole cake.
-import ./guest { Bar }
+import ./division { Step }
 import ./party { Party }
 import ./serving { Serving, cuts_of, is_served_well, serve_bars }
 import ./tier { Flavor, Tier }
 
 // A tier, and how it's cut in one bar.
 pub data Layer { tier: Tier, serving: Serving }
+
+// The name of the guest whose slice begins at this cut.
+pub fn Layer.name_at(self, cut: Step) -> Str { @tier.guests[@serving.guest_at(cut)].label() }
 
 // The cake in one bar, from the bottom tier to the top.
 pub data Cake { layers: List<Layer> = [] }
