@@ -38,7 +38,7 @@ body { background: var(--paper); }
   gap: 0.6rem;
   min-width: 0;
   padding: 0.5rem 1.25rem 1rem;
-  overflow: hidden;
+  overflow: clip;
   background:
     repeating-linear-gradient(0deg, var(--check) 0 28px, transparent 28px 56px),
     repeating-linear-gradient(90deg, var(--check) 0 28px, transparent 28px 56px),
@@ -46,6 +46,7 @@ body { background: var(--paper); }
 }
 
 .stand { position: relative; display: grid; place-items: center; }
+.stand > svg { grid-area: 1 / 1; }
 
 .deck {
   display: grid;

@@ -1,9 +1,15 @@
 import site
+import widgets/toasts
 import widgets/tooltips
 import ./bar_strip { BarStrip }
 import ./cake_view { CakeView }
+import ./knife_view { KnifeView }
 import ./playhead
+import ./speaker { Speaker, WebAudio }
 import ./tier_panel { TierPanel }
+import ./transport { Transport }
+
+with Speaker = WebAudio {}
 
 const config = site.Config { base: "./" }
 
@@ -17,11 +23,12 @@ view Page() {
     </header>
     <main>
       <section class="stage" aria-label="The cake">
-        <div class="stand"><CakeView cake={playhead.cake}/></div>
-        <div class="deck"><BarStrip/></div>
+        <div class="stand"><CakeView cake={playhead.cake}/><KnifeView/></div>
+        <div class="deck"><Transport/><BarStrip/></div>
       </section>
       <TierPanel/>
     </main>
+    <toasts.ToastList/>
     <tooltips.Tooltips/>
   </div>
 }

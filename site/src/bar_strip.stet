@@ -3,6 +3,7 @@ import icons { Icon }
 import ./geometry { angle_of, point, ring }
 import ./guest { Bar, max_bars }
 import ./kitchen
+import ./player
 import ./playhead
 import ./round { Cake }
 
@@ -42,7 +43,7 @@ view BarButton(bar: Bar, cake: Cake) {
     aria-label="Bar {bar + 1}"
     aria-pressed={bar == playhead.bar}
     data-tip={guests.with_noun("guest", "guests")}
-    on.click={playhead.go_to(bar)}
+    on.click={player.go_to(bar)}
   >
     <svg viewBox="-275 -275 550 550" aria-hidden="true">
       for level, layer in cake.layers key layer.tier.flavor {

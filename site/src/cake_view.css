@@ -18,6 +18,17 @@
 .sponge.whole, .slice path { fill: var(--icing); }
 .silent { filter: saturate(0.25); }
 
+/* A slice jumps out and pales as the knife strikes its cut, and then eases back. */
+.slice, .slice path, .flash { transition: translate 0.45s, fill 0.45s, opacity 0.45s; }
+.struck, .struck path { transition-duration: 0.03s; }
+.slice.struck path { fill: color-mix(in oklab, var(--icing), white 38%); }
+.flash { fill: #fff; opacity: 0; pointer-events: none; }
+.flash.struck { opacity: 0.85; }
+
+@media (prefers-reduced-motion: no-preference) {
+  .slice.struck { translate: var(--out-x) var(--out-y); }
+}
+
 .slice text {
   fill: var(--lettering);
   font: italic 600 16px var(--font-heading);

@@ -1,7 +1,8 @@
-// The cake, seen from above.
+// The cake, seen from above. Whatever a click on it does, the tier's controls do with the keys.
 import ./division { Step }
 import ./geometry { Ring, angle_of, fitted_name, point, reading_degrees, ring, wedge }
 import ./kitchen
+import ./player
 import ./round { Cake, Layer }
 
 pub view CakeView(cake: Cake) {
@@ -51,9 +52,11 @@ view Shadow(radius: F64) {
 
 view TierView(layer: Layer, ring: Ring) {
   live division = layer.serving.division
+  live struck = if layer.tier.is_muted { none } else { player.step_under_knife(@division.steps) }
 
   <g
     class="tier {layer.tier.flavor.name}"
+    role="presentation"
     class.silent={layer.tier.is_muted}
     class.chosen={layer.tier.flavor == kitchen.tier.flavor}
     on.click={kitchen.choose(layer.tier.flavor)}
@@ -62,7 +65,13 @@ view TierView(layer: Layer, ring: Ring) {
     <circle class="beads" r={ring.outer} pathLength={(ring.outer * 0.6).round()}/>
     <circle class="sponge" class.whole={@division.cuts.is_empty()} r={ring.outer}/>
     for index, cut in @division.cuts key cut {
-      <Slice layer={layer} ring={ring} cut={cut} size={@division.slices[index]}/>
+      <Slice
+        layer={layer}
+        ring={ring}
+        cut={cut}
+        size={@division.slices[index]}
+        is_struck={@struck == cut}
+      />
     }
     <circle class="gloss" r={ring.outer - rim} stroke-width={rim * 2.0}/>
     for cut in layer.serving.lost() {
@@ -76,20 +85,26 @@ view TierView(layer: Layer, ring: Ring) {
       />
     }
     for step in 0..@division.steps {
-      <Piping layer={layer} ring={ring} step={step}/>
+      <Piping layer={layer} ring={ring} step={step} is_struck={@struck == step}/>
     }
   </g>
 }
 
-view Slice(layer: Layer, ring: Ring, cut: Step, size: Int) {
+view Slice(layer: Layer, ring: Ring, cut: Step, size: Int, is_struck: Bool) {
   from = angle_of(cut, layer.tier.steps)
   share = angle_of(size, layer.tier.steps)
   middle = from + share / 2.0
   radius = ring.middle() - 5.0
   at = point(radius, middle)
+  outward = point(7.0, middle)
   name = layer.name_at(cut)
 
-  <g class="slice">
+  <g
+    class="slice"
+    class.struck={is_struck}
+    style.--out-x="{outward.x}px"
+    style.--out-y="{outward.y}px"
+  >
     <path d={wedge(ring.outer, from, from + share)}/>
     <text transform="translate({at.x} {at.y}) rotate({reading_degrees(middle)})">
       {fitted_name(name, radius, share)}
@@ -105,13 +120,14 @@ view Cut(ring: Ring, angle: F64, ...g) {
 }
 
 // Each step has a swirl of cream, and one that's cut has a berry, or a star if the cut is new.
-view Piping(layer: Layer, ring: Ring, step: Step) {
+view Piping(layer: Layer, ring: Ring, step: Step, is_struck: Bool) {
   at = point(ring.outer - rim, angle_of(step, layer.tier.steps))
   size = min(1.0, (ring.outer - rim) / F64(layer.tier.steps) / 3.2)
   is_pinned = layer.tier.pin == step
 
   <g
     class="step"
+    role="presentation"
     transform="translate({at.x} {at.y}) scale({size})"
     data-tip={if is_pinned { "Take the pin out" } else { "Pin step {step + 1}" }}
     on.click={
@@ -120,6 +136,9 @@ view Piping(layer: Layer, ring: Ring, step: Step) {
     }
   >
     <circle class="target" r="13"/>
+    if layer.serving.division.cuts.has(step) {
+      <circle class="flash" class.struck={is_struck} r="17"/>
+    }
     if layer.serving.is_new(step) {
       <path
         class="star"

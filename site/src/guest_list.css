@@ -34,6 +34,7 @@
   cursor: pointer;
 }
 
+.attendance::before, .attendance::after { display: none; }
 .attendance.now { background: color-mix(in oklab, var(--foreground) 14%, var(--paper)); }
 .attendance:checked { background: radial-gradient(circle, var(--lettering) 2px, transparent 2.6px) var(--icing); }
 .attendance.now:checked { background: radial-gradient(circle, var(--paper) 3px, transparent 3.6px) var(--accent-ink); }

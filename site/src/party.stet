@@ -37,7 +37,7 @@ pub fn names_on(tiers: [Tier]) -> List<Name> {
 }
 
 pub fn Party.change_tier(edit self, level: Int, make_change: fn(edit Tier)) {
-  var tier = @tiers[level]
+  var tier = copy @tiers[level]
   make_change(edit tier)
 
   // allow(slow-guard): There are at most five tiers.

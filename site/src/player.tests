@@ -1,0 +1,145 @@
+import test_tabs { BrowserTab, css, open_tab, wait }
+import ./drum { Drum }
+import ./helpers { QuietSpeaker, angles }
+
+with test_tabs, Speaker = QuietSpeaker {}
+
+// At 120 beats a minute, a bar lasts two seconds.
+fn open_at_120() -> BrowserTab {
+  tab = open_tab("/")
+  tab.set_frame_rate(10)
+  tab.type("Tempo", "120")
+  tab
+}
+
+// When this drum has been heard, in milliseconds since the first sound.
+fn heard(drum: Drum) -> List<Int> {
+  calls = Speaker.play.calls
+  start = calls.first()?.args.at else 0.0
+  var times = calls
+    .filter(call => call.args.sound.drum == drum)
+    .map(call => ((call.args.at - start) * 1000.0).round().to_int_clamped(0, 1_000_000))
+  times.sort()
+  times
+}
+
+fn position(tab: BrowserTab) -> Text { tab.texts(css(".position")).join("") }
+
+test "the knife plays each cut on time, and goes on to the next bar" {
+  tab = open_at_120()
+  expect heard(:kick).is_empty()
+  tab.click("Play")
+  wait(3.8s)
+  expect heard(:kick) == [0, 750, 1500, 2000, 2750, 3500]
+  expect heard(:clap) == [500, 1500, 2500, 3500]
+  expect heard(:hat).count(time => time < 2000) == 4
+    and heard(:hat).count(time => time >= 2000) == 6
+  expect position(tab) == "Bar 2 of 8 Round 1"
+}
+
+test "the knife is drawn where it's heard, and the slice that it strikes jumps" {
+  tab = open_at_120()
+  tab.click("Play")
+
+  // After the lead-in of 80 ms, this is 0.4 of a bar, which is within the kick's fourth step.
+  wait(880ms)
+  expect tab.attribute(css(".knife"), "style") == "rotate: 144deg;"
+  expect tab.texts(css(".slice.struck")) == ["Xia"]
+}
+
+test "pausing silences the cake, and playing again starts that bar from the top" {
+  tab = open_at_120()
+  tab.click("Play")
+  wait(2.5s)
+  tab.click("Pause")
+  expect Speaker.hush.calls.size == 1 and tab.count(css(".struck")) == 0
+  wait(7.5s)
+  expect heard(:kick) == [0, 750, 1500, 2000]
+  tab.click("Play")
+  wait(1s)
+  expect heard(:kick)[4..] == [10_000, 10_750] and position(tab) == "Bar 2 of 8 Round 1"
+}
+
+test "pressing Play and Pause in a hurry leaves just one knife" {
+  tab = open_at_120()
+  for label in ["Play", "Pause", "Play", "Pause"] { tab.click(label) }
+  before = heard(:kick).size
+  tab.click("Play")
+  wait(1.8s)
+  expect heard(:kick)[before..] == [0, 750, 1500]
+}
+
+test "a held bar repeats until it's let go" {
+  tab = open_at_120()
+  tab.click("Bar 5")
+  tab.click("Hold this bar")
+  tab.click("Play")
+  wait(3.8s)
+  expect heard(:kick) == [0, 500, 1000, 1500, 2000, 2500, 3000, 3500]
+  expect position(tab) == "Bar 5 of 8 Holding"
+  tab.click("Hold this bar")
+  wait(1s)
+  expect position(tab) == "Bar 6 of 8 Round 1"
+}
+
+test "when the music loops, the first bar keeps the last bar's cuts, on the cake and in the ear" {
+  tab = open_at_120()
+  tab.click("3/8 Chocolate Kick")
+  tab.click("Bar 8")
+  last = angles(tab, ".tier.chocolate .cut")
+  expect last == [0.0, 90.0, 225.0]
+  tab.click("Play")
+  wait(3.8s)
+  expect position(tab) == "Bar 1 of 8 Round 2" and angles(tab, ".tier.chocolate .cut") == last
+  expect heard(:kick) == [0, 500, 1250, 2000, 2500, 3250]
+  tab.click("Back to the start")
+  expect position(tab) == "Bar 1 of 8 Round 1"
+  expect angles(tab, ".tier.chocolate .cut") == [0.0, 135.0, 270.0]
+}
+
+test "changes are heard while it plays" {
+  tab = open_at_120()
+  tab.click("Play")
+  wait(1.8s)
+  tab.click("Mute")
+  tab.click("3/8 Chocolate Kick")
+  tab.type("Sound", "Conga")
+  wait(2s)
+  expect heard(:marimba).size == 5
+  expect heard(:kick) == [0, 750, 1500] and heard(:conga) == [2000, 2750, 3500]
+}
+
+test "the tempo sets how long a bar is" {
+  tab = open_at_120()
+  tab.type("Tempo", "60")
+  tab.click("Play")
+  wait(3.5s)
+  expect heard(:kick) == [0, 1500, 3000] and tab.is_visible("60 bpm")
+}
+
+test "the bar that's playing can be removed" {
+  tab = open_at_120()
+  tab.click("Bar 8")
+  tab.click("Play")
+  wait(1s)
+  tab.click("Remove the last bar")
+  wait(2s)
+  expect position(tab) == "Bar 1 of 7 Round 2"
+}
+
+test "it keeps time in a hidden tab" {
+  tab = open_at_120()
+  tab.click("Play")
+  tab.hide()
+  wait(2.7s)
+  expect heard(:kick) == [0, 750, 1500, 2000, 2750, 3500]
+}
+
+test "a browser with no sound says so, and the knife still goes round" {
+  tab = open_at_120()
+  Speaker.wake.answer_next(:unavailable)
+  tab.click("Play")
+  wait(2.5s)
+  expect tab.has_text(css(".toast"), "won't make any sound")
+  expect position(tab) == "Bar 2 of 8 Round 1"
+}
