@@ -33,6 +33,7 @@ body { background: var(--paper); }
 .masthead p { margin: 0; font-size: 0.875rem; }
 
 .stage {
+  position: relative;
   display: flex;
   flex-direction: column;
   gap: 0.6rem;

@@ -2,7 +2,7 @@ import site
 import widgets/toasts
 import widgets/tooltips
 import ./bar_strip { BarStrip }
-import ./cake_view { CakeView }
+import ./cake_view { CakeView, Legend }
 import ./knife_view { KnifeView }
 import ./playhead
 import ./speaker { Speaker, WebAudio }
@@ -24,6 +24,7 @@ view Page() {
     <main>
       <section class="stage" aria-label="The cake">
         <div class="stand"><CakeView cake={playhead.cake}/><KnifeView/></div>
+        <Legend/>
         <div class="deck"><Transport/><BarStrip/></div>
       </section>
       <TierPanel/>

@@ -11,5 +11,5 @@ test "the first screen has a cake with a cut and a name for each guest" {
   expect tab.texts(css(".tier.strawberry .slice")) == ["Ada", "Bo", "Cleo", "Dev", "Eli"]
   expect tab.count(css(".tier.strawberry .step")) == 16
   expect tab.count(css(".tier.strawberry .berry")) == 5
-  expect tab.count(css(".candle")) == 3
+  expect tab.count(css(".cake .candle")) == 3
 }

@@ -57,3 +57,25 @@
 .stripes { stroke: #e0457b; stroke-width: 2.2; }
 .flame { fill: #ffb21e; stroke: #f2711c; stroke-width: 1; }
 .glow { fill: rgb(255 226 130 / 0.45); }
+
+.legend {
+  display: flex;
+  flex-wrap: wrap;
+  justify-content: center;
+  gap: 0.15rem 0.8rem;
+  margin: 0;
+  padding: 0.4rem 0.65rem 0.4rem 0.45rem;
+  border-radius: 0.7rem;
+  background: color-mix(in oklab, var(--paper) 85%, transparent);
+  font-size: 0.8125rem;
+  list-style: none;
+}
+
+.legend li { display: flex; align-items: center; gap: 0.3rem; margin: 0; }
+.legend svg { width: 1.15rem; height: 1.15rem; }
+.dashes { stroke: currentColor; stroke-width: 2; stroke-dasharray: 3 3; }
+
+/* If the cake leaves a corner of the table free, the legend goes there. */
+@media (min-width: 75rem) and (min-height: 34rem) and (min-aspect-ratio: 3 / 2) {
+  .legend { position: absolute; top: 0.9rem; left: 1.25rem; display: grid; }
+}

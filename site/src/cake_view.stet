@@ -140,19 +140,27 @@ view Piping(layer: Layer, ring: Ring, step: Step, is_struck: Bool) {
       <circle class="flash" class.struck={is_struck} r="17"/>
     }
     if layer.serving.is_new(step) {
-      <path
-        class="star"
-        d="M0 -11 L3.4 -4.7 L10.5 -3.4 L5.5 1.8 L6.5 8.9 L0 5.8 L-6.5 8.9 L-5.5 1.8 L-10.5 -3.4 L-3.4 -4.7 Z"
-      />
+      <Star/>
     } else if layer.serving.division.cuts.has(step) {
-      <circle class="cream" r="8"/>
-      <circle class="berry" r="6.5"/>
-      <circle class="shine" cx="-2" cy="-2.2" r="1.6"/>
+      <Berry/>
     } else {
       <circle class="cream" r="4.6"/>
       <path class="swirl" d="M-2.2 0.6 A2.3 2.3 0 1 1 0.8 2"/>
     }
   </g>
+}
+
+view Berry() {
+  <circle class="cream" r="8"/>
+  <circle class="berry" r="6.5"/>
+  <circle class="shine" cx="-2" cy="-2.2" r="1.6"/>
+}
+
+view Star() {
+  <path
+    class="star"
+    d="M0 -11 L3.4 -4.7 L10.5 -3.4 L5.5 1.8 L6.5 8.9 L0 5.8 L-6.5 8.9 L-5.5 1.8 L-10.5 -3.4 L-3.4 -4.7 Z"
+  />
 }
 
 // The candle marks the pinned step.
@@ -165,4 +173,18 @@ view Candle(radius: F64, angle: F64) {
     <path class="stripes" d="M-3.5 -3 l7 -4 M-3.5 -10 l7 -4 M-3.5 -17 l7 -4"/>
     <path class="flame" d="M0 -39 C5 -32 6 -25 0 -24 C-6 -25 -5 -32 0 -39 Z"/>
   </g>
+}
+
+pub view Legend() {
+  <ul class="legend" aria-label="What the marks mean">
+    <li><svg viewBox="-12 -12 24 24" aria-hidden="true"><Berry/></svg>"Cut"</li>
+    <li><svg viewBox="-12 -12 24 24" aria-hidden="true"><Star/></svg>"New cut"</li>
+    <li>
+      <svg viewBox="-12 -12 24 24" aria-hidden="true"><path class="dashes" d="M-10 0 H11"/></svg>
+      "Iced over"
+    </li>
+    <li>
+      <svg viewBox="-20 -40 40 42" aria-hidden="true"><Candle radius={0.0} angle={0.0}/></svg>"Pin"
+    </li>
+  </ul>
 }

@@ -9,6 +9,7 @@ import ./kitchen
 import ./party { names_on }
 import ./playhead
 import ./tier { Flavor }
+import ./turns_view { TurnsView }
 
 pub view TierPanel() {
   <section class="panel {kitchen.tier.flavor.name}" aria-label="Tiers">
@@ -36,6 +37,7 @@ pub view TierPanel() {
     <tabs.Panel id="tiers" class="tier-body">
       <Numbers key={kitchen.tier.flavor}/>
       <Choices/>
+      <TurnsView/>
       <GuestList key={kitchen.tier.flavor}/>
     </tabs.Panel>
   </section>

@@ -62,7 +62,7 @@ test "a step on the cake pins its own tier, and a second click takes the pin out
   expect angles(tab, ".tier.chocolate .cut") == [45.0, 180.0, 315.0]
   expect tab.value("Pin") == "1" and tab.value("Sound") == "kick"
   tab.click(second_step)
-  expect tab.value("Pin") == "-1" and tab.count(css(".candle")) == 2
+  expect tab.value("Pin") == "-1" and tab.count(css(".cake .candle")) == 2
   tab.type("Pin", "Step 3")
   expect angles(tab, ".tier.chocolate .cut") == [0.0, 90.0, 225.0]
 }

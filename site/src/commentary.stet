@@ -1,0 +1,65 @@
+// Says in words how a tier has been cut, and why.
+import ./division { Division }
+import ./rotation { Rotation, rotations }
+import ./round { Layer }
+
+pub fn slice_sizes(division: Division) -> Text {
+  small = division.slices.min() else return "With no guests, this tier stays whole."
+  smalls = division.slices.count(size => size == small)
+  bigs = division.slices.size - smalls
+  if bigs == 0 {
+    return "{smalls.with_noun("slice", "slices")} of {small.with_noun("step", "steps")}."
+  }
+
+  "{bigs.with_noun("slice", "slices")} of {small + 1} steps, and {smalls} of {small}."
+}
+
+pub fn reason(layer: Layer) -> Text {
+  (kept, before) = (layer.serving.kept(), layer.serving.previous.size)
+  if layer.serving.guests.is_empty() { return "" }
+  if before == 0 {
+    start = if layer.tier.pin is none { "top" } else { "pin" }
+    return "There are no old cuts to keep, so it starts from the {start}."
+  }
+
+  if kept == before { return "This turn keeps every old cut." }
+  most = distinct_turns(layer).map(turn => turn.kept).max() else kept
+  limit = if most > kept { "Without the pin it could keep {most}." } else { "No turn keeps more." }
+  "This turn keeps {kept} of {before.with_noun("old cut", "old cuts")}. {limit}"
+}
+
+// The rotations that were weighed. A pattern that repeats has fewer of them than it has steps.
+pub fn distinct_turns(layer: Layer) -> List<Rotation> {
+  if layer.serving.guests.is_empty() { return [] }
+
+  all = rotations(
+    layer.tier.steps, layer.serving.guests.size, layer.tier.pin, layer.serving.previous,
+  )
+  first = all[0].division.pattern()
+  repeat = all[1..].find_where(turn => turn.division.pattern() == first) else return all
+  all[..=repeat]
+}
+
+// From Godfried Toussaint's "The Euclidean Algorithm Generates Traditional Musical Rhythms". Each
+// is some rotation of the even division.
+pub table tradition(guests: Int, steps: Int) -> Str? {
+  2  | 5  => "Persian khafif-e-ramal"
+  3  | 4  => "Colombian cumbia"
+  3  | 7  => "Bulgarian ruchenitza"
+  3  | 8  => "Cuban tresillo"
+  4  | 9  => "Turkish aksak"
+  4  | 12 => "Spanish fandango"
+  5  | 6  => "Arab york-samai"
+  5  | 7  => "Arab nawakhat"
+  5  | 8  => "Cuban cinquillo"
+  5  | 9  => "Arab agsag-samai"
+  5  | 12 => "Venda clapping song"
+  5  | 16 => "Brazilian bossa nova"
+  7  | 8  => "Tuareg bendir rhythm"
+  7  | 12 => "West African bell"
+  7  | 16 => "Brazilian samba"
+  9  | 16 => "samba's cowbell"
+  11 | 24 => "Aka rhythm"
+  13 | 24 => "Aka rhythm"
+  _  | _  => none
+}

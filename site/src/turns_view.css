@@ -1,0 +1,22 @@
+.why { display: grid; grid-template-columns: minmax(0, 1fr); gap: 0.35rem; container-type: inline-size; }
+.reason { min-height: 2lh; margin: 0; font-size: 0.875rem; line-height: 1.35; }
+
+.turns { display: grid; grid-template-columns: repeat(16, minmax(0, 1fr)); gap: 2px; }
+.turn, .turn-gap { width: 100%; height: auto; aspect-ratio: 1; overflow: visible; }
+
+@container (max-width: 25rem) {
+  .turns { grid-template-columns: repeat(8, minmax(0, 1fr)); }
+  .reason { min-height: 3lh; }
+  h2 { min-height: 2.7rem; align-content: start; }
+}
+
+circle { fill: color-mix(in oklab, var(--icing) 30%, var(--paper)); }
+line { stroke: var(--foreground); stroke-width: 1; opacity: 0.55; }
+line.kept { stroke-width: 2.6; opacity: 1; }
+text { fill: var(--foreground); font: 700 14px var(--font-sans); text-anchor: middle; dominant-baseline: central; }
+
+.chosen circle { fill: var(--icing); stroke: var(--accent-ink); stroke-width: 4; paint-order: stroke; }
+.chosen line { stroke: var(--lettering); }
+.chosen text { fill: var(--lettering); }
+.ruled-out { opacity: 0.38; }
+.ruled-out circle { fill: none; stroke: var(--foreground); stroke-width: 0.7; stroke-dasharray: 2 2; }

@@ -1,0 +1,68 @@
+// Shows every way that the chosen tier could have been turned, and why one of them was.
+import ./commentary { distinct_turns, reason, slice_sizes, tradition }
+import ./division { Step }
+import ./geometry { angle_of, point }
+import ./kitchen
+import ./playhead
+import ./rotation { Rotation }
+
+pub view TurnsView() {
+  live layer = playhead.cake.layers[kitchen.level]
+  live division = @layer.serving.division
+  live turns = distinct_turns(@layer)
+
+  <section class="why">
+    <h2>
+      "Why these cuts? "
+      if tradition(@division.cuts.size, @division.steps) is some(name) {
+        <small class="tradition">"Same slices as the {name}"</small>
+      }
+    </h2>
+    <p class="reason">"{slice_sizes(@division)} {reason(@layer)}"</p>
+
+    // There's a place for every step, so that what's below doesn't jump about from bar to bar.
+    <div class="turns">
+      for place in 0..@division.steps {
+        if @turns.get(place) is some(turn) {
+          <Turn
+            turn={turn}
+            previous={@layer.serving.previous}
+            is_chosen={turn.division.pattern() == @division.pattern()}
+          />
+        } else {
+          <span class="turn-gap"></span>
+        }
+      }
+    </div>
+  </section>
+}
+
+view Turn(turn: Rotation, previous: List<Step>, is_chosen: Bool) {
+  verdict = if is_chosen {
+    ", and is chosen"
+  } else if turn.honors_pin {
+    ""
+  } else {
+    ", but misses the pin"
+  }
+
+  summary = "This turn keeps {turn.kept.with_noun("old cut", "old cuts")}{verdict}"
+
+  <svg
+    class="turn"
+    class.chosen={is_chosen}
+    class.ruled-out={not turn.honors_pin}
+    viewBox="-20 -20 40 40"
+    role="img"
+    aria-label={summary}
+    data-tip={summary}
+  >
+    <circle r="18.5"/>
+    for cut in turn.division.cuts {
+      angle = angle_of(cut, turn.division.steps)
+      (from, to) = (point(11.0, angle), point(18.5, angle))
+      <line class.kept={previous.has(cut)} x1={from.x} y1={from.y} x2={to.x} y2={to.y}/>
+    }
+    <text>"{turn.kept}"</text>
+  </svg>
+}
