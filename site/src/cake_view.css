@@ -75,7 +75,7 @@
 .legend svg { width: 1.15rem; height: 1.15rem; }
 .dashes { stroke: currentColor; stroke-width: 2; stroke-dasharray: 3 3; }
 
-/* If the cake leaves a corner of the table free, the legend goes there. */
-@media (min-width: 75rem) and (min-height: 34rem) and (min-aspect-ratio: 3 / 2) {
+/* In a wide window the legend goes in a corner of the table. */
+@media (min-width: 75rem) and (min-height: 34rem) {
   .legend { position: absolute; top: 0.9rem; left: 1.25rem; display: grid; }
 }

@@ -1,4 +1,5 @@
 .why { display: grid; grid-template-columns: minmax(0, 1fr); gap: 0.35rem; container-type: inline-size; }
+.muted { font-size: 0.75rem; }
 .reason { min-height: 2lh; margin: 0; font-size: 0.875rem; line-height: 1.35; }
 
 .turns { display: grid; grid-template-columns: repeat(16, minmax(0, 1fr)); gap: 2px; }

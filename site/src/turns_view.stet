@@ -34,6 +34,9 @@ pub view TurnsView() {
         }
       }
     </div>
+    <small class="muted">
+      "Each wheel is one turn, and counts the old cuts it keeps. Faint ones miss the pin."
+    </small>
   </section>
 }
 
