@@ -7,6 +7,7 @@ import ./knife_view { KnifeView }
 import ./playhead
 import ./speaker { Speaker, WebAudio }
 import ./tier_panel { TierPanel }
+import ./toolbar { Toolbar }
 import ./transport { Transport }
 
 with Speaker = WebAudio {}
@@ -20,6 +21,7 @@ view Page() {
         <h1>"Cake Cutting Rhythm Wheels"</h1>
         <p>"Every guest gets a fair slice, and every cut is a drum hit."</p>
       </hgroup>
+      <Toolbar/>
     </header>
     <main>
       <section class="stage" aria-label="The cake">

@@ -69,7 +69,8 @@ view NameField(row: Row) {
     maxlength="16"
     value={row.name}
     on.input={kitchen.adjust_tier(
-      tier => tier.rename(row.place, value.first_bytes(max_name_bytes))
+      :name(row.place),
+      tier => tier.rename(row.place, value.first_bytes(max_name_bytes)),
     )}
     on.blur={kitchen.end_gesture()}
   />

@@ -1,49 +1,83 @@
 // The party that's being edited, and the tier that the controls are for.
+import extra/undo
 import ./party { Party }
 import ./recipes
 import ./tier { Flavor, Tier }
 
+// A drag of a slider, or a burst of typing.
+pub type Gesture = steps | guests | tempo | name(place: Int)
+
 pub var party = recipes.birthday()
 
 var chosen: Flavor? = none
+var history = undo.History<Party>.new(max_steps: 200)
 
-// The party as it was when a slider was picked up.
-var before_gesture: Party? = none
+// The gesture that's going on, and the party as it was before it.
+var ongoing: (Gesture, Party)? = none
 
 // If the chosen tier has gone, the bottom one stands in.
 pub live level = @party.tiers.find_where(tier => tier.flavor == @chosen) else 0
 pub live tier = @party.tiers[@level]
 
-pub fn choose(flavor: Flavor) { @chosen = flavor }
+pub live can_undo = @history.can_undo()
+pub live can_redo = @history.can_redo()
 
+pub fn choose(flavor: Flavor) {
+  end_gesture()
+  @chosen = flavor
+}
+
+// Makes a change as one step to undo.
 pub fn change(make_change: fn(edit Party)) {
   end_gesture()
-  adjust(party => make_change(edit party))
-  end_gesture()
+  var changed = @party
+  make_change(edit changed)
+  if changed == @party { return }
+  @history.record(@party)
+  show(changed)
 }
 
 pub fn change_tier(make_change: fn(edit Tier)) {
-  chosen_level = @level
-  change(party => party.change_tier(chosen_level, tier => make_change(edit tier)))
+  change(party => party.change_tier(@level, tier => make_change(edit tier)))
 }
 
 // Makes a change in place of the others since the gesture began. So a slider that's dragged too far
-// and back again leaves the guest list and the pin just as they were.
-pub fn adjust(make_change: fn(edit Party)) {
-  var changed = @before_gesture else @party
-  @before_gesture = changed
+// and back again leaves the guest list and the pin just as they were, and it's all one step to
+// undo.
+pub fn adjust(gesture: Gesture, make_change: fn(edit Party)) {
+  if @ongoing?.0 != gesture { end_gesture() }
+  var changed = @ongoing?.1 else @party
   make_change(edit changed)
-  @party = changed
+  if changed == @party { return }
+  if @ongoing is none {
+    @history.record(@party)
+    @ongoing = (gesture, @party)
+  }
+
+  show(changed)
 }
 
-pub fn adjust_tier(make_change: fn(edit Tier)) {
-  chosen_level = @level
-  adjust(party => party.change_tier(chosen_level, tier => make_change(edit tier)))
+pub fn adjust_tier(gesture: Gesture, make_change: fn(edit Tier)) {
+  adjust(gesture, party => party.change_tier(@level, tier => make_change(edit tier)))
 }
 
-pub fn end_gesture() { @before_gesture = none }
+pub fn end_gesture() { @ongoing = none }
 
 pub fn add_tier() {
   choose(@party.spare_flavor() else return)
   change(party => party.add_tier())
 }
+
+pub fn undo_change() {
+  end_gesture()
+  var earlier = @party
+  if @history.undo(edit earlier) { show(earlier) }
+}
+
+pub fn redo_change() {
+  end_gesture()
+  var later = @party
+  if @history.redo(edit later) { show(later) }
+}
+
+fn show(take party: Party) { @party = party }

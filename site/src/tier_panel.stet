@@ -61,13 +61,13 @@ view Numbers() {
   fn set_steps(wanted: Int) {
     steps = Steps.of(wanted) else return
     bars = kitchen.party.bars
-    kitchen.adjust_tier(tier => tier.set_steps(steps, bars))
+    kitchen.adjust_tier(:steps, tier => tier.set_steps(steps, bars))
     @refused = if steps < @fewest { steps } else { none }
   }
 
   fn set_headcount(wanted: Int) {
     (bar, bars) = (playhead.bar, kitchen.party.bars)
-    kitchen.adjust(party => {
+    kitchen.adjust(:guests, party => {
       taken = names_on(party.tiers)
       party.change_tier(kitchen.level, tier => tier.set_headcount(wanted, bar, bars, taken))
     })

@@ -8,7 +8,7 @@ import ./playhead
 pub view Transport() {
   fn set_tempo(wanted: Int) {
     tempo = Tempo.of(wanted) else return
-    kitchen.adjust(party => party.tempo = tempo)
+    kitchen.adjust(:tempo, party => party.tempo = tempo)
   }
 
   <div class="transport">
