@@ -1,5 +1,4 @@
 // Someone who wants a slice, and the bars that they're at the party for.
-import json { Json }
 
 pub const max_bars = 16
 pub const max_name_bytes = 64
@@ -10,7 +9,24 @@ pub type Bars = Int where 1 <= it <= max_bars
 pub type Name = Text where it.size <= max_name_bytes
 
 pub data Guest { name: Name, is_here: [Bool; max_bars] = [false; max_bars] }
-pub Guest is Json
+
+// To keep a link short, a guest is written as a name and one bit for each bar.
+pub Guest is StandIn {
+  fn stand_in(self) -> (Name, u16) {
+    var bits: u16 = 0
+    for bar, is_here in @is_here {
+      if is_here { bits = bits | (u16(1) << bar) }
+    }
+
+    (@name, bits)
+  }
+
+  fn from_stand_in(take written: (Name, u16)) -> Guest? {
+    var guest = Guest { name: written.0 }
+    for bar in 0..max_bars { guest.is_here[bar] = ((written.1 >> bar) & 1) == 1 }
+    guest
+  }
+}
 
 // A guest who's here from bar `first` to bar `last`, including both.
 pub fn Guest.new(name: Name, first: Bar, last: Bar = max_bars - 1) -> Guest {

@@ -1,4 +1,6 @@
 // The party that's being edited, and the tier that the controls are for.
+import router
+import storage
 import extra/undo
 import ./party { Party }
 import ./recipes
@@ -7,7 +9,9 @@ import ./tier { Flavor, Tier }
 // A drag of a slider, or a burst of typing.
 pub type Gesture = steps | guests | tempo | name(place: Int)
 
-pub var party = recipes.birthday()
+live saved = storage.slot("party", recipes.birthday(), on.outside_change: follow_other_tab())
+
+pub var party = @saved.value
 
 var chosen: Flavor? = none
 var history = undo.History<Party>.new(max_steps: 200)
@@ -80,4 +84,24 @@ pub fn redo_change() {
   if @history.redo(edit later) { show(later) }
 }
 
-fn show(take party: Party) { @party = party }
+fn show(take party: Party) {
+  @saved.set(party)
+  @party = party
+
+  // The cake is no longer the one in the link, which a reload would otherwise bring back.
+  if router.fragment() != "" { router.replace("?") }
+}
+
+// A friend's cake doesn't replace the one that's saved here until it's changed.
+pub fn borrow(take shared: Party) {
+  end_gesture()
+  @history.record(@party)
+  @party = shared
+}
+
+// Undoing after this would erase the other tab's work.
+fn follow_other_tab() {
+  end_gesture()
+  @history.clear()
+  if router.fragment() == "" { @party = @saved.value }
+}

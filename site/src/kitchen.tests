@@ -1,4 +1,4 @@
-import test_tabs { BrowserTab, css, open_tab }
+import test_tabs { BrowserTab, css, open_blank_tab, open_tab }
 
 with test_tabs
 
@@ -33,4 +33,66 @@ test "a change that's refused isn't a step to undo" {
   tab.click("One step fewer")
   tab.click("Undo")
   expect tab.value("Steps") == "16" and tab.is_disabled("Undo")
+}
+
+test "the cake is still there after a reload, as it was after the last undo" {
+  tab = open_tab("/")
+  tab.click("One guest more")
+  tab.click("One step more")
+  tab.click("Undo")
+  tab.reload()
+  expect shares(tab) == ["6/16", "4/16", "3/8", "2/8"]
+}
+
+test "a saved cake that can't be read gives way to the first one" {
+  tab = open_blank_tab()
+  tab.store(:local, "party", `{"tiers":[],"bars":4,"tempo":100}`)
+  tab.visit("/")
+  expect shares(tab) == ["5/16", "4/16", "3/8", "2/8"]
+}
+
+test "the page still works when nothing more can be saved" {
+  tab = open_tab("/")
+  tab.set_storage_full(true)
+  tab.click("One guest more")
+  expect shares(tab)[0] == "6/16"
+}
+
+test "two tabs take turns at one cake, and neither undoes the other's work" {
+  (first, second) = (open_tab("/"), open_tab("/"))
+  first.click("One guest more")
+  second.click("One step more")
+  expect shares(first)[0] == "6/17" and shares(second)[0] == "6/17"
+  expect first.is_disabled("Undo")
+}
+
+fn link_to_six_guests() -> Text {
+  friend = open_tab("/", browser: "friend")
+  friend.click("One guest more")
+  friend.type("Name of guest 1", "Zoë 🎂")
+  friend.click("Copy link")
+  (_, fragment) = (friend.copied() else "").cut('#')
+  "/#{fragment else ""}"
+}
+
+test "a friend's link opens their cake, and leaves mine saved" {
+  address = link_to_six_guests()
+  tab = open_tab("/")
+  tab.click("One step more")
+  tab.visit(address)
+  expect shares(tab)[0] == "6/16" and tab.value("Name of guest 1") == "Zoë 🎂"
+  expect shares(open_tab("/"))[0] == "5/17"
+}
+
+test "changes to a friend's cake last through a reload" {
+  tab = open_tab(link_to_six_guests())
+  tab.click("One guest more")
+  expect tab.address() == "/"
+  tab.reload()
+  expect shares(tab)[0] == "7/16"
+}
+
+test "a link that was cut short says so" {
+  tab = open_tab(link_to_six_guests().first_bytes(200))
+  expect tab.has_text(css(".toast"), "That link is damaged") and shares(tab)[0] == "5/16"
 }

@@ -1,6 +1,7 @@
 // The buttons that act on the whole cake.
 import icons { Icon }
 import ./kitchen
+import ./sharing
 
 pub view Toolbar() {
   <div class="toolbar">
@@ -21,6 +22,10 @@ pub view Toolbar() {
       on.click={kitchen.redo_change()}
     >
       <Icon name={icons.redo_2}/>
+    </button>
+    <button class="ghost" on.click={sharing.copy_link()}>
+      <Icon name={icons.link}/>
+      <span class="words">"Copy link"</span>
     </button>
   </div>
 }

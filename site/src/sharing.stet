@@ -1,0 +1,30 @@
+// Passing a cake on to a friend.
+import browser
+import router
+import widgets/toasts
+import ./kitchen
+import ./link
+import ./player
+
+pub action copy_link() {
+  skip if running
+
+  (page, _) = window.location.href.cut('#')
+  if await Clipboard.write("{page}#{link.write(kitchen.party)}") {
+    toasts.show("A link to this cake has been copied.", kind: :success)
+  } else {
+    toasts.show("This browser wouldn't copy the link.", kind: :error)
+  }
+}
+
+task open_link {
+  restart on router.fragment()
+
+  if router.fragment() == "" { return }
+  if link.read(router.fragment()) is some(shared) {
+    kitchen.borrow(shared)
+    player.rewind()
+  } else {
+    toasts.show("That link is damaged, so this isn't the cake that was in it.", kind: :error)
+  }
+}
