@@ -3,13 +3,13 @@ import router
 import storage
 import extra/undo
 import ./party { Party }
-import ./recipes
+import ./recipes { Recipe }
 import ./tier { Flavor, Tier }
 
 // A drag of a slider, or a burst of typing.
 pub type Gesture = steps | guests | tempo | name(place: Int)
 
-live saved = storage.slot("party", recipes.birthday(), on.outside_change: follow_other_tab())
+live saved = storage.slot("party", Recipe.birthday.party(), on.outside_change: follow_other_tab())
 
 pub var party = @saved.value
 

@@ -1,10 +1,37 @@
 // The buttons that act on the whole cake.
 import icons { Icon }
+import widgets/menus
 import ./kitchen
+import ./party { Party }
+import ./player
+import ./recipes { Recipe, surprise }
 import ./sharing
+
+fn start_over_with(fresh: Party) {
+  kitchen.change(party => party = fresh)
+  kitchen.choose(fresh.tiers[0].flavor)
+  player.rewind()
+}
+
+pub fn bake_surprise() { start_over_with(surprise(Random.below(1_000_000_000))) }
 
 pub view Toolbar() {
   <div class="toolbar">
+    <menus.Menu class="ghost" popup_label="Recipes">
+      view label() {
+        <Icon name={icons.cake}/>
+        "Recipes"
+      }
+      for recipe in Recipe.all {
+        <menus.MenuItem aria-label={recipe.label} on.click={start_over_with(recipe.party())}>
+          <span class="recipe">{recipe.label} <small>{recipe.blurb}</small></span>
+        </menus.MenuItem>
+      }
+    </menus.Menu>
+    <button class="ghost" on.click={bake_surprise()}>
+      <Icon name={icons.dices}/>
+      <span class="words">"Surprise me"</span>
+    </button>
     <button
       class="icon ghost"
       aria-label="Undo"

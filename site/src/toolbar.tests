@@ -1,0 +1,26 @@
+import test_tabs { css, open_tab }
+
+with test_tabs
+
+test "a recipe starts from its first bar, and Undo brings the old cake back" {
+  tab = open_tab("/")
+  tab.click("One guest more")
+  tab.click("Bar 6")
+  tab.click("Recipes")
+  tab.click("Clockwork")
+  expect tab.texts(css(".share")) == ["1/7", "2/5", "4/4", "1/3"]
+  expect tab.texts(css("[aria-selected=true] .sound")) == ["Glass"] and tab.is_visible("76 bpm")
+  tab.click("Undo")
+  expect tab.texts(css(".share")) == ["6/16", "4/16", "3/8", "2/8"]
+}
+
+test "each surprise is a different cake" {
+  tab = open_tab("/")
+  var seen = Set<Text>()
+  for _ in 0..3 {
+    tab.click("Surprise me")
+    seen.add(tab.stored(:local, "party") else "")
+  }
+
+  expect seen.size == 3
+}
