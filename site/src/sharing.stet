@@ -5,6 +5,7 @@ import widgets/toasts
 import ./kitchen
 import ./link
 import ./player
+import ./recording { record }
 
 pub action copy_link() {
   skip if running
@@ -15,6 +16,10 @@ pub action copy_link() {
   } else {
     toasts.show("This browser wouldn't copy the link.", kind: :error)
   }
+}
+
+pub fn download() {
+  Files.download(Files.from_bytes("cake-rhythm.wav", "audio/wav", record(kitchen.party)))
 }
 
 task open_link {

@@ -54,5 +54,9 @@ pub view Toolbar() {
       <Icon name={icons.link}/>
       <span class="words">"Copy link"</span>
     </button>
+    <button class="ghost" on.click={sharing.download()}>
+      <Icon name={icons.download}/>
+      <span class="words">"Save sound"</span>
+    </button>
   </div>
 }

@@ -24,3 +24,14 @@ test "each surprise is a different cake" {
 
   expect seen.size == 3
 }
+
+test "the sound is saved at the cake's own length and tempo" {
+  tab = open_tab("/")
+  for _ in 0..7 { tab.click("Remove the last bar") }
+  tab.type("Tempo", "120")
+  tab.click("Save sound")
+
+  // One bar of two seconds, and 1.2 more to ring out.
+  expect tab.downloads().map(file => (file.name, file.body.size))
+    == [("cake-rhythm.wav", 44 + 2 * 141_120)]
+}

@@ -1,0 +1,55 @@
+// The first round of a party, as a WAV file.
+import ./drum { Sound }
+import ./party { Party }
+import ./round { Cake, plan_round }
+import ./score { hits, ticks_per_bar }
+import ./synth { render, sample_rate, samples_in }
+
+// The last hits get this long to ring.
+const tail_seconds = 1.2
+
+// The loudest sample is this far up the 16-bit range, so the file never clips.
+const peak_level = 30_000.0
+
+pub fn record(party: Party) -> List<u8> { wav(normalized(mix(party))) }
+
+fn mix(party: Party) -> List<F64> {
+  var track = List.filled(samples_in(F64(party.bars) * party.bar_seconds() + tail_seconds), 0.0)
+  var rendered = Map<Sound, List<F32>>()
+  for bar, cake in plan_round(party, Cake {}) {
+    for hit in hits(cake) {
+      if not rendered.has(hit.sound) { rendered[hit.sound] = render(hit.sound) }
+      start = samples_in((F64(bar) + F64(hit.at) / F64(ticks_per_bar)) * party.bar_seconds())
+      for i, sample in rendered[hit.sound] { track[start + i] += F64(sample) * hit.gain }
+    }
+  }
+
+  track
+}
+
+fn normalized(track: [F64]) -> List<Int> {
+  // Starting above zero keeps a silent track from being divided by it.
+  var peak = 0.001
+  for sample in track { peak = max(peak, sample.abs()) }
+  track.map(
+    sample => (sample / peak * peak_level).round().to_int() else panic("a sample isn't a number")
+  )
+}
+
+fn wav(samples: [Int]) -> List<u8> {
+  var file = List<u8>()
+  file.extend("RIFF")
+  file.put_le32(u32(36 + samples.size * 2))
+  file.extend("WAVEfmt ")
+  file.put_le32(16)  // The size of the format, which follows.
+  file.put_le16(1)   // Plain samples.
+  file.put_le16(1)   // One channel.
+  file.put_le32(sample_rate)
+  file.put_le32(sample_rate * 2)  // Bytes a second.
+  file.put_le16(2)                // Bytes a sample.
+  file.put_le16(16)               // Bits a sample.
+  file.extend("data")
+  file.put_le32(u32(samples.size * 2))
+  for sample in samples { file.put_le16(u16.wrap(sample)) }
+  file
+}
