@@ -31,6 +31,7 @@ body { background: var(--paper); }
 
 .masthead h1 { margin: 0; font-size: 1.6rem; font-style: italic; line-height: 1.15; color: var(--primary-text); }
 .masthead p { margin: 0; font-size: 0.875rem; }
+.tools { display: flex; align-items: center; gap: 0.15rem; }
 
 .stage {
   position: relative;

@@ -3,6 +3,7 @@ import widgets/toasts
 import widgets/tooltips
 import ./bar_strip { BarStrip }
 import ./cake_view { CakeView, Legend }
+import ./commands
 import ./knife_view { KnifeView }
 import ./playhead
 import ./speaker { Speaker, WebAudio }
@@ -15,13 +16,13 @@ with Speaker = WebAudio {}
 const config = site.Config { base: "./" }
 
 view Page() {
-  <div class="app">
+  <div class="app" on.keydown={commands.press(event)}>
     <header class="masthead">
       <hgroup>
         <h1>"Cake Cutting Rhythm Wheels"</h1>
         <p>"Every guest gets a fair slice, and every cut is a drum hit."</p>
       </hgroup>
-      <Toolbar/>
+      <div class="tools"><Toolbar/><commands.Help/></div>
     </header>
     <main>
       <section class="stage" aria-label="The cake">

@@ -67,6 +67,8 @@ pub fn adjust_tier(gesture: Gesture, make_change: fn(edit Tier)) {
 
 pub fn end_gesture() { @ongoing = none }
 
+pub fn toggle_mute() { change_tier(tier => tier.is_muted = not tier.is_muted) }
+
 pub fn add_tier() {
   choose(@party.spare_flavor() else return)
   change(party => party.add_tier())

@@ -133,7 +133,7 @@ view Choices() {
       aria-label="Mute"
       data-tip="Mute"
       aria-pressed={@tier.is_muted}
-      on.click={kitchen.change_tier(tier => tier.is_muted = not tier.is_muted)}
+      on.click={kitchen.toggle_mute()}
     >
       <Icon name={if @tier.is_muted { icons.volume_x } else { icons.volume_2 }}/>
     </button>

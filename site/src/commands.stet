@@ -1,0 +1,87 @@
+// The keyboard's shortcuts, and the help that lists them.
+import browser
+import icons { Icon }
+import widgets/dialog
+import widgets/shortcuts { Command }
+import ./kitchen
+import ./player
+import ./playhead
+import ./toolbar
+
+type Action = play | previous_bar | next_bar | hold | mute | surprise | undo | redo | help
+
+const commands: List<Command<Action>> = [
+  Command { id: :play, label: "Play or pause", keys: "space" },
+  Command { id: :previous_bar, label: "Previous bar", keys: "[" },
+  Command { id: :next_bar, label: "Next bar", keys: "]" },
+  Command { id: :hold, label: "Hold this bar", keys: "h" },
+  Command { id: :mute, label: "Mute this tier", keys: "m" },
+  Command { id: :surprise, label: "Surprise me", keys: "s" },
+  Command { id: :undo, label: "Undo", keys: "mod+z" },
+  Command { id: :redo, label: "Redo", keys: "mod+shift+z" },
+  Command { id: :help, label: "Help", keys: "?" },
+]
+
+var listener = shortcuts.Listener()
+var shows_help = false
+
+// Space presses a button or ticks a box, and in a menu, letters find an item.
+fn is_for_control(key: KeyEvent) -> Bool {
+  focused = document.active_element else return false
+  focused.matches("[role=menu], [role=menu] *")
+    or (key.key == " " and focused.matches("button, [type=checkbox]"))
+}
+
+pub fn press(key: KeyEvent) {
+  if is_for_control(key) { return }
+  action_id = @listener.press(key, commands) else return
+  match action_id {
+    :play => if not key.repeat { player.toggle() }
+    :previous_bar => player.go_to(max(playhead.bar - 1, 0))
+    :next_bar => player.go_to(min(playhead.bar + 1, kitchen.party.bars - 1))
+    :hold => playhead.toggle_hold()
+    :mute => kitchen.toggle_mute()
+    :surprise => toolbar.bake_surprise()
+    :undo => kitchen.undo_change()
+    :redo => kitchen.redo_change()
+    :help => @shows_help = true
+  }
+}
+
+pub view Help() {
+  <button
+    class="icon ghost"
+    aria-label="How it works"
+    data-tip="How it works"
+    on.click={@shows_help = true}
+  >
+    <Icon name={icons.circle_question_mark}/>
+  </button>
+  if @shows_help {
+    <dialog.Dialog class="help" aria-label="How it works" on.close={@shows_help = false}>
+      <header>
+        <h2>"How it works"</h2>
+        <button class="icon ghost" aria-label="Close" on.click={@shows_help = false}>
+          <Icon name={icons.x}/>
+        </button>
+      </header>
+      <p>
+        <b>"Each tier is a drum. "</b>
+        "Swirls of cream mark its steps. It gets one cut for each guest, as evenly as whole steps allow, and the knife plays the cuts once a bar."
+      </p>
+      <p>
+        <b>"Guests come and go. "</b>
+        "Each bar's division is turned to keep as many of the last bar's cuts as it can, so the groove thickens without lurching. That goes on when the music loops, so a later round may lie differently."
+      </p>
+      <p>
+        <b>"The candle is a pin. "</b>
+        "Its step is cut in every bar that has a guest. Click a step on the cake to move the candle there, or click its own step to take it out."
+      </p>
+      <p>
+        <b>"Names are notes. "</b>
+        "On the marimba, the glass and the bass, each guest's name picks the note that they play. Invite your friends, and hear their tune."
+      </p>
+      <shortcuts.Sheet commands={commands}/>
+    </dialog.Dialog>
+  }
+}
