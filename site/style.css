@@ -8,6 +8,10 @@
   --paper: light-dark(#fffaf3, #1f1715);
   --cloth: light-dark(#f3f8f4, #172123);
   --check: light-dark(rgb(84 168 170 / 0.14), rgb(84 168 170 / 0.06));
+  --gingham:
+    repeating-linear-gradient(0deg, var(--check) 0 28px, transparent 28px 56px),
+    repeating-linear-gradient(90deg, var(--check) 0 28px, transparent 28px 56px),
+    var(--cloth);
 }
 
 body { background: var(--paper); }
@@ -30,7 +34,7 @@ body { background: var(--paper); }
 }
 
 .masthead h1 { margin: 0; font-size: 1.6rem; font-style: italic; line-height: 1.15; color: var(--primary-text); }
-.masthead p { margin: 0; font-size: 0.875rem; }
+.masthead hgroup p { margin: 0; font-size: 0.875rem; }
 .tools { display: flex; align-items: center; gap: 0.15rem; }
 
 .stage {
@@ -41,14 +45,11 @@ body { background: var(--paper); }
   min-width: 0;
   padding: 0.5rem 1.25rem 1rem;
   overflow: clip;
-  background:
-    repeating-linear-gradient(0deg, var(--check) 0 28px, transparent 28px 56px),
-    repeating-linear-gradient(90deg, var(--check) 0 28px, transparent 28px 56px),
-    var(--cloth);
+  background: var(--gingham);
 }
 
 .stand { position: relative; display: grid; place-items: center; }
-.stand > svg { grid-area: 1 / 1; }
+.stand > svg { grid-area: 1 / 1; max-width: 90dvh; }
 
 .deck {
   display: grid;
@@ -68,4 +69,18 @@ body { background: var(--paper); }
   .app > main { display: grid; grid-template-columns: minmax(0, 1fr) clamp(28rem, 41vw, 40rem); }
   .stand { flex: 1; min-height: 0; container-type: size; }
   .stand > svg { width: 100cqmin; }
+}
+
+/* On a tall, narrow screen the cake stays at the top while the controls scroll under it. */
+@media (max-width: 59.99rem) and (min-height: 40rem) {
+  html { scroll-padding-top: 48dvh; }
+  .stage { display: contents; }
+  .stand { position: sticky; top: 0; z-index: 1; overflow: clip; border-bottom: 1px solid var(--border); background: var(--gingham); }
+  .stand > svg { max-width: 46dvh; }
+  .deck { border-bottom: 1px solid var(--border); border-radius: 0; box-shadow: none; }
+}
+
+@media (max-width: 30rem) {
+  .masthead { padding-inline: 0.9rem; }
+  .masthead hgroup p { font-size: 0.8125rem; }
 }

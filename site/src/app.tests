@@ -1,5 +1,5 @@
 import test_tabs { css, open_tab }
-import ./helpers { angles }
+import ./helpers { QuietSpeaker, angles }
 
 with test_tabs
 
@@ -12,4 +12,21 @@ test "the first screen has a cake with a cut and a name for each guest" {
   expect tab.count(css(".tier.strawberry .step")) == 16
   expect tab.count(css(".tier.strawberry .berry")) == 5
   expect tab.count(css(".cake .candle")) == 3
+}
+
+test "the fullest controls fit a phone, and the cake stays in sight above them" {
+  set_time_limit(120s)
+  tab = open_tab("/")
+  tab.resize(360, 740)
+  tab.click("Add a tier")
+  tab.type("Steps", "32")
+  for _ in 0..8 { tab.click("Add a bar") }
+  expect not tab.overflows_horizontally(css("html"))
+  tab.focus("New guest's name")
+  expect tab.bounding_box(css(".cake")).y >= 0.0
+}
+
+test "nothing breaks under random use" with Speaker = QuietSpeaker {} {
+  set_time_limit(240s)
+  open_tab("/").run_random_steps(60)
 }

@@ -31,7 +31,9 @@
 
 .slice text {
   fill: var(--lettering);
-  font: italic 600 16px var(--font-heading);
+  font-family: var(--font-heading);
+  font-style: italic;
+  font-weight: 600;
   text-anchor: middle;
   dominant-baseline: central;
 }

@@ -94,7 +94,7 @@ view Slice(layer: Layer, ring: Ring, cut: Step, size: Int, is_struck: Bool) {
   from = angle_of(cut, layer.tier.steps)
   share = angle_of(size, layer.tier.steps)
   middle = from + share / 2.0
-  radius = ring.middle() - 5.0
+  radius = ring.name_radius()
   at = point(radius, middle)
   outward = point(7.0, middle)
   name = layer.name_at(cut)
@@ -106,8 +106,11 @@ view Slice(layer: Layer, ring: Ring, cut: Step, size: Int, is_struck: Bool) {
     style.--out-y="{outward.y}px"
   >
     <path d={wedge(ring.outer, from, from + share)}/>
-    <text transform="translate({at.x} {at.y}) rotate({reading_degrees(middle)})">
-      {fitted_name(name, radius, share)}
+    <text
+      font-size={ring.name_size()}
+      transform="translate({at.x} {at.y}) rotate({reading_degrees(middle)})"
+    >
+      {fitted_name(name, ring.name_size(), radius, share)}
     </text>
   </g>
 }

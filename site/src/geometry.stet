@@ -28,7 +28,9 @@ pub fn ring(level: Int, levels: Int) -> Ring {
   Ring { inner: outer - width, outer }
 }
 
-pub fn Ring.middle(self) -> F64 { (@inner + @outer) / 2.0 }
+// Names go a little inside the piping, and are bigger where there's room.
+pub fn Ring.name_radius(self) -> F64 { @outer - 16.0 - (@outer - @inner) * 0.33 }
+pub fn Ring.name_size(self) -> F64 { (13.0 + (@outer - @inner) * 0.09).clamp(16.0, 26.0).round() }
 
 // An SVG path for a slice. It has two arcs, since one can't go the whole way round.
 pub fn wedge(radius: F64, from: F64, to: F64) -> Text {
@@ -44,14 +46,14 @@ pub fn reading_degrees(angle: F64) -> F64 {
   tidy(360.0 * if 0.25 < part < 0.75 { part - 0.5 } else { part })
 }
 
-const letter_width = 8.0
-
 // As much of a name as fits on a slice: all of it, its initial, or nothing.
-pub fn fitted_name(name: Str, radius: F64, share: F64) -> Text {
+pub fn fitted_name(name: Str, font_size: F64, radius: F64, share: F64) -> Text {
+  letter_width = font_size / 2.0
+
   // A straight word that's much longer than the radius would stray off its ring.
   room = min(radius * share * tau - 8.0, radius * 1.1)
   if F64(name.char_count()) * letter_width <= room { return name }
-  if room < letter_width { return "" }
+  if room < letter_width * 1.3 { return "" }
   for initial in name.chars { return "{initial}" }
   ""
 }

@@ -13,7 +13,7 @@ test "names on the lower half are turned the right way up" {
 }
 
 test "a name shrinks to its initial, and then goes" {
-  expect fitted_name("Émile", 200.0, 0.25) == "Émile"
-  expect fitted_name("Émile", 200.0, 0.03) == "É"
-  expect fitted_name("Émile", 50.0, 0.03) == ""
+  expect fitted_name("Émile", 16.0, 200.0, 0.25) == "Émile"
+  expect fitted_name("Émile", 16.0, 200.0, 0.03) == "É"
+  expect fitted_name("Émile", 16.0, 50.0, 0.03) == ""
 }

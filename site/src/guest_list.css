@@ -37,7 +37,7 @@
 .attendance::before, .attendance::after { display: none; }
 .attendance.now { background: color-mix(in oklab, var(--foreground) 14%, var(--paper)); }
 .attendance:checked { background: radial-gradient(circle, var(--lettering) 2px, transparent 2.6px) var(--icing); }
-.attendance.now:checked { background: radial-gradient(circle, var(--paper) 3px, transparent 3.6px) var(--accent-ink); }
+.attendance.now:checked { background: radial-gradient(circle, var(--paper) 3px, transparent 3.6px) light-dark(var(--accent-ink), #fff3e6); }
 .attendance:hover { border-color: var(--accent-ink); }
 
 .invitation { display: grid; grid-template-columns: minmax(0, 1fr) auto; gap: 0.4rem 0.5rem; max-width: none; }

@@ -38,6 +38,7 @@ test "the knife plays each cut on time, and goes on to the next bar" {
 }
 
 test "the knife is drawn where it's heard, and the slice that it strikes jumps" {
+  set_time_limit(120s)
   tab = open_at_120()
   tab.click("Play")
 

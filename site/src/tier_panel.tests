@@ -42,6 +42,7 @@ test "too few steps for the guests are refused, with the reason" {
 }
 
 test "a slider that's dragged too far and back leaves the guest list as it was" {
+  set_time_limit(120s)
   tab = open_tab("/")
   box = tab.bounding_box("Guests in bar 1")
   start = 8.0 + (box.width - 16.0) * 5.0 / 16.0

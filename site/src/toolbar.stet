@@ -28,7 +28,7 @@ pub view Toolbar() {
         </menus.MenuItem>
       }
     </menus.Menu>
-    <button class="ghost" on.click={bake_surprise()}>
+    <button class="ghost" data-tip="Make up a new cake" on.click={bake_surprise()}>
       <Icon name={icons.dices}/>
       <span class="words">"Surprise me"</span>
     </button>
@@ -50,11 +50,15 @@ pub view Toolbar() {
     >
       <Icon name={icons.redo_2}/>
     </button>
-    <button class="ghost" on.click={sharing.copy_link()}>
+    <button class="ghost" data-tip="Copy a link to this cake" on.click={sharing.copy_link()}>
       <Icon name={icons.link}/>
       <span class="words">"Copy link"</span>
     </button>
-    <button class="ghost" on.click={sharing.download()}>
+    <button
+      class="ghost"
+      data-tip="Save the first round as a WAV file"
+      on.click={sharing.download()}
+    >
       <Icon name={icons.download}/>
       <span class="words">"Save sound"</span>
     </button>

@@ -5,7 +5,7 @@
 .turns { display: grid; grid-template-columns: repeat(16, minmax(0, 1fr)); gap: 2px; }
 .turn, .turn-gap { width: 100%; height: auto; aspect-ratio: 1; overflow: visible; }
 
-@container (max-width: 25rem) {
+@container (max-width: 23.5rem) {
   .turns { grid-template-columns: repeat(8, minmax(0, 1fr)); }
   .reason { min-height: 3lh; }
   h2 { min-height: 2.7rem; align-content: start; }

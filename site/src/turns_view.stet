@@ -19,6 +19,9 @@ pub view TurnsView() {
       }
     </h2>
     <p class="reason">"{slice_sizes(@division)} {reason(@layer)}"</p>
+    <small class="muted">
+      "Each wheel is a turn, with the old cuts it keeps. Faint ones miss the pin."
+    </small>
 
     // There's a place for every step, so that what's below doesn't jump about from bar to bar.
     <div class="turns">
@@ -34,9 +37,6 @@ pub view TurnsView() {
         }
       }
     </div>
-    <small class="muted">
-      "Each wheel is one turn, and counts the old cuts it keeps. Faint ones miss the pin."
-    </small>
   </section>
 }
 
