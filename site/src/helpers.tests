@@ -23,6 +23,7 @@ pub data QuietSpeaker {}
 pub QuietSpeaker is Speaker {
   fn wake(self) -> Speaker.wake { :ready }
   fn latency(self) -> F64 { 0.0 }
+  fn prepare(self, _sound: Sound) {}
   fn play(self, _sound: Sound, _gain: F64, _at: F64) {}
   fn hush(self) {}
 }

@@ -91,7 +91,7 @@ fn show(take party: Party) {
   @party = party
 
   // The cake is no longer the one in the link, which a reload would otherwise bring back.
-  if router.fragment() != "" { router.replace("?") }
+  if router.fragment() != "" { router.replace("./") }
 }
 
 // A friend's cake doesn't replace the one that's saved here until it's changed.

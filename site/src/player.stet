@@ -9,7 +9,7 @@ import ./speaker { Speaker, now }
 // These are in seconds. A hidden tab's timers may only run once a second, so it books further
 // ahead.
 const lead_in = 0.08
-const lookahead = 0.15
+const lookahead = 0.2
 const hidden_lookahead = 1.2
 
 pub var is_playing = false
@@ -67,6 +67,10 @@ task play {
       "This browser won't make any sound, so the knife goes round in silence.",
       kind: :warning,
     )
+  }
+
+  for sound in Set.of(playhead.round.flat_map(cake => hits(cake)).map(hit => hit.sound)) {
+    Speaker.prepare(sound)
   }
 
   @moved_at = now() + lead_in + Speaker.latency()

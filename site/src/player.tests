@@ -144,3 +144,11 @@ test "a browser with no sound says so, and the knife still goes round" {
   expect tab.has_text(css(".toast"), "won't make any sound")
   expect position(tab) == "Bar 2 of 8 Round 1"
 }
+
+test "the later bars' sounds are made before the music starts" {
+  tab = open_at_120()
+  tab.click("Play")
+
+  // Gus doesn't come until the fourth bar.
+  expect Speaker.prepare.calls.any(call => call.args.sound == Drum.marimba.sound_for("Gus"))
+}

@@ -10,6 +10,9 @@ pub port Speaker {
   // How long a sound takes to be heard, which can be a quarter of a second on wireless headphones.
   latency() -> F64
 
+  // Synthesizes a sound ahead of need. That takes long enough to make its first hit late.
+  prepare(sound: Sound)
+
   // Has the sound heard at that time.
   play(sound: Sound, gain: F64, at: F64)
 
@@ -36,6 +39,11 @@ pub data WebAudio {}
 pub WebAudio is Speaker {
   fn wake(self) -> Speaker.wake { await wake_rig() }
   fn latency(self) -> F64 { speaker.rig?.latency() else 0.0 }
+
+  fn prepare(self, sound: Sound) {
+    with_rig(rig => { _ = rig.buffer_for(sound) })
+  }
+
   fn play(self, sound: Sound, gain: F64, at: F64) { with_rig(rig => rig.play(sound, gain, at)) }
   fn hush(self) { with_rig(rig => rig.hush()) }
 }
