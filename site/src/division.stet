@@ -34,6 +34,7 @@ pub type Division {
 // The step that's `turn` steps clockwise from `step`.
 pub fn turned(step: Step, turn: Int, steps: Steps) -> Step {
   require step < steps, 0 <= turn <= steps
+  claim result == (step + turn) % steps
 
   if step + turn < steps { step + turn } else { step + turn - steps }
 }

@@ -40,13 +40,13 @@ pub spec fn cuts_of(serving: Serving?) -> [Step] {
 pub spec fn is_served_well(serving: Serving, tier: Tier, bar: Bar, previous: [Step]) -> Bool {
   serving.division.steps == tier.steps
     and serving.division.cuts.size == tier.guests.count(guest => guest.is_here[bar])
+    and serving.guests == tier.present(bar)
     and serving.previous == previous
     and is_best_turn(serving.division.cuts, tier.steps, tier.pin, previous)
 }
 
 fn serve(tier: Tier, bar: Bar, before: Serving?) -> Serving {
   claim is_served_well(result, tier, bar, cuts_of(before))
-  claim result.guests == tier.present(bar)
 
   guests = tier.present(bar)
   previous: List<Step> = if before is some(it) { it.division.cuts } else { [] }
