@@ -14,6 +14,22 @@ test "the first screen has a cake with a cut and a name for each guest" {
   expect tab.count(css(".cake .candle")) == 3
 }
 
+test "slices, names, berries and candles are drawn at their own steps" {
+  tab = open_tab("/")
+
+  // The chocolate tier's radius is 147, and its first slice runs from the top to 135 degrees.
+  slice = ".tier.chocolate :nth-child(1 of .slice)"
+  expect tab.attribute(css("{slice} path"), "d")
+    == "M0 0 L0 -147 A147 147 0 0 1 135.81 -56.25 A147 147 0 0 1 103.94 103.94 Z"
+  expect tab.attribute(css("{slice} text"), "transform") == "translate(102.58 -42.49) rotate(67.5)"
+
+  // The lemon tier is pinned a quarter of the way round.
+  third_step = ".tier.lemon :nth-child(3 of .step)"
+  expect tab.attribute(css(third_step), "transform") == "translate(77.5 0) scale(1)"
+  expect tab.count(css("{third_step} .berry")) == 1
+  expect tab.attribute(css(".cake > :nth-child(3 of .candle)"), "transform") == "translate(77.5 0)"
+}
+
 test "the fullest controls fit a phone, and the cake stays in sight above them" {
   set_time_limit(120s)
   tab = open_tab("/")

@@ -63,3 +63,10 @@ test "a tier whose guests have all been removed says so" {
   expect tab.is_visible("Nobody's invited, so this tier stays whole and silent.")
   expect tab.count(css(".tier.lemon .cut")) == 0
 }
+
+test "removing a guest from the middle leaves the others" {
+  tab = open_tab("/")
+  tab.click("Remove Cleo")
+  expect tab.texts(css(".tier.strawberry .slice")) == ["Ada", "Bo", "Dev", "Eli"]
+  expect tab.value("Name of guest 3") == "Dev"
+}

@@ -152,3 +152,12 @@ test "the later bars' sounds are made before the music starts" {
   // Gus doesn't come until the fourth bar.
   expect Speaker.prepare.calls.any(call => call.args.sound == Drum.marimba.sound_for("Gus"))
 }
+
+test "a hidden tab, which books well into the next round, books that round's own cuts" {
+  tab = open_at_120()
+  tab.click("Bar 8")
+  tab.click("Play")
+  tab.hide()
+  wait(2.7s)
+  expect heard(:kick) == [0, 500, 1250, 2000, 2500, 3250]
+}

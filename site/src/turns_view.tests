@@ -29,6 +29,7 @@ test "a pattern that repeats is only weighed once each way" {
   expect tab.texts(css(".turn text")) == ["2", "1"]
   expect tab.name_of(css(".turn.chosen")) == "This turn keeps 2 old cuts, and is chosen"
   expect tab.name_of(css(".turn.ruled-out")) == "This turn keeps 1 old cut, but misses the pin"
+  expect tab.attribute(css(".turn.chosen line:nth-of-type(2)"), "x2") == "18.5"
   expect tab.count(css(".turn.chosen .kept")) == 2 and tab.count(css(".tradition")) == 0
 }
 
