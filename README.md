@@ -32,7 +32,7 @@ These are only tested:
 
 - The long slices are spread among the short ones, as in a Euclidean rhythm. The even division is checked for every number of steps and guests.
 - When the music loops, the last bar's cuts are handed on to the first.
-- If nobody comes or goes, no cut moves. A guest whose cut is kept stays in that seat.
+- If nobody comes or goes, no cut moves. From one bar to the next, a guest whose cut is kept stays in that seat.
 - Changing a tier's steps never drops a guest who comes for any of the bars.
 - Each cut is sent to the speaker once and on time, and the saved file has a hit at each cut.
 - The drawings, the figures and the words agree with the plan.

@@ -8,6 +8,10 @@ fn headcounts(tier: Tier) -> List<Int> { List.filled_by(4, bar => tier.headcount
 
 fn names(tier: Tier) -> List<Text> { tier.guests.map(guest => guest.name) }
 
+fn names_in(tier: Tier, bar: Bar) -> List<Text> {
+  tier.present(bar).map(place => tier.guests[place].name)
+}
+
 test "one more guest stays from this bar on" {
   var tier = tier_of(8, [Guest("Ada", 0), Guest("Bo", 3)])
   tier.welcome_one(1, 4, "Cleo")
@@ -55,8 +59,14 @@ test "the headcount goes up or down by one, and earlier bars stay as they were" 
   expect fewer.headcount(bar) == max(before.headcount(bar) - 1, 0)
   for earlier in 0..bar {
     expect more.present(earlier) == before.present(earlier)
-    expect fewer.present(earlier) == before.present(earlier)
+    expect names_in(fewer, earlier) == names_in(before, earlier)
   }
+}
+
+test "when a guest leaves the list, those below move up and keep their bars" {
+  var tier = tier_of(2, [Guest("Ada", 2, last: 2), Guest("Bo", 1, last: 1)])
+  tier.send_one_home(2, max_bars)
+  expect names(tier) == ["Bo"] and headcounts(tier) == [0, 1, 0, 0]
 }
 
 test "steps stop at the number of guests who come" {
