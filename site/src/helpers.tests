@@ -1,10 +1,25 @@
 // Ways to read the page back, for the page tests.
 import test_tabs { BrowserTab, css }
+import ./division { Step }
 import ./drum { Sound }
 import ./speaker { Speaker }
+import ./tier { Flavor }
 
 // The angles of the matching lines on the cake, in degrees, in clockwise order.
 pub fn angles(tab: BrowserTab, selector: Str) -> List<F64> {
+  var found = angles_as_drawn(tab, selector)
+  found.sort_with((a, b) => a < b)
+  found
+}
+
+// The steps that a tier's matching lines are on, counted from 0, in the order of its slices.
+pub fn steps_of(tab: BrowserTab, flavor: Flavor, selector: Str) -> List<Step> {
+  steps = F64(tab.count(css(".tier.{flavor.name} .step")))
+  angles_as_drawn(tab, ".tier.{flavor.name} {selector}")
+    .map(angle => (angle / 360.0 * steps).round().to_int() else panic("{angle}"))
+}
+
+fn angles_as_drawn(tab: BrowserTab, selector: Str) -> List<F64> {
   var found = List<F64>()
   for nth in 1..=tab.count(css(selector)) {
     transform = tab.attribute(css(":nth-child({nth} of {selector})"), "transform") else ""
@@ -13,7 +28,6 @@ pub fn angles(tab: BrowserTab, selector: Str) -> List<F64> {
     )
   }
 
-  found.sort_with((a, b) => a < b)
   found
 }
 
