@@ -1,8 +1,13 @@
 // What's handed on when the music loops, as the page shows it.
+import json
 import test_tabs { BrowserTab, becomes_true, css, open_blank_tab, open_tab }
+import ./division { Step, Steps }
 import ./helpers { QuietSpeaker, steps_of }
-import ./tier { Flavor }
+import ./party { Party }
+import ./rotation { recut }
+import ./seating { hand_out }
 import ./speaker { Speaker }
+import ./tier { Flavor, Tier }
 
 with test_tabs, Speaker = QuietSpeaker {}
 
@@ -98,4 +103,132 @@ test "a removal in another tab moves nobody in this one" {
   loop_round(tab)
   open_tab("/").click("Remove Zed")
   expect not tab.is_visible("Remove Zed") and seats(tab) == "1 Ada, 4 Bo, 7 Cleo"
+}
+
+// These aren't stock names, so the Guests control never takes a namesake off the list.
+type Namesake = sam | max
+
+type ListEdit =
+  | remove(row: u8)
+  | invite(Namesake)
+  | rename(row: u8, Namesake)
+  | tick(row: u8, bar: u8)
+  | one_more
+  | one_fewer
+  | squeeze_steps
+  | undo
+  | redo
+  | play_on
+
+// The model gives each person a tag of its own, and never gives one twice.
+data Tagged { tier: Tier, tags: List<Int> }
+data ModelBar { steps: Steps = 2, cuts: List<Step> = [], seat_by_tag: Map<Int, Step> = Map() }
+
+fn saved_tier(tab: BrowserTab) -> Tier {
+  json.decode<Party>(tab.stored(:local, "party") else "").tiers[0]
+}
+
+// Cutting and handing out have their own claims and tests. This models who's who.
+fn model_bar(list: Tagged, bar: Bar, before: ModelBar) -> ModelBar {
+  steps = list.tier.steps
+  last = if before.steps == steps { before } else { ModelBar {} }
+  tags = list.tier.present(bar).map(place => list.tags[place])
+  cuts = recut(steps, tags.size, 0, last.cuts).cuts
+  handed = hand_out(cuts, tags.map(tag => last.seat_by_tag.get(tag)), steps)
+  var seat_by_tag = Map<Int, Step>()
+  for index, tag in tags { seat_by_tag[tag] = handed[index] }
+  ModelBar { steps, cuts, seat_by_tag }
+}
+
+fn model_seats(list: Tagged, bar: ModelBar) -> Text {
+  var found = List<(Int, Text)>()
+  for place, tag in list.tags {
+    if bar.seat_by_tag.get(tag) is some(seat) { found.push((seat, list.tier.guests[place].name)) }
+  }
+
+  found.sorted().map(((seat, name)) => "{seat + 1} {name}").join(", ")
+}
+
+// Makes an edit, and returns the places of those whom it took off the list.
+fn edit_list(tab: BrowserTab, change: ListEdit) -> List<Int> {
+  before = saved_tier(tab)
+  size = before.guests.size
+  places = List.filled_by(size, place => place)
+  match change {
+    :remove(row) if size > 0 => {
+      tab.click(css(".guest-list tbody tr:nth-child({Int(row) % size + 1}) button"))
+      return [Int(row) % size]
+    }
+    :invite(who) if not before.is_full() => {
+      tab.type("New guest's name", who.name)
+      tab.press("enter")
+    }
+    :rename(row, who) if size > 0 and before.guests[Int(row) % size].name != who.name => {
+      tab.type("Name of guest {Int(row) % size + 1}", who.name)
+      tab.focus("New guest's name")
+    }
+    :tick(row, bar) if size > 0 => tab.click(
+      css(".guest-list tbody tr:nth-child({Int(row) % size + 1}) > :nth-child({bar % 3 + 2}) input")
+    )
+    :one_more if tab.is_enabled("One guest more") => tab.click("One guest more")
+    :one_fewer if tab.is_enabled("One guest fewer") => {
+      tab.click("One guest fewer")
+      names = saved_tier(tab).guests.map(guest => guest.name)
+      return places.filter(place => not names.has(before.guests[place].name))
+    }
+    :squeeze_steps => {
+      tab.type("Steps", if before.steps == 8 { "2" } else { "8" })
+      tab.focus("New guest's name")
+      if saved_tier(tab).guests.size < size {
+        return places.filter(place => before.guests[place].bars_left(0, 3) == 0)
+      }
+    }
+    else => {}
+  }
+
+  []
+}
+
+test "a seat follows its own guest across the loop, however the list is edited" (
+  changes: [ListEdit; 24],
+  is_edited_elsewhere: Bool,
+) {
+  set_time_limit(240s)
+  tab = open_saved(cake_of(8, [
+    ("Zed", 0), ("Ada", 0b110), ("sam", 0b111), ("Bo", 0b101), ("Cleo", 0b111),
+  ]))
+  editor = if is_edited_elsewhere { open_tab("/") } else { tab }
+  var list = Tagged { tier: saved_tier(tab), tags: [0, 1, 2, 3, 4] }, next_tag = 5
+  var past = List<Tagged>(), future = List<Tagged>(), last_bar = ModelBar {}
+  for change in [ListEdit.play_on][..] + changes[..] {
+    match change {
+      :play_on => {
+        loop_round(tab)
+        for bar in 0..3 { last_bar = model_bar(list, bar, last_bar) }
+      }
+      :undo => if past.pop() is some(earlier) {
+        editor.click("Undo")
+        future.push(replace(edit list, earlier))
+      }
+      :redo => if future.pop() is some(later) {
+        editor.click("Redo")
+        past.push(replace(edit list, later))
+      }
+      else => {
+        before = saved_tier(editor)
+        leavers = edit_list(editor, change)
+        if saved_tier(editor) == before { continue }
+        past.push(list)
+        future.clear()
+        list.tier = saved_tier(editor)
+        for place in leavers.reversed() { _ = list.tags.remove(place) }
+        if list.tier.guests.size > list.tags.size {
+          list.tags.push(next_tag)
+          next_tag += 1
+        }
+      }
+    }
+
+    expect seats(tab) == model_seats(list, model_bar(list, 0, last_bar))
+  }
 }
