@@ -8,9 +8,12 @@ pub type Bar = Int where 0 <= it < max_bars
 pub type Bars = Int where 1 <= it <= max_bars
 pub type Name = Text where it.size <= max_name_bytes
 
-pub data Guest { name: Name, is_here: [Bool; max_bars] = [false; max_bars] }
+// `id` says who they are, since a name can be shared or changed, and a place on the list shifts.
+// Their tier sets it when they're invited.
+pub data Guest { name: Name, is_here: [Bool; max_bars] = [false; max_bars], id: Int = 0 }
 
-// To keep a link short, a guest is written as a name and one bit for each bar.
+// To keep a link short, a guest is written as a name and one bit for each bar. Their tier
+// writes the ids.
 pub Guest is StandIn {
   fn stand_in(self) -> (Name, u16) {
     var bits: u16 = 0
@@ -53,6 +56,12 @@ pub fn Guest.set_from(edit self, first: Bar, is_here: Bool) {
   }
 
   for bar in first..max_bars { @is_here[bar] = is_here }
+}
+
+pub fn has_distinct_ids(guests: [Guest]) -> Bool {
+  every later in 0..guests.size {
+    every earlier in 0..later { guests[earlier].id != guests[later].id }
+  }
 }
 
 const stock_names: List<Name> = [

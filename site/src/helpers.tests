@@ -1,9 +1,10 @@
-// Ways to read the page back, for the page tests.
+// Ways to read the page back and to draw a tier, for the tests.
 import test_tabs { BrowserTab, css }
-import ./division { Step }
-import ./drum { Sound }
+import ./division { Step, Steps }
+import ./drum { Drum, Sound }
+import ./guest { Guest }
 import ./speaker { Speaker }
-import ./tier { Flavor }
+import ./tier { Flavor, Tier }
 
 // The angles of the matching lines on the cake, in degrees, in clockwise order.
 pub fn angles(tab: BrowserTab, selector: Str) -> List<F64> {
@@ -29,6 +30,27 @@ fn angles_as_drawn(tab: BrowserTab, selector: Str) -> List<F64> {
   }
 
   found
+}
+
+// A Tier that's generated whole seldom has more than a few guests, since their ids have to differ.
+pub data DrawnTier {
+  flavor: Flavor,
+  drum: Drum,
+  is_muted: Bool,
+  steps: Steps,
+  pin: Step?,
+  guests: List<Guest>,
+}
+
+pub fn DrawnTier.tier(self) -> Tier {
+  var tier = Tier(@flavor, @drum, @steps, @pin.map(pin => pin % @steps))
+  tier.is_muted = @is_muted
+  for guest in @guests {
+    // Some of them leave again at once, which makes gaps in the ids.
+    if tier.invite(guest) and guest.id < 0 { tier.uninvite(tier.guests.size - 1) }
+  }
+
+  tier
 }
 
 // A speaker that makes no sound. What it was asked to play is in `Speaker.play.calls`.

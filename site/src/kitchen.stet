@@ -87,6 +87,8 @@ pub fn redo_change() {
 }
 
 fn show(take party: Party) {
+  // Undo, or a slider that's dragged back, can take away a guest who had a seat in the last round.
+  party.skip_ids_of(@party)
   @saved.set(party)
   @party = party
 

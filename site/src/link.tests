@@ -1,10 +1,20 @@
 import ./guest { Bars }
+import ./helpers { DrawnTier }
 import ./party { Tempo }
-import ./tier { Tier }
 
-test "a link holds the whole party" (tier: Tier, bars: Bars, tempo: Tempo) {
-  party = Party { tiers: [tier], bars, tempo }
+test "a link holds the whole party" (drawn: DrawnTier, bars: Bars, tempo: Tempo) {
+  party = Party { tiers: [drawn.tier()], bars, tempo }
   expect read(write(party)) == party
+}
+
+test "a link from before there were ids opens as the same cake" {
+  first = `{"flavor":"lemon","steps":5,"pin":3,"guests":[["Sam",5],["Sam",65534]],"drum":"glass"`
+  second = `{"flavor":"chocolate","steps":2,"guests":[],"drum":"kick","is_muted":true}`
+  written = `{"tiers":[` + first + `,"is_muted":false},` + second + `],"bars":3,"tempo":76}`
+  party = read(codec.base64_url(written)) else panic("it was refused")
+  expect party.tiers[0].guests.map(guest => (guest.name, guest.id)) == [("Sam", 0), ("Sam", 1)]
+  expect party.tiers[0].present(0) == [0] and party.tiers[0].present(1) == [1]
+  expect json.encode(party) == written
 }
 
 test "a link that breaks the rules is refused" {
@@ -19,6 +29,10 @@ test "a link that breaks the rules is refused" {
     (`"bars":2`, `"bars":0`),
     (`"tempo":90`, `"tempo":0`),
     (`"kick"`, `"tuba"`),
+    (`"kick"`, `"kick","guest_ids":[[0],2]`),
+    (`"kick"`, `"kick","guest_ids":[[1,1],2]`),
+    (`"kick"`, `"kick","guest_ids":[[0,2],2]`),
+    (`"kick"`, `"kick","guest_ids":[[0,1],9223372036854775807]`),
   ]
   for (right, wrong) in faults {
     expect read(codec.base64_url(good.replace(right, wrong))) is none

@@ -44,6 +44,13 @@ pub fn Party.change_tier(edit self, level: Int, make_change: fn(edit Tier)) {
   @tiers[level] = tier
 }
 
+// Keeps newcomers from getting any id that another version of this party has given out.
+pub fn Party.skip_ids_of(edit self, other: Party) {
+  for edit tier in @tiers {
+    if other.level_of(tier.flavor) is some(level) { tier.skip_ids_of(other.tiers[level]) }
+  }
+}
+
 // Puts a tier on top, if there's a flavor left. It has three guests, so that it's heard at once.
 pub fn Party.add_tier(edit self) {
   flavor = @spare_flavor() else return

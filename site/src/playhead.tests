@@ -1,5 +1,6 @@
 // What's handed on when the music loops, as the page shows it.
 import json
+import random
 import test_tabs { BrowserTab, becomes_true, css, open_blank_tab, open_tab }
 import ./division { Step, Steps }
 import ./helpers { QuietSpeaker, steps_of }
@@ -105,14 +106,48 @@ test "a removal in another tab moves nobody in this one" {
   expect not tab.is_visible("Remove Zed") and seats(tab) == "1 Ada, 4 Bo, 7 Cleo"
 }
 
-// These aren't stock names, so the Guests control never takes a namesake off the list.
-type Namesake = sam | max
+// Bo is here for the first bar only. So after a loop, a third guest who had a seat gets step 4,
+// which is nearest to it, and one who had none gets step 7.
+fn cake_for_two() -> Text { cake_of(8, [("Ada", 0b111), ("Bo", 0b001)]) }
+
+test "a newcomer had no seat, even with the name of someone who's gone" {
+  tab = open_saved(cake_for_two())
+  tab.click("Invite from bar 1")
+  loop_round(tab)
+  expect seats(tab) == "1 Ada, 4 Cleo, 7 Bo"
+  tab.click(each("Remove Cleo", "One guest fewer", "Undo"))
+  tab.click("Invite from bar 1")
+  expect seats(tab) == "1 Ada, 4 Bo, 7 Cleo"
+}
+
+fn drag_guests_to(tab: BrowserTab, guests: Int) {
+  box = tab.bounding_box("Guests in bar 1")
+  tab.point_at("Guests in bar 1", 8.0 + (box.width - 16.0) * F64(guests) / 8.0, box.height / 2.0)
+}
+
+test "a guest whom a slider brings is one person, until it's let go without them" {
+  set_time_limit(120s)
+  tab = open_saved(cake_for_two())
+  tab.set_frame_rate(2)
+  drag_guests_to(tab, 2)
+  tab.pointer_down()
+  drag_guests_to(tab, 3)
+  tab.press("space")
+  expect becomes_true(5s, () => tab.is_visible("Round 2"))
+  tab.press("space")
+  for guests in [4, 2, 3] { drag_guests_to(tab, guests) }
+  expect seats(tab) == "1 Ada, 4 Cleo, 7 Bo"
+  drag_guests_to(tab, 2)
+  tab.pointer_up()
+  tab.click("Invite from bar 1")
+  expect seats(tab) == "1 Ada, 4 Bo, 7 Cleo"
+}
 
 type ListEdit =
-  | remove(row: u8)
-  | invite(Namesake)
-  | rename(row: u8, Namesake)
-  | tick(row: u8, bar: u8)
+  | remove
+  | invite
+  | rename
+  | tick
   | one_more
   | one_fewer
   | squeeze_steps
@@ -150,26 +185,29 @@ fn model_seats(list: Tagged, bar: ModelBar) -> Text {
 }
 
 // Makes an edit, and returns the places of those whom it took off the list.
-fn edit_list(tab: BrowserTab, change: ListEdit) -> List<Int> {
+fn edit_list(tab: BrowserTab, change: ListEdit, edit rng: random.Rng) -> List<Int> {
   before = saved_tier(tab)
   size = before.guests.size
   places = List.filled_by(size, place => place)
+  chosen = rng.below(max(size, 1))
+  row = ".guest-list tbody tr:nth-child({chosen + 1})"
+
+  // These aren't stock names, so the Guests control never takes a namesake off the list.
+  name = ["Sam", "Max"][rng.below(2)]
   match change {
-    :remove(row) if size > 0 => {
-      tab.click(css(".guest-list tbody tr:nth-child({Int(row) % size + 1}) button"))
-      return [Int(row) % size]
+    :remove if size > 0 => {
+      tab.click(css("{row} button"))
+      return [chosen]
     }
-    :invite(who) if not before.is_full() => {
-      tab.type("New guest's name", who.name)
+    :invite if not before.is_full() => {
+      tab.type("New guest's name", name)
       tab.press("enter")
     }
-    :rename(row, who) if size > 0 and before.guests[Int(row) % size].name != who.name => {
-      tab.type("Name of guest {Int(row) % size + 1}", who.name)
+    :rename if size > 0 and before.guests[chosen].name != name => {
+      tab.type("Name of guest {chosen + 1}", name)
       tab.focus("New guest's name")
     }
-    :tick(row, bar) if size > 0 => tab.click(
-      css(".guest-list tbody tr:nth-child({Int(row) % size + 1}) > :nth-child({bar % 3 + 2}) input")
-    )
+    :tick if size > 0 => tab.click(css("{row} > :nth-child({rng.below(3) + 2}) input"))
     :one_more if tab.is_enabled("One guest more") => tab.click("One guest more")
     :one_fewer if tab.is_enabled("One guest fewer") => {
       tab.click("One guest fewer")
@@ -189,18 +227,22 @@ fn edit_list(tab: BrowserTab, change: ListEdit) -> List<Int> {
   []
 }
 
-test "a seat follows its own guest across the loop, however the list is edited" (
-  changes: [ListEdit; 24],
-  is_edited_elsewhere: Bool,
-) {
-  set_time_limit(240s)
+// A session takes seconds, so these come from a few seeds, and not from hundreds of parameters.
+test "a seat follows its own guest across the loop, however the list is edited" {
+  set_time_limit(120s)
+  seed = each(0..12)
+  var rng = random.new(seed)
   tab = open_saved(cake_of(8, [
-    ("Zed", 0), ("Ada", 0b110), ("sam", 0b111), ("Bo", 0b101), ("Cleo", 0b111),
+    ("Zed", 0), ("Ada", 0b110), ("Sam", 0b111), ("Bo", 0b101), ("Cleo", 0b111),
   ]))
-  editor = if is_edited_elsewhere { open_tab("/") } else { tab }
+  editor = if seed % 3 == 0 { open_tab("/") } else { tab }
   var list = Tagged { tier: saved_tier(tab), tags: [0, 1, 2, 3, 4] }, next_tag = 5
   var past = List<Tagged>(), future = List<Tagged>(), last_bar = ModelBar {}
-  for change in [ListEdit.play_on][..] + changes[..] {
+
+  // Some sessions dwell on taking back an invitation after the guest has had a seat.
+  kinds: List<ListEdit> = if seed < 9 { ListEdit.all } else { [:invite, :play_on, :undo] }
+  for turn in 0..50 {
+    change = if turn == 0 { ListEdit.play_on } else { kinds[rng.below(kinds.size)] }
     match change {
       :play_on => {
         loop_round(tab)
@@ -216,7 +258,7 @@ test "a seat follows its own guest across the loop, however the list is edited" 
       }
       else => {
         before = saved_tier(editor)
-        leavers = edit_list(editor, change)
+        leavers = edit_list(editor, change, edit rng)
         if saved_tier(editor) == before { continue }
         past.push(list)
         future.clear()

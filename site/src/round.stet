@@ -8,7 +8,7 @@ import ./tier { Flavor, Tier }
 pub data Layer { tier: Tier, serving: Serving }
 
 // The name of the guest whose slice begins at this cut.
-pub fn Layer.name_at(self, cut: Step) -> Str { @tier.guests[@serving.guest_at(cut)].label() }
+pub fn Layer.name_at(self, cut: Step) -> Str { @serving.guest_at(cut).label() }
 
 // The cake in one bar, from the bottom tier to the top.
 pub data Cake { layers: List<Layer> = [] }

@@ -1,4 +1,5 @@
 import ./guest { Guest }
+import ./helpers { DrawnTier }
 
 // Three guests on eight steps, who are joined by two more in the second bar.
 fn growing_party() -> Party {
@@ -41,7 +42,8 @@ test "a tier whose steps have changed starts afresh" {
   expect plan_round(party, left)[0].layers[0].serving.previous.is_empty()
 }
 
-test "a pinned step is cut in every bar that has a guest, round after round" (tier: Tier) {
+test "a pinned step is cut in every bar that has a guest, round after round" (drawn: DrawnTier) {
+  tier = drawn.tier()
   party = Party { tiers: [tier], bars: 4, tempo: 120 }
   first = plan_round(party, Cake {})
   for bar, cake in first + plan_round(party, first[3]) {

@@ -1,24 +1,26 @@
 // What becomes of a tier in each bar, as its guests come and go.
 import ./division { Division, Step }
-import ./guest { Bar, Bars }
+import ./guest { Bar, Bars, Guest }
 import ./rotation { is_best_turn, recut }
 import ./seating { hand_out }
 import ./tier { Tier }
 
-// One tier in one bar. `guests` has places on the tier's guest list, and `seats` has each one's
+// One tier in one bar. `guests` has those who are here, and `seats` has each one's
 // cut. `previous` is the cuts of the bar before.
 pub type Serving {
   pub readonly division: Division,
   pub readonly previous: List<Step>,
-  pub readonly guests: List<Int>,
+  pub readonly guests: List<Guest>,
   pub readonly seats: List<Step>,
 }
   // Every guest has one cut, and every cut has one guest.
   claim @seats.size == @guests.size and is_permutation(@seats, @division.cuts)
 
-pub fn Serving.seat_of(self, guest: Int) -> Step? { @seats[try @guests.find(guest)] }
+pub fn Serving.seat_of(self, guest: Guest) -> Step? {
+  @seats[try @guests.find_where(other => other.id == guest.id)]
+}
 
-pub fn Serving.guest_at(self, cut: Step) -> Int {
+pub fn Serving.guest_at(self, cut: Step) -> read Guest {
   @guests[@seats.find(cut) else panic("there's no cut there")]
 }
 
@@ -40,7 +42,7 @@ pub spec fn cuts_of(serving: Serving?) -> [Step] {
 pub spec fn is_served_well(serving: Serving, tier: Tier, bar: Bar, previous: [Step]) -> Bool {
   serving.division.steps == tier.steps
     and serving.division.cuts.size == tier.guests.count(guest => guest.is_here[bar])
-    and serving.guests == tier.present(bar)
+    and serving.guests == tier.guests.filter(guest => guest.is_here[bar])
     and serving.previous == previous
     and is_best_turn(serving.division.cuts, tier.steps, tier.pin, previous)
 }
@@ -48,7 +50,7 @@ pub spec fn is_served_well(serving: Serving, tier: Tier, bar: Bar, previous: [St
 fn serve(tier: Tier, bar: Bar, before: Serving?) -> Serving {
   claim is_served_well(result, tier, bar, cuts_of(before))
 
-  guests = tier.present(bar)
+  guests = tier.guests.filter(guest => guest.is_here[bar])
   previous: List<Step> = if before is some(it) { it.division.cuts } else { [] }
   division = recut(tier.steps, guests.size, tier.pin, previous)
   seats = hand_out(division.cuts, guests.map(guest => before?.seat_of(guest)), tier.steps)

@@ -2,7 +2,7 @@
 import json { Json }
 import ./division { Step, Steps, min_steps }
 import ./drum { Drum }
-import ./guest { Bar, Bars, Guest, Name, fresh_name, max_bars }
+import ./guest { Bar, Bars, Guest, Name, fresh_name, has_distinct_ids, max_bars }
 
 pub table Flavor | label: Str {
   chocolate      | "Chocolate"
@@ -21,12 +21,58 @@ pub type Tier {
   pub readonly guests: List<Guest>,
   pub drum: Drum,
   pub is_muted: Bool = false,
+  pub readonly next_guest_id: Int = 0,
 }
   // There's a step for everyone, even if they all come at once.
   claim @guests.size <= @steps
   claim (@pin else 0) < @steps
+  // No two guests have the same id, and nobody has the next one yet.
+  claim has_distinct_ids(@guests)
+  claim every guest in @guests { guest.id < @next_guest_id }
 
-pub Tier is Json
+// A tier as it's saved, or put in a link. Without `guest_ids`, its guests are numbered from 0.
+pub data WrittenTier {
+  flavor: Flavor,
+  steps: Steps,
+  pin: Step?,
+  guests: List<Guest>,
+  drum: Drum,
+  is_muted: Bool = false,
+  guest_ids: (List<Int>, Int)? = none,
+}
+
+pub WrittenTier is Json
+
+pub Tier is StandIn {
+  fn stand_in(self) -> WrittenTier {
+    ids = (@guests.map(guest => guest.id), @next_guest_id)
+    WrittenTier {
+      flavor: @flavor,
+      steps: @steps,
+      pin: @pin,
+      guests: @guests,
+      drum: @drum,
+      is_muted: @is_muted,
+      guest_ids: if ids == ids_by_place(@guests) { none } else { ids },
+    }
+  }
+
+  fn from_stand_in(take written: WrittenTier) -> Tier? {
+    WrittenTier { flavor, steps, pin, guests, drum, is_muted, guest_ids } = take written
+    (ids, next_guest_id) = guest_ids else ids_by_place(guests)
+    if guests.size > steps or (pin else 0) >= steps { return none }
+
+    // A count that's too big for a Size could overflow as more guests are invited.
+    if ids.size != guests.size or Size.of(next_guest_id) is none { return none }
+    numbered = List.filled_by(guests.size, place => Guest { ..guests[place], id: ids[place] })
+    if not has_distinct_ids(numbered) or ids.any(id => id >= next_guest_id) { return none }
+    Tier { flavor, steps, pin, guests: numbered, drum, is_muted, next_guest_id }
+  }
+}
+
+fn ids_by_place(guests: [Guest]) -> (List<Int>, Int) {
+  (List.filled_by(guests.size, place => place), guests.size)
+}
 
 pub fn Tier.new(flavor: Flavor, drum: Drum, steps: Steps, pin: Step?) -> Tier {
   require (pin else 0) < steps
@@ -62,11 +108,22 @@ pub fn Tier.is_full(self) -> Bool { @guests.size == @steps }
 // Returns false if the list is full.
 pub fn Tier.invite(edit self, take guest: Guest) -> ignorable Bool {
   claim result == not (old self).is_full()
-  claim @guests == if result { old @guests + [old guest] } else { old @guests }
+  spec newcomer = Guest { ..old guest, id: old @next_guest_id }
+  claim @guests == if result { old @guests + [newcomer] } else { old @guests }
 
   if @is_full() { return false }
-  @guests.push(guest)
+  @guests.push(Guest { ..guest, id: @next_guest_id })
+  @next_guest_id += 1
   true
+}
+
+// Keeps newcomers from getting any id that another version of this tier has given out.
+pub fn Tier.skip_ids_of(edit self, other: Tier) {
+  claim @guests == old @guests
+  claim @next_guest_id >= old @next_guest_id
+  claim every guest in other.guests { guest.id < @next_guest_id }
+
+  @next_guest_id = max(@next_guest_id, other.next_guest_id)
 }
 
 // Invites guests so that each bar has its headcount, and the last headcount lasts to the end. They
@@ -100,7 +157,7 @@ fn Tier.welcome_one(edit self, bar: Bar, bars: Bars, name: Name) {
   if @guests.find_where(guest => guest.bars_left(bar, bars) == 0) is some(place) {
     @guests[place].set_from(bar, true)
   } else if not @is_full() {
-    @guests.push(Guest(name, bar))
+    @invite(Guest(name, bar))
   } else if @guests.find_where(guest => not guest.is_here[bar]) is some(place) {
     @guests[place].set_from(bar, true)
   }

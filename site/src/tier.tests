@@ -1,3 +1,5 @@
+import ./helpers { DrawnTier }
+
 fn tier_of(steps: Steps, guests: [Guest]) -> Tier {
   var tier = Tier(:lemon, :kick, steps, 0)
   for guest in guests { tier.invite(guest) }
@@ -49,9 +51,10 @@ test "when the list is full, a latecomer comes early" {
 }
 
 test "the headcount goes up or down by one, and earlier bars stay as they were" (
-  before: Tier,
+  drawn: DrawnTier,
   bar: Bar,
 ) {
+  before = drawn.tier()
   var more = copy before, fewer = copy before
   more.welcome_one(bar, max_bars, "Ada")
   fewer.send_one_home(bar, max_bars)
