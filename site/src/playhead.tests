@@ -274,3 +274,42 @@ test "a seat follows its own guest across the loop, however the list is edited" 
     expect seats(tab) == model_seats(list, model_bar(list, 0, last_bar))
   }
 }
+
+const no_old_cuts = "There are no old cuts to keep, so it starts from the pin."
+
+fn choose_tier(tab: BrowserTab, flavor: Flavor) { tab.click(css(".tab-label.{flavor.name}")) }
+
+fn link_to_this_cake(tab: BrowserTab) -> Text {
+  tab.click("Copy link")
+  (_, fragment) = (tab.copied() else "").cut('#')
+  "/#{fragment else ""}"
+}
+
+test "a new tier has no old cuts, and Undo brings the old one back with its own" {
+  tab = open_tab("/")
+  loop_round(tab)
+  choose_tier(tab, :chocolate)
+  tab.click("Remove this tier")
+  tab.click("Add a tier")
+  expect steps_of(tab, :chocolate, ".cut").sorted() == [0, 3, 6]
+  expect tab.has_text(css(".reason"), no_old_cuts)
+  tab.click("Undo")
+  tab.click("Undo")
+  expect seats(tab, :chocolate) == "1 Wren, 3 Xia, 6 Yuki"
+}
+
+test "a cake that Undo brings back has none of the cuts of a recipe or a link" {
+  tab = open_tab("/")
+  if each(true, false) { choose_recipe(tab, "Havana") } else { tab.visit(link_to_this_cake(tab)) }
+  loop_round(tab)
+  tab.click("Undo")
+  choose_tier(tab, :strawberry)
+  expect tab.has_text(css(".reason"), no_old_cuts)
+}
+
+test "a recipe that's chosen in another tab has none of this one's cuts" {
+  tab = open_tab("/")
+  loop_round(tab)
+  choose_recipe(open_tab("/"), "One by one")
+  expect tab.is_visible("Round 2") and tab.has_text(css(".reason"), no_old_cuts)
+}
