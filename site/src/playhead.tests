@@ -313,3 +313,80 @@ test "a recipe that's chosen in another tab has none of this one's cuts" {
   choose_recipe(open_tab("/"), "One by one")
   expect tab.is_visible("Round 2") and tab.has_text(css(".reason"), no_old_cuts)
 }
+
+type CakeEdit = remove_tier | add_tier | recipe | link | undo | redo | play_on
+
+fn flavors_shown(tab: BrowserTab) -> List<Flavor> {
+  Flavor.all.filter(flavor => tab.count(css(".tier.{flavor.name}")) == 1)
+}
+
+fn old_cuts_shown(tab: BrowserTab, flavor: Flavor) -> List<Step> {
+  choose_tier(tab, flavor)
+  if tab.has_text(css(".reason"), "There are no old cuts") { return [] }
+  (steps_of(tab, flavor, ".cut:not(.new)") + steps_of(tab, flavor, ".lost")).sorted()
+}
+
+// The model tags each tier with the turn that brought it, which Undo and Redo bring back.
+test "a tier's old cuts are just its own, however tiers and cakes are replaced" {
+  set_time_limit(120s)
+  seed = each(0..6)
+  var rng = random.new(seed)
+  tab = open_tab("/")
+  link = link_to_this_cake(tab)
+  is_edited_here = seed % 3 != 0
+  editor = if is_edited_here { tab } else { open_tab("/") }
+  var tags = Map.of(flavors_shown(tab), flavor => (flavor, 0))
+  var past = List<Map<Flavor, Int>>(), future = List<Map<Flavor, Int>>()
+  var last_cuts = Map<(Flavor, Int), List<Step>>()
+  for turn in 0..20 {
+    change = if turn == 0 { CakeEdit.play_on } else { CakeEdit.all[rng.below(CakeEdit.all.size)] }
+    before = copy tags
+    match change {
+      :play_on => {
+        tab.click("Bar 8")
+        last_cuts = Map()
+        for flavor, tag in tags {
+          last_cuts[(flavor, tag)] = steps_of(tab, flavor, ".cut").sorted()
+        }
+
+        loop_round(tab)
+      }
+      :undo => {
+        future.push(replace(edit tags, past.pop() else continue))
+        editor.click("Undo")
+      }
+      :redo => {
+        past.push(replace(edit tags, future.pop() else continue))
+        editor.click("Redo")
+      }
+      :remove_tier if tags.size > 1 => {
+        flavor = tags.keys()[rng.below(tags.size)]
+        choose_tier(editor, flavor)
+        editor.click("Remove this tier")
+        _ = tags.swap_remove(flavor)
+      }
+      :add_tier if tags.size < 5 => {
+        editor.click("Add a tier")
+        for flavor in flavors_shown(tab) { _ = tags.get_or_insert(flavor, turn) }
+      }
+      :recipe =>
+        choose_recipe(editor, if tab.is_visible("104 bpm") { "Havana" } else { "Birthday" })
+      :link if is_edited_here and tab.address() == "/" => tab.visit(link)
+      else => continue
+    }
+
+    if change is :recipe | :link {
+      tags = Map.of(flavors_shown(tab), flavor => (flavor, turn))
+      if is_edited_here { last_cuts = Map() }
+    }
+
+    if change is :remove_tier | :add_tier | :recipe | :link {
+      past.push(before)
+      future.clear()
+    }
+
+    for flavor, tag in tags {
+      expect old_cuts_shown(tab, flavor) == (last_cuts.get((flavor, tag)) else [])
+    }
+  }
+}
