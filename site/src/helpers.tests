@@ -37,13 +37,14 @@ pub data DrawnTier {
   flavor: Flavor,
   drum: Drum,
   is_muted: Bool,
+  batch: Int,
   steps: Steps,
   pin: Step?,
   guests: List<Guest>,
 }
 
 pub fn DrawnTier.tier(self) -> Tier {
-  var tier = Tier(@flavor, @drum, @steps, @pin.map(pin => pin % @steps))
+  var tier = Tier(@flavor, @drum, @steps, @pin.map(pin => pin % @steps)).rebaked(@batch)
   tier.is_muted = @is_muted
   for guest in @guests {
     // Some of them leave again at once, which makes gaps in the ids.

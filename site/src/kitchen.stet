@@ -71,8 +71,17 @@ pub fn toggle_mute() { change_tier(tier => tier.is_muted = not tier.is_muted) }
 
 pub fn add_tier() {
   choose(@party.spare_flavor() else return)
-  change(party => party.add_tier())
+  change(party => party.add_tier(new_batch()))
 }
+
+// Choosing the cake that's already showing isn't a step to undo.
+pub fn start_over_with(fresh: Party) {
+  if fresh.rebaked(0) != @party.rebaked(0) { change(party => party = fresh.rebaked(new_batch())) }
+  choose(fresh.tiers[0].flavor)
+}
+
+// It's drawn at random, so that neither Undo nor another tab can lead to one being used again.
+fn new_batch() -> Int { Random.below(1 << 48) }
 
 pub fn undo_change() {
   end_gesture()
@@ -97,10 +106,10 @@ fn show(take party: Party) {
 }
 
 // A friend's cake doesn't replace the one that's saved here until it's changed.
-pub fn borrow(take shared: Party) {
+pub fn borrow(shared: Party) {
   end_gesture()
   @history.record(@party)
-  @party = shared
+  @party = shared.rebaked(new_batch())
 }
 
 // Undoing after this would erase the other tab's work.

@@ -10,7 +10,7 @@ pub const max_tempo = 180
 // In beats a minute. The knife goes round once a bar, which is four beats.
 pub type Tempo = Int where min_tempo <= it <= max_tempo
 
-// The tiers go from the bottom, which is the outermost ring, to the top. Each is known by its
+// The tiers go from the bottom, which is the outermost ring, to the top. No two have the same
 // flavor.
 pub data Party { tiers: List<Tier>, bars: Bars, tempo: Tempo }
   where not tiers.is_empty() and has_distinct_flavors(tiers)
@@ -47,12 +47,19 @@ pub fn Party.change_tier(edit self, level: Int, make_change: fn(edit Tier)) {
 // Keeps newcomers from getting any id that another version of this party has given out.
 pub fn Party.skip_ids_of(edit self, other: Party) {
   for edit tier in @tiers {
-    if other.level_of(tier.flavor) is some(level) { tier.skip_ids_of(other.tiers[level]) }
+    if other.tiers.first_where(it => it.is_version_of(tier)) is some(same) {
+      tier.skip_ids_of(same)
+    }
   }
 }
 
+// A new cake that's just like this one, but has none of its past.
+pub fn Party.rebaked(self, batch: Int) -> Party {
+  Party { ..self, tiers: @tiers.map(tier => tier.rebaked(batch)) }
+}
+
 // Puts a tier on top, if there's a flavor left. It has three guests, so that it's heard at once.
-pub fn Party.add_tier(edit self) {
+pub fn Party.add_tier(edit self, batch: Int) {
   flavor = @spare_flavor() else return
   favorites = [Drum.clave, Drum.glass, Drum.conga, Drum.shaker, Drum.bass]
   drum = favorites.first_where(drum => @tiers.all(tier => tier.drum != drum)) else Drum.clave
@@ -60,7 +67,7 @@ pub fn Party.add_tier(edit self) {
   tier.invite_enough_for([3], names_on(@tiers))
 
   // allow(slow-guard): There are at most five tiers.
-  @tiers.push(tier)
+  @tiers.push(tier.rebaked(batch))
 }
 
 // The last tier stays, since there'd be no cake without it.

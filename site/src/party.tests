@@ -9,15 +9,15 @@ fn small_party() -> Party {
 
 test "a new tier has a flavor, a sound and names of its own" {
   var party = small_party()
-  party.add_tier()
+  party.add_tier(1)
   expect party.tiers[1].guests.map(guest => guest.name) == ["Bo", "Dev", "Eli"]
-  for _ in 0..9 { party.add_tier() }
+  for batch in 2..11 { party.add_tier(batch) }
   expect party.tiers.size == 5 and Set.of(party.tiers.map(tier => tier.drum)).size == 5
 }
 
 test "the last tier can't be removed" {
   var party = small_party()
-  party.add_tier()
+  party.add_tier(1)
   party.remove_tier(:lemon)
   party.remove_tier(:chocolate)
   expect party.tiers.map(tier => tier.flavor) == [Flavor.chocolate]

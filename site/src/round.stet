@@ -43,8 +43,8 @@ pub fn plan_round(party: Party, before: Cake) -> List<Cake> {
   })
 }
 
-// Old cuts mean nothing once a tier's steps have been changed.
+// A tier only has its own old cuts, and they mean nothing once its steps have been changed.
 fn leftover(before: Cake, tier: Tier) -> Serving? {
-  layer = try before.layer(tier.flavor)
+  layer = try before.layers.first_where(layer => layer.tier.is_version_of(tier))
   if layer.tier.steps == tier.steps { layer.serving } else { none }
 }

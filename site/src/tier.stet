@@ -1,4 +1,5 @@
 // One tier of the cake, and its guest list.
+import fnv
 import json { Json }
 import ./division { Step, Steps, min_steps }
 import ./drum { Drum }
@@ -14,8 +15,10 @@ pub table Flavor | label: Str {
 
 pub Flavor is Json
 
+// A flavor can be used again, so `batch` tells this tier from the others that have had it.
 pub type Tier {
   pub readonly flavor: Flavor,
+  pub readonly batch: Int = 0,
   pub readonly steps: Steps,
   pub readonly pin: Step?,
   pub readonly guests: List<Guest>,
@@ -30,7 +33,8 @@ pub type Tier {
   claim has_distinct_ids(@guests)
   claim every guest in @guests { guest.id < @next_guest_id }
 
-// A tier as it's saved, or put in a link. Without `guest_ids`, its guests are numbered from 0.
+// A tier as it's saved, or put in a link. `guest_ids` has each guest's id, and then the next one.
+// Without it, they're numbered by place. Without `batch`, it's known by what's written.
 pub data WrittenTier {
   flavor: Flavor,
   steps: Steps,
@@ -38,6 +42,7 @@ pub data WrittenTier {
   guests: List<Guest>,
   drum: Drum,
   is_muted: Bool = false,
+  batch: Int? = none,
   guest_ids: (List<Int>, Int)? = none,
 }
 
@@ -53,12 +58,14 @@ pub Tier is StandIn {
       guests: @guests,
       drum: @drum,
       is_muted: @is_muted,
+      batch: @batch,
       guest_ids: if ids == ids_by_place(@guests) { none } else { ids },
     }
   }
 
   fn from_stand_in(take written: WrittenTier) -> Tier? {
-    WrittenTier { flavor, steps, pin, guests, drum, is_muted, guest_ids } = take written
+    batch = written.batch else Int(fnv.hash_32(json.encode(written)))
+    WrittenTier { flavor, steps, pin, guests, drum, is_muted, guest_ids, .. } = take written
     (ids, next_guest_id) = guest_ids else ids_by_place(guests)
     if guests.size > steps or (pin else 0) >= steps { return none }
 
@@ -66,7 +73,7 @@ pub Tier is StandIn {
     if ids.size != guests.size or Size.of(next_guest_id) is none { return none }
     numbered = List.filled_by(guests.size, place => Guest { ..guests[place], id: ids[place] })
     if not has_distinct_ids(numbered) or ids.any(id => id >= next_guest_id) { return none }
-    Tier { flavor, steps, pin, guests: numbered, drum, is_muted, next_guest_id }
+    Tier { flavor, batch, steps, pin, guests: numbered, drum, is_muted, next_guest_id }
   }
 }
 
@@ -79,6 +86,19 @@ pub fn Tier.new(flavor: Flavor, drum: Drum, steps: Steps, pin: Step?) -> Tier {
   claim result.flavor == flavor
 
   Tier { flavor, steps, pin, guests: [], drum }
+}
+
+// Whether these are the same tier, perhaps before and after some edits.
+pub fn Tier.is_version_of(self, other: Tier) -> Bool {
+  @flavor == other.flavor and @batch == other.batch
+}
+
+// A new tier that's just like this one, but has none of its past.
+pub fn Tier.rebaked(self, batch: Int) -> Tier {
+  claim result.flavor == @flavor and result.batch == batch
+
+  guests = List.filled_by(@guests.size, place => Guest { ..@guests[place], id: place })
+  Tier { ..self, batch, guests, next_guest_id: guests.size }
 }
 
 // The places on the guest list of those who are here in this bar.

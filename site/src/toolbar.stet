@@ -8,8 +8,7 @@ import ./recipes { Recipe, surprise }
 import ./sharing
 
 fn start_over_with(fresh: Party) {
-  kitchen.change(party => party = fresh)
-  kitchen.choose(fresh.tiers[0].flavor)
+  kitchen.start_over_with(fresh)
   player.rewind()
 }
 

@@ -1,3 +1,4 @@
+import json
 import test_tabs { css, open_tab }
 
 with test_tabs
@@ -14,12 +15,21 @@ test "a recipe starts from its first bar, and Undo brings the old cake back" {
   expect tab.texts(css(".share")) == ["6/16", "4/16", "3/8", "2/8"]
 }
 
+test "choosing the recipe that's already showing isn't a step to undo" {
+  tab = open_tab("/")
+  tab.click("One guest more")
+  tab.click("Undo")
+  tab.click("Recipes")
+  tab.click("Birthday")
+  expect tab.is_disabled("Undo") and tab.is_enabled("Redo")
+}
+
 test "each surprise is a different cake" {
   tab = open_tab("/")
   var seen = Set<Text>()
   for _ in 0..3 {
     tab.click("Surprise me")
-    seen.add(tab.stored(:local, "party") else "")
+    seen.add(json.encode(json.decode<Party>(tab.stored(:local, "party") else "").rebaked(0)))
   }
 
   expect seen.size == 3
