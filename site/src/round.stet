@@ -1,7 +1,7 @@
 // Once through the guest list, for the whole cake.
 import ./division { Step }
 import ./party { Party }
-import ./serving { Serving, cuts_of, is_served_well, serve_bars }
+import ./serving { Serving, cuts_of, is_served_well, keeps_seats, serve_bars }
 import ./tier { Flavor, Tier }
 
 // A tier, and how it's cut in one bar.
@@ -31,6 +31,7 @@ pub fn plan_round(party: Party, before: Cake) -> List<Cake> {
 
       cake.layers[level].tier == tier
         and is_served_well(cake.layers[level].serving, tier, bar, cuts_of(last))
+        and keeps_seats(cake.layers[level].serving, last)
     }
   }
 
@@ -45,6 +46,17 @@ pub fn plan_round(party: Party, before: Cake) -> List<Cake> {
 
 // A tier only has its own old cuts, and they mean nothing once its steps have been changed.
 fn leftover(before: Cake, tier: Tier) -> Serving? {
-  layer = try before.layers.first_where(layer => layer.tier.is_version_of(tier))
-  if layer.tier.steps == tier.steps { layer.serving } else { none }
+  spec own = before.layers.filter(
+    layer => (layer.tier.flavor, layer.tier.batch, layer.tier.steps)
+      == (tier.flavor, tier.batch, tier.steps)
+  )
+  claim if result is some(serving) {
+    any layer in own { layer.serving == serving }
+  } else {
+    own.is_empty()
+  }
+
+  before.layers.first_where(
+    layer => layer.tier.is_version_of(tier) and layer.tier.steps == tier.steps
+  )?.serving
 }

@@ -1,8 +1,8 @@
 // What becomes of a tier in each bar, as its guests come and go.
 import ./division { Division, Step }
-import ./guest { Bar, Bars, Guest }
+import ./guest { Bar, Bars, Guest, has_distinct_ids }
 import ./rotation { is_best_turn, recut }
-import ./seating { hand_out }
+import ./seating { hand_out, is_seat_kept }
 import ./tier { Tier }
 
 // One tier in one bar. `guests` has those who are here, and `seats` has each one's
@@ -15,6 +15,7 @@ pub type Serving {
 }
   // Every guest has one cut, and every cut has one guest.
   claim @seats.size == @guests.size and is_permutation(@seats, @division.cuts)
+  claim has_distinct_ids(@guests)
 
 pub fn Serving.seat_of(self, guest: Guest) -> Step? {
   @seats[try @guests.find_where(other => other.id == guest.id)]
@@ -47,8 +48,21 @@ pub spec fn is_served_well(serving: Serving, tier: Tier, bar: Bar, previous: [St
     and is_best_turn(serving.division.cuts, tier.steps, tier.pin, previous)
 }
 
+// Everyone who's in both bars, and whose cut is kept, is still on it.
+pub spec fn keeps_seats(serving: Serving, before: Serving?) -> Bool {
+  last = before else return true
+  every now, guest in serving.guests {
+    every then, earlier in last.guests {
+      if guest.id == earlier.id {
+        is_seat_kept(serving.seats[now], last.seats[then], serving.division.cuts)
+      }
+    }
+  }
+}
+
 fn serve(tier: Tier, bar: Bar, before: Serving?) -> Serving {
   claim is_served_well(result, tier, bar, cuts_of(before))
+  claim keeps_seats(result, before)
 
   guests = tier.guests.filter(guest => guest.is_here[bar])
   previous: List<Step> = if before is some(it) { it.division.cuts } else { [] }
@@ -64,6 +78,9 @@ pub fn serve_bars(tier: Tier, bars: Bars, before: Serving?) -> List<Serving> {
   claim every bar in 1..bars {
     is_served_well(result[bar], tier, bar, result[bar - 1].division.cuts)
   }
+
+  claim keeps_seats(result[0], before)
+  claim every bar in 1..bars { keeps_seats(result[bar], result[bar - 1]) }
 
   var servings: List<Serving> = [serve(tier, 0, before)]
   for bar in 1..bars { servings.push(serve(tier, bar, servings[bar - 1])) }
