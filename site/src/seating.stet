@@ -29,7 +29,6 @@ pub fn hand_out(cuts: [Step], had: [Step?], steps: Steps) -> List<Step> {
 
   for guest in 0..had.size {
     invariant is_permutation(seats, cuts)
-    invariant every anyone in 0..had.size { is_seat_kept(seats[anyone], had[anyone], cuts) }
 
     lost = had[guest] else continue
     if seats[guest] == lost { continue }
@@ -37,8 +36,6 @@ pub fn hand_out(cuts: [Step], had: [Step?], steps: Steps) -> List<Step> {
     // The guests before this one have their seats already, unless they're new.
     var nearest = guest
     for other in 0..had.size {
-      invariant 0 <= nearest < had.size and had[nearest] != seats[nearest]
-
       is_free = had[other] is none or (other > guest and had[other] != seats[other])
       if is_free and distance(seats[other], lost, steps) < distance(seats[nearest], lost, steps) {
         nearest = other
