@@ -27,16 +27,19 @@ These are proved, for every tier in every bar that the page plans:
 - A pinned step is cut, if the tier has a guest.
 - No rotation that honors the pin keeps more of the previous bar's cuts than the chosen one.
 - A tier never has more guests than steps.
+- A guest whose cut is kept stays in that seat. That holds from each bar to the next, and from the last bar that's handed on to the first of the next round, whatever the list has become. Guests are known by an id, which no two on a list share.
+- A tier's old cuts at the top of a round come only from a tier with the same flavor, batch and steps. A batch is a number that tells a tier from the others that have had its flavor.
 
 These are only tested:
 
 - The long slices are spread among the short ones, as in a Euclidean rhythm. The even division is checked for every number of steps and guests.
-- When the music loops, the last bar's cuts are handed on to the first.
-- If nobody comes or goes, no cut moves. From one bar to the next, a guest whose cut is kept stays in that seat.
+- When the music loops, the last bar's cuts and seats are handed on to the first.
+- A guest keeps their id, and a tier its batch, through every edit, Undo and Redo, in this tab or another. A newcomer or a new tier never gets one that's been used. Batches are random, so for them that's only very unlikely.
+- If nobody comes or goes, no cut moves.
 - Changing a tier's steps never drops a guest who comes for any of the bars.
 - Each cut is sent to the speaker once and on time, and the saved file has a hit at each cut.
 - The drawings, the figures and the words agree with the plan.
-- The controls, Undo, saving and links. A link or a saved cake that breaks a rule is refused.
+- The controls, Undo, saving and links. A link or a saved cake that breaks a rule is refused, and one without ids or batches still opens.
 - Each drum's level and decay, and the pitch of a few of them.
 
 The tests use a fake speaker. The code that talks to Web Audio was only checked by hand, by measuring its timing and level in Chromium, and nobody has yet judged the sounds by ear.
@@ -46,6 +49,9 @@ The tests use a fake speaker. The code that talks to Web Audio was only checked 
 - A cake has 1 to 5 tiers of 2 to 32 steps, and plays 1 to 16 bars. Every tier goes round once a bar, so different steps make a polyrhythm.
 - The pin starts on the downbeat, but it can go on any step, or be left out. When the steps change, it goes to the nearest one.
 - "Previous cuts" are those of the bar before, and that holds across the loop, so a later round may lie differently from the first. **Back to the start** returns to the first round, whose first bar starts from the pin. So does a bar that follows an empty one.
+- Guests who share a name are different people, and a guest who's renamed is the same one. Someone who's newly invited had no seat, whatever their name.
+- A tier that's added, or that comes from a recipe or a link, is a new one, and has no old cuts.
+- Undo brings back a removed guest or tier with their cuts and seats. If the music has looped since the removal, they weren't in the bar before, so they start afresh.
 - If rotations tie, the one that moves the other cuts least wins, and then the first one clockwise.
 - The Guests control adds or removes people from the bar that's showing to the end. Someone who then never comes leaves the list, if they have one of the page's stock names. Lowering the steps drops anyone who never comes, if their places are needed.
 - Pausing, or choosing a bar, returns the knife to the top of the bar.

@@ -5,8 +5,8 @@ import ./rotation { is_best_turn, recut }
 import ./seating { hand_out, is_seat_kept }
 import ./tier { Tier }
 
-// One tier in one bar. `guests` has those who are here, and `seats` has each one's
-// cut. `previous` is the cuts of the bar before.
+// One tier in one bar. `guests` has those who are here, and `seats` has each one's cut. `previous`
+// is the cuts of the bar before.
 pub type Serving {
   pub readonly division: Division,
   pub readonly previous: List<Step>,
