@@ -30,6 +30,25 @@ pub type Division {
   }
   // No cake is left over.
   claim @cuts.is_empty() or @slices.sum() == @steps
+  // The cuts fall as evenly as whole steps allow.
+  claim is_evenly_spread(@slices, @steps)
+
+// Any run of neighbors has, between them, less than a step more or less than their exact share. So
+// ten steps can be cut 3, 2, 3, 2, but not 3, 3, 2, 2. A run that wraps past the first cut is the
+// rest of the circle from one that doesn't, so it's just as close.
+pub spec fn is_evenly_spread(slices: [Int], steps: Int) -> Bool {
+  every to in 0..=slices.size {
+    every from in 0..to {
+      (slices[from..to].sum() * slices.size - (to - from) * steps).abs() < slices.size
+    }
+  }
+}
+
+// A slip that made the rule looser would leave the claims that use it true, but not this one.
+pub proof fn long_slices_are_not_bunched() {
+  claim is_evenly_spread([3, 2, 3, 2], 10)
+  claim not is_evenly_spread([3, 3, 2, 2], 10) and not is_evenly_spread([3, 2, 2, 3], 10)
+}
 
 // The step that's `turn` steps clockwise from `step`.
 pub fn turned(step: Step, turn: Int, steps: Steps) -> Step {
@@ -51,6 +70,7 @@ fn even_offsets(steps: Steps, guests: Int) -> List<Int> {
   }
 
   claim every i in 0..guests { 0 <= result[i + 1] - result[i] - steps / guests <= 1 }
+  claim every i in 0..=guests { 0 <= result[i] * guests - i * steps < guests }
 
   List.filled_by(guests + 1, i => (i * steps + guests - 1) / guests)
 }
@@ -67,6 +87,10 @@ pub fn divide(steps: Steps, guests: Int, first: Step) -> Division {
   cuts: List<Step> = List.filled_by(guests, i => turned(first, offsets[i], steps))
   slices = List.filled_by(guests, i => offsets[i + 1] - offsets[i])
   prove every i in 0..=guests { slices[..i].sum() == offsets[i] }
+  prove every to in 0..=guests {
+    every from in 0..to { slices[from..to].sum() == offsets[to] - offsets[from] }
+  }
+
   Division { steps, cuts, slices }
 }
 

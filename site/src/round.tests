@@ -19,6 +19,15 @@ test "the groove thickens round the old cuts, whose guests stay in their seats" 
   expect round[1].layers[0].serving.seats[..3] == round[0].layers[0].serving.seats
 }
 
+test "the long slices stay apart, even where bunching them would keep more old cuts" {
+  var tier = Tier(:lemon, :kick, 10, 0)
+  tier.invite_enough_for([5, 4], [])
+
+  // "x.x.x..x.." would keep three.
+  expect patterns(plan_round(Party { tiers: [tier], bars: 2, tempo: 120 }, Cake {}))
+    == ["x.x.x.x.x.", "x..x.x..x."]
+}
+
 test "the first bar of a round follows the last bar of the round before" {
   var party = growing_party()
   party.tiers[0].uninvite(4)
