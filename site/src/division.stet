@@ -32,6 +32,15 @@ pub type Division {
   claim @cuts.is_empty() or @slices.sum() == @steps
   // The cuts fall as evenly as whole steps allow.
   claim is_evenly_spread(@slices, @steps)
+  // This settles which cut is the first, and so what "first clockwise" means when rotations tie.
+  claim every i, cut in @cuts { cut == (@cuts[0] + share(i, @cuts.size, @steps)) % @steps }
+
+// What so many of the guests are owed between them, rounded up to a whole step.
+spec fn share(so_many: Int, guests: Int, steps: Int) -> Int {
+  require guests > 0
+
+  (so_many * steps).ceil_div(guests)
+}
 
 // Any run of neighbors has, between them, less than a step more or less than their exact share. So
 // ten steps can be cut 3, 2, 3, 2, but not 3, 3, 2, 2. A run that wraps past the first cut is the
@@ -71,6 +80,7 @@ fn even_offsets(steps: Steps, guests: Int) -> List<Int> {
 
   claim every i in 0..guests { 0 <= result[i + 1] - result[i] - steps / guests <= 1 }
   claim every i in 0..=guests { 0 <= result[i] * guests - i * steps < guests }
+  claim every i in 0..=guests { result[i] == share(i, guests, steps) }
 
   List.filled_by(guests + 1, i => (i * steps + guests - 1) / guests)
 }

@@ -21,6 +21,42 @@ pub spec fn is_best_turn(cuts: [Step], steps: Steps, pin: Step?, previous: [Step
   }
 }
 
+// How many steps it is from one to the other, going clockwise.
+spec fn clockwise(from: Int, to: Int, steps: Steps) -> Int { (to - from).floor_mod(steps) }
+
+// The same, by the shorter way round.
+pub spec fn steps_apart(a: Int, b: Int, steps: Steps) -> Int {
+  min(clockwise(a, b, steps), clockwise(b, a, steps))
+}
+
+spec fn steps_to_nearest(cuts: [Int], from: Int, steps: Steps) -> Int {
+  claim every cut in cuts { result <= steps_apart(cut, from, steps) }
+  claim cuts.is_empty() or any cut in cuts { result == steps_apart(cut, from, steps) }
+
+  last = cuts.last() else return 0
+  if cuts.size == 1 { return steps_apart(last, from, steps) }
+  min(steps_to_nearest(cuts[..cuts.size - 1], from, steps), steps_apart(last, from, steps))
+}
+
+spec fn moved_by(cuts: [Int], previous: [Step], steps: Steps) -> Int {
+  previous.sum(old_cut => steps_to_nearest(cuts, old_cut, steps))
+}
+
+// Of the rotations that honor the pin and keep as many cuts, none moves the others less. Of those
+// that move them as little, none has its first cut sooner, going clockwise from the pin or the top.
+pub spec fn wins_ties(cuts: [Step], steps: Steps, pin: Step?, previous: [Step]) -> Bool {
+  cuts.is_empty() or every turn in 0..steps {
+    other = cuts_after_turn(cuts, turn, steps)
+    if honors(other, pin) and kept_by(other, previous) == kept_by(cuts, previous) {
+      if moved_by(cuts, previous, steps) == moved_by(other, previous, steps) {
+        clockwise(pin else 0, cuts[0], steps) <= clockwise(pin else 0, other[0], steps)
+      } else {
+        moved_by(cuts, previous, steps) < moved_by(other, previous, steps)
+      }
+    }
+  }
+}
+
 fn judge(take division: Division, pin: Step?, previous: [Step]) -> Rotation {
   claim result.division == old division
   claim result.honors_pin == honors(result.division.cuts, pin)
@@ -51,8 +87,10 @@ pub fn rotations(steps: Steps, guests: Int, pin: Step?, previous: [Step]) -> Lis
 // the others least, and then the first.
 pub fn recut(steps: Steps, guests: Int, pin: Step?, previous: [Step]) -> Division {
   require 0 <= guests <= steps, (pin else 0) < steps
+  proved require every cut in previous { cut < steps }
   claim result.steps == steps and result.cuts.size == guests
   claim is_best_turn(result.cuts, steps, pin, previous)
+  claim wins_ties(result.cuts, steps, pin, previous)
 
   candidates = rotations(steps, guests, pin, previous)
   var best = 0
@@ -60,6 +98,14 @@ pub fn recut(steps: Steps, guests: Int, pin: Step?, previous: [Step]) -> Divisio
     invariant 0 <= best < steps and candidates[best].honors_pin
     invariant every other in candidates[..turn] {
       if other.honors_pin { other.kept <= candidates[best].kept }
+    }
+
+    invariant best <= turn and every rival in 0..turn {
+      if candidates[rival].honors_pin and candidates[rival].kept == candidates[best].kept {
+        least = moved_by(candidates[best].division.cuts, previous, steps)
+        moved = moved_by(candidates[rival].division.cuts, previous, steps)
+        least < moved or (least == moved and best <= rival)
+      }
     }
 
     if candidate.honors_pin and is_gentler(candidate, candidates[best], previous) { best = turn }
@@ -91,6 +137,10 @@ fn is_gentler(one: Rotation, other: Rotation, previous: [Step]) -> Bool {
 
 // How far the old cuts are from the nearest new ones, in all.
 fn movement(division: Division, previous: [Step]) -> Int {
+  claim if every cut in previous { cut < division.steps } {
+    result == moved_by(division.cuts, previous, division.steps)
+  }
+
   previous.sum(
     old_cut => division.cuts.map(cut => distance(cut, old_cut, division.steps)).min() else 0
   )
@@ -98,6 +148,8 @@ fn movement(division: Division, previous: [Step]) -> Int {
 
 // How many steps apart two steps are, by the shorter way round.
 pub fn distance(a: Step, b: Step, steps: Steps) -> Int {
+  claim if a < steps and b < steps { result == steps_apart(a, b, steps) }
+
   apart = (a - b).abs()
   min(apart, steps - apart)
 }

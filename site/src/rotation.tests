@@ -56,3 +56,43 @@ test "no rotation keeps more cuts" (
   expect after.cuts.count(cut => before.cuts.has(cut))
     == most_kept(steps, guests, pin, before.pattern())
 }
+
+// Walks both ways from a step until it meets a cut.
+fn walk_to_cut(pattern: Str, from: Int) -> Int {
+  var walked = 0
+  while [from + walked, from - walked].all(at => pattern[at.floor_mod(pattern.size)] != 'x') {
+    walked += 1
+  }
+
+  walked
+}
+
+// The README's whole rule, in the drummer's notation too.
+fn winner(steps: Int, guests: Int, pin: Step?, before: [Step]) -> Text {
+  var ranked = List<(Int, Int, Int, Text)>()
+  for turn in 0..steps {
+    marks = List.filled_by(steps, at => {
+      if ((at - (pin else 0) - turn) * guests).floor_mod(steps) < guests { "x" } else { "." }
+    })
+
+    pattern = marks.join("")
+    if pin is some(step) and pattern[step] != 'x' { continue }
+    walks = before.map(cut => walk_to_cut(pattern, cut))
+    ranked.push((walks.count(walk => walk > 0), walks.sum(), turn, pattern))
+  }
+
+  ranked.sorted()[0].3
+}
+
+test "ties go to the least moved, and then to the first clockwise, on every small tier" {
+  steps: Steps = each(2..=10)
+  pin: Step? = each(none, some(0), some(steps - 1))
+  for from in 0..=steps {
+    for first in 0..steps {
+      before = divide(steps, from, first).cuts
+      for guests in 1..=steps {
+        expect recut(steps, guests, pin, before).pattern() == winner(steps, guests, pin, before)
+      }
+    }
+  }
+}

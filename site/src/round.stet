@@ -5,7 +5,7 @@ import ./serving { Serving, cuts_of, is_served_well, keeps_seats, serve_bars }
 import ./tier { Flavor, Tier }
 
 // A tier, and how it's cut in one bar.
-pub data Layer { tier: Tier, serving: Serving }
+pub data Layer { tier: Tier, serving: Serving } where serving.division.steps == tier.steps
 
 // The name of the guest whose slice begins at this cut.
 pub fn Layer.name_at(self, cut: Step) -> Str { @serving.guest_at(cut).label() }

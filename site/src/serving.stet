@@ -1,7 +1,7 @@
 // What becomes of a tier in each bar, as its guests come and go.
 import ./division { Division, Step }
 import ./guest { Bar, Bars, Guest, has_distinct_ids }
-import ./rotation { is_best_turn, recut }
+import ./rotation { is_best_turn, recut, wins_ties }
 import ./seating { hand_out, is_seat_kept }
 import ./tier { Tier }
 
@@ -46,6 +46,7 @@ pub spec fn is_served_well(serving: Serving, tier: Tier, bar: Bar, previous: [St
     and serving.guests == tier.guests.filter(guest => guest.is_here[bar])
     and serving.previous == previous
     and is_best_turn(serving.division.cuts, tier.steps, tier.pin, previous)
+    and wins_ties(serving.division.cuts, tier.steps, tier.pin, previous)
 }
 
 // Everyone who's in both bars, and whose cut is kept, is still on it.
@@ -61,6 +62,7 @@ pub spec fn keeps_seats(serving: Serving, before: Serving?) -> Bool {
 }
 
 fn serve(tier: Tier, bar: Bar, before: Serving?) -> Serving {
+  proved require if before is some(last) { last.division.steps == tier.steps }
   claim is_served_well(result, tier, bar, cuts_of(before))
   claim keeps_seats(result, before)
 
@@ -73,6 +75,7 @@ fn serve(tier: Tier, bar: Bar, before: Serving?) -> Serving {
 
 // Serves each bar in turn. The first follows `before`, which is the last bar of the round before.
 pub fn serve_bars(tier: Tier, bars: Bars, before: Serving?) -> List<Serving> {
+  proved require if before is some(last) { last.division.steps == tier.steps }
   claim result.size == bars
   claim is_served_well(result[0], tier, 0, cuts_of(before))
   claim every bar in 1..bars {
