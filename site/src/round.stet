@@ -1,7 +1,7 @@
 // Once through the guest list, for the whole cake.
 import ./division { Step }
 import ./party { Party }
-import ./serving { Serving, cuts_of, is_served_well, keeps_seats, serve_bars }
+import ./serving { Serving, cuts_of, is_served_well, keeps_seats, reseats_nearby, serve_bars }
 import ./tier { Flavor, Tier }
 
 // A tier, and how it's cut in one bar.
@@ -32,6 +32,7 @@ pub fn plan_round(party: Party, before: Cake) -> List<Cake> {
       cake.layers[level].tier == tier
         and is_served_well(cake.layers[level].serving, tier, bar, cuts_of(last))
         and keeps_seats(cake.layers[level].serving, last)
+        and reseats_nearby(cake.layers[level].serving, last)
     }
   }
 

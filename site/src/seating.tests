@@ -12,6 +12,11 @@ test "a guest whose cut has gone doesn't take one that someone has kept" {
   expect hand_out([0, 4], [1, 0], 8) == [4, 0]
 }
 
+test "of two guests whose cuts have gone, the first on the list chooses first" {
+  expect hand_out([0, 4, 8], [3, 5, none], 12) == [4, 8, 0]
+  expect hand_out([0, 4, 8], [none, 5, 3], 12) == [8, 4, 0]
+}
+
 test "nobody is moved from a cut that's kept" (steps: Steps, from: Step, to: Step, first: Step) {
   before = divide(steps, from % steps + 1, first % steps).cuts
   cuts = divide(steps, to % steps + 1, 0).cuts

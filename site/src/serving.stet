@@ -2,7 +2,7 @@
 import ./division { Division, Step }
 import ./guest { Bar, Bars, Guest, has_distinct_ids }
 import ./rotation { is_best_turn, recut, wins_ties }
-import ./seating { hand_out, is_seat_kept }
+import ./seating { hand_out, is_seat_kept, took_nearest }
 import ./tier { Tier }
 
 // One tier in one bar. `guests` has those who are here, and `seats` has each one's cut. `previous`
@@ -18,6 +18,11 @@ pub type Serving {
   claim has_distinct_ids(@guests)
 
 pub fn Serving.seat_of(self, guest: Guest) -> Step? {
+  claim (result is none) == every other in @guests { other.id != guest.id }
+  claim every place, other in @guests {
+    if other.id == guest.id { result == @seats[place] }
+  }
+
   @seats[try @guests.find_where(other => other.id == guest.id)]
 }
 
@@ -61,10 +66,20 @@ pub spec fn keeps_seats(serving: Serving, before: Serving?) -> Bool {
   }
 }
 
+// Everyone who's in both bars, and whose cut has gone, has the nearest one that was free.
+pub spec fn reseats_nearby(serving: Serving, before: Serving?) -> Bool {
+  last = before else return true
+  had = serving.guests.map(guest => last.seat_of(guest))
+  every guest in 0..had.size {
+    took_nearest(guest, serving.seats, had, serving.division.cuts, serving.division.steps)
+  }
+}
+
 fn serve(tier: Tier, bar: Bar, before: Serving?) -> Serving {
   proved require if before is some(last) { last.division.steps == tier.steps }
   claim is_served_well(result, tier, bar, cuts_of(before))
   claim keeps_seats(result, before)
+  claim reseats_nearby(result, before)
 
   guests = tier.guests.filter(guest => guest.is_here[bar])
   previous: List<Step> = if before is some(it) { it.division.cuts } else { [] }
@@ -84,6 +99,8 @@ pub fn serve_bars(tier: Tier, bars: Bars, before: Serving?) -> List<Serving> {
 
   claim keeps_seats(result[0], before)
   claim every bar in 1..bars { keeps_seats(result[bar], result[bar - 1]) }
+  claim reseats_nearby(result[0], before)
+  claim every bar in 1..bars { reseats_nearby(result[bar], result[bar - 1]) }
 
   var servings: List<Serving> = [serve(tier, 0, before)]
   for bar in 1..bars { servings.push(serve(tier, bar, servings[bar - 1])) }
