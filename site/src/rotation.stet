@@ -91,6 +91,7 @@ pub fn recut(steps: Steps, guests: Int, pin: Step?, previous: [Step]) -> Divisio
   claim result.steps == steps and result.cuts.size == guests
   claim is_best_turn(result.cuts, steps, pin, previous)
   claim wins_ties(result.cuts, steps, pin, previous)
+  claim if previous.is_empty() and guests > 0 { result.cuts[0] == (pin else 0) }
 
   candidates = rotations(steps, guests, pin, previous)
   var best = 0
@@ -128,6 +129,21 @@ proof fn turns_add_up(home: [Step], once: [Step], first: Int, second: Int, steps
   require once == cuts_after_turn(home, first, steps)
   claim cuts_after_turn(once, second, steps)
     == cuts_after_turn(home, (first + second) % steps, steps)
+}
+
+// Two divisions for as many guests are rotations of each other, so the best turn loses no cut.
+pub proof fn one_turn_keeps_all(now: Division, before: Division, pin: Step?) {
+  require now.steps == before.steps, is_best_turn(now.cuts, now.steps, pin, before.cuts)
+  claim if now.cuts.size == before.cuts.size and honors(before.cuts, pin) {
+    every cut in before.cuts { now.cuts.has(cut) }
+  }
+
+  if now.cuts.size == before.cuts.size and not now.cuts.is_empty() {
+    turn = clockwise(now.cuts[0], before.cuts[0], now.steps)
+    prove every i, cut in now.cuts { (cut + turn) % now.steps == before.cuts[i] }
+    prove cuts_after_turn(now.cuts, turn, now.steps) == before.cuts
+    prove kept_by(before.cuts, before.cuts) == before.cuts.size
+  }
 }
 
 fn is_gentler(one: Rotation, other: Rotation, previous: [Step]) -> Bool {

@@ -1,7 +1,7 @@
 // What becomes of a tier in each bar, as its guests come and go.
 import ./division { Division, Step }
 import ./guest { Bar, Bars, Guest, has_distinct_ids }
-import ./rotation { is_best_turn, recut, wins_ties }
+import ./rotation { is_best_turn, one_turn_keeps_all, recut, wins_ties }
 import ./seating { hand_out, is_seat_kept, took_nearest }
 import ./tier { Tier }
 
@@ -52,6 +52,18 @@ pub spec fn is_served_well(serving: Serving, tier: Tier, bar: Bar, previous: [St
     and serving.previous == previous
     and is_best_turn(serving.division.cuts, tier.steps, tier.pin, previous)
     and wins_ties(serving.division.cuts, tier.steps, tier.pin, previous)
+    and holds_steady(serving, tier.pin)
+}
+
+// The groove doesn't lurch for no reason. With as many guests as before, and the pin on an old cut
+// if there is one, every cut stays.
+pub spec fn holds_steady(serving: Serving, pin: Step?) -> Bool {
+  is_pin_met = if pin is some(step) { serving.previous.has(step) } else { true }
+  if serving.guests.size == serving.previous.size and is_pin_met {
+    every cut in serving.previous { serving.division.cuts.has(cut) }
+  } else {
+    true
+  }
 }
 
 // Everyone who's in both bars, and whose cut is kept, is still on it.
@@ -84,6 +96,7 @@ fn serve(tier: Tier, bar: Bar, before: Serving?) -> Serving {
   guests = tier.guests.filter(guest => guest.is_here[bar])
   previous: List<Step> = if before is some(it) { it.division.cuts } else { [] }
   division = recut(tier.steps, guests.size, tier.pin, previous)
+  proof if before is some(last) { one_turn_keeps_all(division, last.division, tier.pin) }
   seats = hand_out(division.cuts, guests.map(guest => before?.seat_of(guest)), tier.steps)
   Serving { division, previous, guests, seats }
 }
