@@ -46,8 +46,16 @@ pub fn Guest.label(self) -> Str {
 // How many of the bars from `first` to the party's end they're here for.
 pub fn Guest.bars_left(self, first: Bar, bars: Bars) -> Int {
   require first < bars
+  claim result >= 0 and (result == 0) == every bar in first..bars { not @is_here[bar] }
 
   @is_here[first..bars].count(is_here => is_here)
+}
+
+// This is the guest `was`, with the box for one bar ticked or cleared.
+pub spec fn Guest.is_ticked(self, was: Guest, bar: Bar, is_here: Bool) -> Bool {
+  (@id, @name) == (was.id, was.name) and every each_bar in 0..max_bars {
+    @is_here[each_bar] == if each_bar == bar { is_here } else { was.is_here[each_bar] }
+  }
 }
 
 pub fn Guest.set_from(edit self, first: Bar, is_here: Bool) {

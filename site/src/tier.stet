@@ -125,11 +125,19 @@ pub fn Tier.headcount(self, bar: Bar) -> Int { @guests.count(guest => guest.is_h
 
 pub fn Tier.is_full(self) -> Bool { @guests.size == @steps }
 
+// Nothing but the guest list has changed, and no id has become free to be given again.
+pub spec fn Tier.differs_only_in_guests(self, before: Tier) -> Bool {
+  (@flavor, @batch, @steps, @pin, @drum, @is_muted)
+      == (before.flavor, before.batch, before.steps, before.pin, before.drum, before.is_muted)
+    and @next_guest_id >= before.next_guest_id
+}
+
 // Returns false if the list is full.
 pub fn Tier.invite(edit self, take guest: Guest) -> ignorable Bool {
   claim result == not (old self).is_full()
   spec newcomer = Guest { ..old guest, id: old @next_guest_id }
   claim @guests == if result { old @guests + [newcomer] } else { old @guests }
+  claim @differs_only_in_guests(old self)
 
   if @is_full() { return false }
   @guests.push(Guest { ..guest, id: @next_guest_id })
@@ -140,7 +148,7 @@ pub fn Tier.invite(edit self, take guest: Guest) -> ignorable Bool {
 // Keeps newcomers from getting any id that another version of this tier has given out.
 pub fn Tier.skip_ids_of(edit self, other: Tier) {
   claim @guests == old @guests
-  claim @next_guest_id >= old @next_guest_id
+  claim @differs_only_in_guests(old self)
   claim every guest in other.guests { guest.id < @next_guest_id }
 
   @next_guest_id = max(@next_guest_id, other.next_guest_id)
@@ -160,11 +168,33 @@ pub fn Tier.invite_enough_for(edit self, headcounts: [Int], take taken: List<Nam
   }
 }
 
-pub fn Tier.uninvite(edit self, place: Int) { _ = @guests.remove(place) }
+pub fn Tier.uninvite(edit self, place: Int) {
+  require 0 <= place < @guests.size
+  claim @guests == (old @guests)[..place] + (old @guests)[place + 1..]
+  claim @differs_only_in_guests(old self)
 
-pub fn Tier.rename(edit self, place: Int, take name: Name) { @guests[place].name = name }
+  _ = @guests.remove(place)
+}
+
+pub fn Tier.rename(edit self, place: Int, take name: Name) {
+  require 0 <= place < @guests.size
+  claim @guests.size == old @guests.size and every at, was in old @guests {
+    @guests[at] == if at == place { Guest { ..was, name: old name } } else { was }
+  }
+
+  claim @differs_only_in_guests(old self)
+
+  @guests[place].name = name
+}
 
 pub fn Tier.set_here(edit self, place: Int, bar: Bar, is_here: Bool) {
+  require 0 <= place < @guests.size
+  claim @guests.size == old @guests.size and every at, was in old @guests {
+    if at == place { @guests[at].is_ticked(was, bar, is_here) } else { @guests[at] == was }
+  }
+
+  claim @differs_only_in_guests(old self)
+
   @guests[place].is_here[bar] = is_here
 }
 
@@ -213,11 +243,17 @@ pub fn Tier.set_headcount(edit self, wanted: Int, bar: Bar, bars: Bars, take tak
 
 // Those who are here for bar `from` are also the ones who are here for bar `to`.
 pub fn Tier.copy_bar(edit self, from: Bar, to: Bar) {
+  claim @guests.size == old @guests.size
+    and every at, was in old @guests { @guests[at].is_ticked(was, to, was.is_here[from]) }
+
+  claim @differs_only_in_guests(old self)
+
   for edit guest in @guests { guest.is_here[to] = guest.is_here[from] }
 }
 
 pub fn Tier.set_pin(edit self, pin: Step?) {
   require (pin else 0) < @steps
+  claim identical(self, Tier { ..old self, pin })
 
   @pin = pin
 }
@@ -234,6 +270,12 @@ pub fn Tier.set_steps(edit self, wanted: Steps, bars: Bars) {
   claim every guest in old @guests {
     if guest.bars_left(0, bars) > 0 { @guests.has(guest) }
   }
+
+  spec comers = (old @guests).filter(guest => guest.bars_left(0, bars) > 0)
+  claim @guests == if old @guests.size <= @steps { old @guests } else { comers }
+  claim (@pin is none) == (old @pin is none)
+  claim (@flavor, @batch, @drum, @is_muted, @next_guest_id)
+    == old (@flavor, @batch, @drum, @is_muted, @next_guest_id)
 
   steps = max(wanted, @fewest_steps(bars))
   if @guests.size > steps { @guests.retain(guest => guest.bars_left(0, bars) > 0) }
