@@ -33,6 +33,9 @@ pub Guest is StandIn {
 
 // A guest who's here from bar `first` to bar `last`, including both.
 pub fn Guest.new(name: Name, first: Bar, last: Bar = max_bars - 1) -> Guest {
+  claim result.name == name
+  claim every bar in 0..max_bars { result.is_here[bar] == (first <= bar <= last) }
+
   var guest = Guest { name }
   for bar in first..=last { guest.is_here[bar] = true }
   guest
@@ -58,7 +61,19 @@ pub spec fn Guest.is_ticked(self, was: Guest, bar: Bar, is_here: Bool) -> Bool {
   }
 }
 
+// This is the guest `was`, who's either untouched, or has been asked in or sent home from bar
+// `first` on. Nobody is asked in who was here for that bar already, or sent home who wasn't.
+pub spec fn Guest.follows(self, was: Guest, first: Bar, is_here: Bool) -> Bool {
+  self == was
+    or ((@id, @name) == (was.id, was.name)
+      and was.is_here[first] != is_here
+      and every bar in 0..max_bars {
+        @is_here[bar] == if bar < first { was.is_here[bar] } else { is_here }
+      })
+}
+
 pub fn Guest.set_from(edit self, first: Bar, is_here: Bool) {
+  claim (@id, @name) == old (@id, @name)
   claim every bar in 0..max_bars {
     @is_here[bar] == if bar < first { (old @is_here)[bar] } else { is_here }
   }

@@ -198,11 +198,42 @@ pub fn Tier.set_here(edit self, place: Int, bar: Bar, is_here: Bool) {
   @guests[place].is_here[bar] = is_here
 }
 
+// Everyone on the old list is still in their place. Those below them have new ids, and are here
+// from `bar` on.
+pub spec fn Tier.has_only_welcomed(self, before: Tier, bar: Bar) -> Bool {
+  @guests.size >= before.guests.size and every place, guest in @guests {
+    if place < before.guests.size {
+      guest.follows(before.guests[place], bar, true)
+    } else {
+      guest.id >= before.next_guest_id
+        and every each_bar in 0..max_bars { guest.is_here[each_bar] == (each_bar >= bar) }
+    }
+  }
+}
+
+// Nobody has joined the list. Anyone who's left it had a stock name, and was sent home from the
+// first bar that they came for.
+pub spec fn Tier.has_only_sent_home(self, before: Tier, bar: Bar) -> Bool {
+  is_nobody_new = every guest in @guests {
+    any was in before.guests { guest.follows(was, bar, false) }
+  }
+
+  is_nobody_new and every was in before.guests {
+    (was.has_stock_name()
+        and was.is_here[bar]
+        and every earlier in 0..bar { not was.is_here[earlier] })
+      or any guest in @guests { guest.follows(was, bar, false) }
+  }
+}
+
 // Has one more guest here from this bar on, unless every step is taken. That's someone on the list
 // who wasn't going to come again, or else a newcomer called `name`. If the list is full, someone
 // comes early.
 fn Tier.welcome_one(edit self, bar: Bar, bars: Bars, name: Name) {
   require bar < bars
+  claim @headcount(bar) == min(old @headcount(bar) + 1, @steps)
+  claim @has_only_welcomed(old self, bar)
+  claim @differs_only_in_guests(old self)
 
   if @guests.find_where(guest => guest.bars_left(bar, bars) == 0) is some(place) {
     @guests[place].set_from(bar, true)
@@ -217,6 +248,9 @@ fn Tier.welcome_one(edit self, bar: Bar, bars: Bars, name: Name) {
 // bars thin out too, and among those it's the last on the list.
 fn Tier.send_one_home(edit self, bar: Bar, bars: Bars) {
   require bar < bars
+  claim @headcount(bar) == max(old @headcount(bar) - 1, 0)
+  claim @has_only_sent_home(old self, bar)
+  claim @differs_only_in_guests(old self)
 
   leaver = @present(bar).max_by(place => (@guests[place].bars_left(bar, bars), place)) else return
   @guests[leaver].set_from(bar, false)
@@ -231,10 +265,22 @@ fn Tier.send_one_home(edit self, bar: Bar, bars: Bars) {
 // Newcomers get names that aren't `taken`.
 pub fn Tier.set_headcount(edit self, wanted: Int, bar: Bar, bars: Bars, take taken: List<Name>) {
   require bar < bars
+  claim @headcount(bar) == min(max(wanted, 0), @steps)
+  claim if wanted >= old @headcount(bar) { @has_only_welcomed(old self, bar) }
+  claim if wanted <= old @headcount(bar) { @has_only_sent_home(old self, bar) }
+  claim @differs_only_in_guests(old self)
 
   headcount = @headcount(bar)
-  for _ in wanted..headcount { @send_one_home(bar, bars) }
-  for _ in headcount..wanted {
+  for count in reverse wanted..headcount {
+    invariant @headcount(bar) == max(count, 0)
+
+    @send_one_home(bar, bars)
+  }
+
+  for count in headcount..wanted {
+    invariant if wanted >= headcount { @headcount(bar) == min(count, @steps) }
+    invariant if wanted < headcount { @headcount(bar) == max(wanted, 0) }
+
     name = fresh_name(taken)
     @welcome_one(bar, bars, name)
     taken.push(name)

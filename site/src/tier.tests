@@ -66,6 +66,14 @@ test "the headcount goes up or down by one, and earlier bars stay as they were" 
   }
 }
 
+test "the Guests control keeps the list in order" (drawn: DrawnTier, wanted: Step, bar: Bar) {
+  // A drawn tier's ids rise down its list.
+  var tier = drawn.tier()
+  tier.set_headcount(wanted, bar, max_bars, [])
+  ids = tier.guests.map(guest => guest.id)
+  expect ids == ids.sorted()
+}
+
 test "when a guest leaves the list, those below move up and keep their bars" {
   var tier = tier_of(2, [Guest("Ada", 2, last: 2), Guest("Bo", 1, last: 1)])
   tier.send_one_home(2, max_bars)
