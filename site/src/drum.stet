@@ -24,6 +24,8 @@ pub data Sound { drum: Drum, note: Int = 0 }
 
 // On a tuned drum, each guest has a note of their own, which comes from their name.
 pub fn Drum.sound_for(self, name: Str) -> Sound {
+  claim result.drum == self and 0 <= result.note < @notes
+
   var mixed = 0
   for byte in name.bytes.lower_ascii() { mixed = (mixed * 5 + byte) % 251 }
   Sound { drum: self, note: mixed % @notes }

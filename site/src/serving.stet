@@ -27,6 +27,8 @@ pub fn Serving.seat_of(self, guest: Guest) -> Step? {
 }
 
 pub fn Serving.guest_at(self, cut: Step) -> read Guest {
+  claim any place, seat in @seats { seat == cut and result == @guests[place] }
+
   @guests[@seats.find(cut) else panic("there's no cut there")]
 }
 
