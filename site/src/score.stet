@@ -3,6 +3,8 @@
 import ./drum { Drum, Sound }
 import ./round { Cake, Layer }
 
+part proofs/score
+
 pub const ticks_per_bar = 1_000_000
 
 pub data Hit { at: Int, sound: Sound, gain: F64 }
