@@ -23,23 +23,40 @@ It's written in Stet, whose pages are experimental. It has only been tried in Ch
 These are proved, for every tier in every bar that the page plans:
 
 - The slices differ by at most one step, are the real gaps between the cuts, and add up to the whole circle. A tier with no guests stays whole.
+- The cuts fall as evenly as whole steps allow: any run of neighboring slices is less than a step from its exact share. So ten steps are cut 3, 2, 3, 2, and never 3, 3, 2, 2.
 - There are as many cuts as guests in that bar, no two are on the same step, and each guest has exactly one.
 - A pinned step is cut, if the tier has a guest.
-- No rotation that honors the pin keeps more of the previous bar's cuts than the chosen one.
-- A tier never has more guests than steps.
-- A guest whose cut is kept stays in that seat. That holds from each bar to the next, and from the last bar that's handed on to the first of the next round, whatever the list has become. Guests are known by an id, which no two on a list share.
+- No rotation that honors the pin keeps more of the previous bar's cuts than the chosen one. Of those that keep as many, none moves the others less, and of those that still tie, it's the first clockwise from the pin.
+- If a bar has as many guests as the one before, no cut moves, unless the pin has been put on an uncut step.
+- A guest whose cut is kept stays in that seat, and one whose cut has gone takes the nearest that's free. That holds from each bar to the next, and from the last bar that's handed on to the first of the next round, whatever the list has become. Guests are known by an id, which no two on a list share.
 - A tier's old cuts at the top of a round come only from a tier with the same flavor, batch and steps. A batch is a number that tells a tier from the others that have had its flavor.
+
+These are proved of a tier's edits. That each control makes the right edit, to the right tier, is only tested.
+
+- A tier never has more guests than steps.
+- Inviting, removing, renaming or ticking a guest leaves the others, their ids and their order as they were. Copying a bar changes just that bar's boxes.
+- The Guests control reaches the number that's asked for, or as near as the steps allow. Everyone who stays on the list keeps their id, their name and their earlier bars, and only those who come or go are changed. Nobody leaves the list who has a name of their own, or came for an earlier bar.
+- Changing a tier's steps never drops a guest who comes for any of the bars, and drops nobody if there's room for all.
+
+These are proved of the music, which is timed in ticks, a million to a bar. The proofs stop short of the player, which gives the knife its bars and turns ticks into seconds.
+
+- A bar has one hit for each cut of an unmuted tier, and no others. It's on that tier's drum, as far through the bar as the cut is round the tier, and never silent.
+- However unevenly time passes, the knife has booked every hit that it has passed, once and for its own tick. That's for bars that don't change after it has begun to book them.
+
+These are checked as the page runs:
+
+- A cake has a tier, and no two of one flavor.
+- A link or a saved cake that breaks a rule is refused.
 
 These are only tested:
 
-- The long slices are spread among the short ones, as in a Euclidean rhythm. The even division is checked for every number of steps and guests.
 - When the music loops, the last bar's cuts and seats are handed on to the first.
-- A guest keeps their id, and a tier its batch, through every edit, Undo and Redo, in this tab or another. A newcomer or a new tier never gets one that's been used. Batches are random, so for them that's only very unlikely.
-- If nobody comes or goes, no cut moves.
-- Changing a tier's steps never drops a guest who comes for any of the bars.
-- Each cut is sent to the speaker once and on time, and the saved file has a hit at each cut.
+- A guest keeps their id, and a tier its batch, through edits of the whole cake, Undo and Redo, in this tab or another. A newcomer or a new tier never gets one that's been used. Batches are random, so for them that's only very unlikely.
+- The list keeps its order when the Guests control shortens it.
+- Each hit's note and accent.
+- The player sends each booked hit to the speaker on time, and the saved file has a hit at each cut.
 - The drawings, the figures and the words agree with the plan.
-- The controls, Undo, saving and links. A link or a saved cake that breaks a rule is refused, and one without ids or batches still opens.
+- The controls, Undo, saving and links. A link or a saved cake without ids or batches still opens.
 - Each drum's level and decay, and the pitch of a few of them.
 
 The tests use a fake speaker. The code that talks to Web Audio was only checked by hand, by measuring its timing and level in Chromium, and nobody has yet judged the sounds by ear.
@@ -52,8 +69,10 @@ The tests use a fake speaker. The code that talks to Web Audio was only checked 
 - Guests who share a name are different people, and a guest who's renamed is the same one. Someone who's newly invited had no seat, whatever their name.
 - A tier that's added, or that comes from a recipe or a link, is a new one, and has no old cuts.
 - Undo brings back a removed guest or tier with their cuts and seats. If the music has looped since the removal, they weren't in the bar before, so they start afresh.
-- If rotations tie, the one that moves the other cuts least wins, and then the first one clockwise.
+- If rotations tie, the one that moves the other cuts least wins, and then the first one clockwise. How far they move is the sum of each old cut's steps to the nearest new one, by the shorter way round.
+- Guests whose cuts have gone choose new ones in the order of the list, and before any newcomer.
 - The Guests control adds or removes people from the bar that's showing to the end. Someone who then never comes leaves the list, if they have one of the page's stock names. Lowering the steps drops anyone who never comes, if their places are needed.
+- Hits are booked a fifth of a second ahead, or more on a slow speaker or in a hidden tab. An edit isn't heard in those that are booked already.
 - Pausing, or choosing a bar, returns the knife to the top of the bar.
 - The browser keeps one cake. A friend's link doesn't replace it until you change something.
 
@@ -66,6 +85,7 @@ It's all in site/src.
 | division, rotation, seating, serving, round | The rules above, and their claims |
 | guest, tier, party, recipes, link | What a person chooses, and how it's written down |
 | drum, synth, score, recording | Sound, as plain functions |
+| proofs/score | The proof that a whole performance books each hit once |
 | geometry, commentary | The sums and the words behind the views |
 | kitchen, playhead, player, speaker, sharing | The page's state, and its ways out to the browser |
 | app, and the rest | The views, each with its own style sheet |
