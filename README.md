@@ -6,7 +6,7 @@ It's written in Stet, whose pages are experimental. It has only been tried in Ch
 
     stet run --watch    # serves it at http://127.0.0.1:8080 (needs Node 22.15 or later)
     stet prove          # proves the claims
-    stet test           # runs the tests, a few of which need Chromium
+    stet test           # runs the tests, a few of which need Chromium; --scripts adds Web Audio's
     stet release        # writes the site to site/dist
 
 ## Using it
@@ -59,7 +59,7 @@ These are only tested:
 - The controls, Undo, saving and links. A link or a saved cake without ids or batches still opens.
 - Each drum's level and decay, and the pitch of a few of them.
 
-The tests use a fake speaker. The code that talks to Web Audio was only checked by hand, by measuring its timing and level in Chromium, and nobody has yet judged the sounds by ear.
+The page tests use a fake speaker. test/web_audio.mjs plays the built page through Chromium's Web Audio, and measures the timing, pitch and level of what comes out. It covers Pause, slow headphones, an interruption, the fullest cake and a browser with no sound. Its clocks and its sound device are simulated, and nobody has yet judged the sounds by ear.
 
 ## Choices that the brief left open
 

@@ -1,0 +1,86 @@
+// Serves the built site on the loopback address, and opens it in Chromium.
+import { spawn, spawnSync } from "node:child_process"
+import { once } from "node:events"
+import { mkdtemp, readFile, rm } from "node:fs/promises"
+import { createServer } from "node:http"
+import { tmpdir } from "node:os"
+import { extname, join } from "node:path"
+
+const types = { ".html": "text/html", ".js": "text/javascript", ".css": "text/css" }
+
+function findChromium() {
+  const { CHROME, CHROME_PATH } = process.env
+  const found = [CHROME, CHROME_PATH, "chromium", "chromium-browser", "google-chrome"]
+    .find(name => name && !spawnSync(name, ["--version"]).error)
+  if (!found) throw new Error("This needs Chromium, on PATH or in CHROME_PATH.")
+  return found
+}
+
+async function serve(site) {
+  const server = createServer(async (request, response) => {
+    const { pathname } = new URL(request.url, "file:")
+    const body = await readFile(join(site, pathname)).catch(() => null)
+    const type = types[extname(pathname)] ?? "application/octet-stream"
+    response.writeHead(body ? 200 : 404, { "content-type": type }).end(body)
+  })
+  await once(server.listen(0, "127.0.0.1"), "listening")
+  return server.unref()
+}
+
+// Returns a function that makes one call of the DevTools protocol.
+function connect(input, output) {
+  const waiting = []
+  let unread = ""
+  output.setEncoding("utf8").on("data", text => {
+    const messages = (unread + text).split("\0")
+    unread = messages.pop()
+    for (const reply of messages.map(message => JSON.parse(message))) waiting[reply.id]?.(reply)
+  })
+
+  return async (method, params, sessionId) => {
+    input.write(JSON.stringify({ id: waiting.length, method, params, sessionId }) + "\0")
+    const { error, result } = await new Promise(resolve => waiting.push(resolve))
+    if (error) throw new Error(`${method}: ${error.message}`)
+    return result
+  }
+}
+
+export async function startChromium(site) {
+  const server = await serve(site)
+  const profile = await mkdtemp(join(tmpdir(), "cake-"))
+  const flags = ["--headless", "--remote-debugging-pipe", "--disable-background-networking"]
+
+  // As with Stet's own page tests, it's for whoever runs this to ask for that.
+  if (process.env.STET_NO_BROWSER_SANDBOX === "1") flags.push("--no-sandbox")
+  const child = spawn(findChromium(), [...flags, `--user-data-dir=${profile}`], {
+    stdio: ["ignore", "ignore", "ignore", "pipe", "pipe"],
+  })
+  const send = connect(child.stdio[3], child.stdio[4])
+
+  return {
+    // Opens the page in a new tab, with the script `setup` before its own. Then it runs the
+    // function `steps` in there, and returns its result.
+    async run(setup, steps) {
+      const { targetId } = await send("Target.createTarget", { url: "about:blank" })
+      const { sessionId } = await send("Target.attachToTarget", { targetId, flatten: true })
+      const tab = (method, params) => send(method, params, sessionId)
+      await tab("Page.enable")
+      await tab("Page.addScriptToEvaluateOnNewDocument", { source: setup })
+      await tab("Page.navigate", { url: `http://127.0.0.1:${server.address().port}/index.html` })
+      const { result, exceptionDetails } = await tab("Runtime.evaluate", {
+        expression: `(${steps})()`,
+        awaitPromise: true,
+        returnByValue: true,
+      })
+      await send("Target.closeTarget", { targetId })
+      if (exceptionDetails) throw new Error(exceptionDetails.exception.description)
+      return result.value
+    },
+
+    async close() {
+      send("Browser.close")
+      await once(child, "close")
+      await rm(profile, { recursive: true, force: true, maxRetries: 10 })
+    },
+  }
+}
