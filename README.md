@@ -31,11 +31,12 @@ These are proved, for every tier in every bar that the page plans:
 - A guest whose cut is kept stays in that seat, and one whose cut has gone takes the nearest that's free. That holds from each bar to the next, and from the last bar that's handed on to the first of the next round, whatever the list has become. Guests are known by an id, which no two on a list share.
 - A tier's old cuts at the top of a round come only from a tier with the same flavor, batch and steps. A batch is a number that tells a tier from the others that have had its flavor.
 
-These are proved of a tier's edits. That each control makes the right edit, to the right tier, is only tested.
+These are proved of the edits. That each control makes the right edit, to the right tier, is only tested.
 
 - A tier never has more guests than steps.
-- Inviting, removing, renaming or ticking a guest leaves the others, their ids and their order as they were. Copying a bar changes just that bar's boxes.
-- The Guests control reaches the number that's asked for, or as near as the steps allow. Everyone who stays on the list keeps their id, their name and their earlier bars, and only those who come or go are changed. Nobody leaves the list who has a name of their own, or came for an earlier bar.
+- Inviting, removing, renaming or ticking a guest leaves the others, their ids and their order as they were.
+- Adding a bar only copies the last bar's boxes to it. Removing a bar, or adding or removing a tier, changes no guest on the tiers that stay.
+- The Guests control reaches the number that's asked for, or as near as the steps allow. Everyone who stays on the list keeps their id, their name and their earlier bars, and only those who come or go are changed. Someone leaves the list only if they have a stock name, and came for no earlier bar.
 - Changing a tier's steps never drops a guest who comes for any of the bars, and drops nobody if there's room for all.
 
 These are proved of the music, which is timed in ticks, a million to a bar. The proofs stop short of the player, which gives the knife its bars and turns ticks into seconds.

@@ -60,6 +60,10 @@ pub fn Party.rebaked(self, batch: Int) -> Party {
 
 // Puts a tier on top, if there's a flavor left. It has three guests, so that it's heard at once.
 pub fn Party.add_tier(edit self, batch: Int) {
+  claim @tiers.size >= old @tiers.size and every level, tier in @tiers {
+    if level < old @tiers.size { tier == (old @tiers)[level] } else { tier.batch == batch }
+  }
+
   flavor = @spare_flavor() else return
   favorites = [Drum.clave, Drum.glass, Drum.conga, Drum.shaker, Drum.bass]
   drum = favorites.first_where(drum => @tiers.all(tier => tier.drum != drum)) else Drum.clave
@@ -72,12 +76,23 @@ pub fn Party.add_tier(edit self, batch: Int) {
 
 // The last tier stays, since there'd be no cake without it.
 pub fn Party.remove_tier(edit self, flavor: Flavor) {
+  claim @tiers == (old @tiers).filter(tier => tier.flavor != flavor or old @tiers.size == 1)
+
   // allow(slow-guard): There are at most five tiers.
   if @tiers.size > 1 { @tiers.retain(tier => tier.flavor != flavor) }
 }
 
 // The new bar has the same guests as the one before it.
 pub fn Party.add_bar(edit self) {
+  claim @bars == min(old @bars + 1, max_bars)
+  claim @tiers.size == old @tiers.size and every level, was in old @tiers {
+    if old @bars == max_bars {
+      @tiers[level] == was
+    } else {
+      @tiers[level].has_copied_bar(was, old @bars - 1, old @bars)
+    }
+  }
+
   bars = @bars
   if bars == max_bars { return }
   for edit tier in @tiers { tier.copy_bar(bars - 1, bars) }
@@ -85,5 +100,7 @@ pub fn Party.add_bar(edit self) {
 }
 
 pub fn Party.remove_bar(edit self) {
+  claim @bars == max(old @bars - 1, 1) and @tiers == old @tiers
+
   if @bars > 1 { @bars -= 1 }
 }

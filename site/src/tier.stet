@@ -287,12 +287,16 @@ pub fn Tier.set_headcount(edit self, wanted: Int, bar: Bar, bars: Bars, take tak
   }
 }
 
+// Everyone's box for bar `to` is as their box for bar `from` was, and nothing else has changed.
+pub spec fn Tier.has_copied_bar(self, before: Tier, from: Bar, to: Bar) -> Bool {
+  @differs_only_in_guests(before)
+    and @guests.size == before.guests.size
+    and every at, was in before.guests { @guests[at].is_ticked(was, to, was.is_here[from]) }
+}
+
 // Those who are here for bar `from` are also the ones who are here for bar `to`.
 pub fn Tier.copy_bar(edit self, from: Bar, to: Bar) {
-  claim @guests.size == old @guests.size
-    and every at, was in old @guests { @guests[at].is_ticked(was, to, was.is_here[from]) }
-
-  claim @differs_only_in_guests(old self)
+  claim @has_copied_bar(old self, from, to)
 
   for edit guest in @guests { guest.is_here[to] = guest.is_here[from] }
 }
