@@ -27,6 +27,7 @@ pub fn hits(cake: Cake) -> List<Hit> {
 
   var found = List<Hit>()
   for level, layer in cake.layers {
+    // The tiers below this one have all of their hits.
     invariant beats_in(found) == cake.layers[..level].flat_map(beats_of)
 
     if layer.tier.is_muted { continue }

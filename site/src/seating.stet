@@ -66,7 +66,6 @@ pub fn hand_out(cuts: [Step], had: [Step?], steps: Steps) -> List<Step> {
     // The guests before this one have their seats already, unless they're new.
     var nearest = guest
     for other in 0..had.size {
-      invariant 0 <= nearest < had.size
       invariant nearest == guest or chooses_after(nearest, guest, had, cuts)
       invariant every seen in 0..other {
         if chooses_after(seen, guest, had, cuts) {

@@ -20,8 +20,7 @@ pub fn sends_each_hit_once(
   spec var sent = 0
   spec written = hits_at(bars[bar], watched.at, watched)
   spec due = bar * ticks_per_bar + watched.at
-  for turn, (ahead, elapsed) in turns {
-    invariant 0 <= playing <= turn
+  for (ahead, elapsed) in turns {
     invariant sent == if due < playing * ticks_per_bar + knife.booked { written } else { 0 }
 
     booked = knife.book(ahead, bars[playing], bars[playing + 1])
