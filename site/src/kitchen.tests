@@ -96,3 +96,45 @@ test "a link that was cut short says so" {
   tab = open_tab(link_to_six_guests().first_bytes(200))
   expect tab.has_text(css(".toast"), "That link is damaged") and shares(tab)[0] == "5/16"
 }
+
+fn link_to_tempo(tempo: Int) -> Text {
+  friend = open_tab("/", browser: "friend")
+  friend.type("Tempo", "{tempo}")
+  friend.click("Copy link")
+  (_, fragment) = (friend.copied() else "").cut('#')
+  friend.close()
+  "/#{fragment else ""}"
+}
+
+test "a tab with a damaged link doesn't erase what another tab has done" {
+  (damaged, other) = (open_tab("/#oops"), open_tab("/"))
+  other.click("One step more")
+  damaged.click("One guest more")
+  expect shares(other)[0] == "6/17"
+}
+
+test "Undo brings my cake back after a friend's replaces it, though another tab changed it last" {
+  (borrower, other) = (open_tab(link_to_tempo(60)), open_tab("/"))
+  other.click("One step more")
+  borrower.click("One guest more")
+  borrower.click("Undo")
+  expect shares(other)[0] == "5/17"
+  borrower.click("Undo")
+  expect shares(borrower)[0] == "5/17"
+}
+
+test "going back to a friend's cake by Undo leaves mine saved" {
+  tab = open_tab("/")
+  tab.click("One step more")
+  for tempo in [60, 61] { tab.visit(link_to_tempo(tempo)) }
+  tab.click("Undo")
+  expect tab.value("Tempo") == "60" and shares(open_tab("/"))[0] == "5/17"
+}
+
+test "Back from a friend's link shows my cake" {
+  tab = open_tab("/")
+  tab.click("One step more")
+  tab.visit(link_to_tempo(60))
+  tab.back()
+  expect shares(tab)[0] == "5/17" and tab.value("Tempo") == "104"
+}
