@@ -1,3 +1,5 @@
+import json
+import random
 import test_tabs { BrowserTab, css, open_blank_tab, open_tab }
 
 with test_tabs
@@ -137,4 +139,62 @@ test "Back from a friend's link shows my cake" {
   tab.visit(link_to_tempo(60))
   tab.back()
   expect shares(tab)[0] == "5/17" and tab.value("Tempo") == "104"
+}
+
+type Move = change | open_link | open_damaged_link | back | undo | redo | reload
+
+fn tempo_shown(tab: BrowserTab) -> Int { tab.value("Tempo").to_int() else panic("no tempo") }
+
+fn tempo_saved(tab: BrowserTab) -> Int {
+  json.decode<Party>(tab.stored(:local, "party") else "").tempo
+}
+
+// A cake is known by its tempo. Friends' cakes are slow, and each change gives a new, faster one.
+test "only a change replaces my cake, and Undo brings it back, whatever the links and the tabs" {
+  set_time_limit(120s)
+  var rng = random.new(each(0..8))
+  links = Map.of([60, 61], tempo => (tempo, link_to_tempo(tempo)))
+  tabs = [open_tab("/"), open_tab("/")]
+  tabs[0].type("Tempo", "70")
+  for turn in 1..=40 {
+    which = rng.below(2)
+    (tab, other) = (tabs[which], tabs[1 - which])
+    (mine, shown, shown_in_other) = (tempo_saved(tab), tempo_shown(tab), tempo_shown(other))
+    move = Move.all[rng.below(Move.all.size)]
+    match move {
+      :change => {
+        tab.type("Tempo", "{70 + turn}")
+        tab.click("Undo")
+        expect (tempo_saved(tab), tempo_shown(tab)) == (mine, shown)
+        tab.click("Redo")
+        expect (tempo_saved(tab), tempo_shown(tab)) == (70 + turn, 70 + turn)
+      }
+      :open_link | :back if tab.address() == "/" => {
+        theirs = links.keys()[rng.below(2)]
+        tab.visit(links[theirs])
+        expect tempo_shown(tab) == theirs
+        if move == :back {
+          tab.back()
+          expect tempo_shown(tab) == mine
+        }
+      }
+      :open_link => tab.visit(links.values()[rng.below(2)])
+      :open_damaged_link => tab.visit("/#oops")
+      :undo if tab.is_enabled("Undo") => tab.click("Undo")
+      :redo if tab.is_enabled("Redo") => tab.click("Redo")
+      :reload => tab.reload()
+      else => continue
+    }
+
+    saved_now = tempo_saved(tab)
+    expect not links.has(saved_now)
+    if move is not :change | :undo | :redo { expect saved_now == mine }
+
+    // A tab shows my cake as it is now, or else a friend's, with a way back to mine.
+    expect tempo_shown(other) == if links.has(shown_in_other) { shown_in_other } else { saved_now }
+    for either in tabs {
+      expect tempo_shown(either) == saved_now
+        or (links.has(tempo_shown(either)) and either.is_enabled("Undo"))
+    }
+  }
 }
