@@ -57,6 +57,7 @@ These are only tested:
 - Each hit's note and accent.
 - The player sends each booked hit to the speaker on time, and the saved file has a hit at each cut.
 - The drawings, the figures and the words agree with the plan.
+- Your cake is replaced only by a change, whatever the links, tabs and Undo do.
 - The controls, Undo, saving and links. A link or a saved cake without ids or batches still opens.
 - Each drum's level and decay, and the pitch of a few of them.
 
@@ -75,7 +76,8 @@ The page tests use a fake speaker. test/web_audio.mjs plays the built page throu
 - The Guests control adds or removes people from the bar that's showing to the end. Someone who then never comes leaves the list, if they have one of the page's stock names. Lowering the steps drops anyone who never comes, if their places are needed.
 - Hits are booked a fifth of a second ahead, or more on a slow speaker or in a hidden tab. An edit isn't heard in those that are booked already.
 - Pausing, or choosing a bar, returns the knife to the top of the bar.
-- The browser keeps one cake. A friend's link doesn't replace it until you change something.
+- The browser keeps one cake. A friend's link doesn't replace it until you change something, and then Undo brings yours back. Until then, Back or Undo returns to yours.
+- Undo goes back up to 200 steps. A reload, or a change in another tab, clears it.
 
 ## The code
 

@@ -9,12 +9,17 @@ import ./tier { Flavor, Tier }
 // A drag of a slider, or a burst of typing.
 pub type Gesture = steps | guests | tempo | name(place: Int)
 
+// A friend's cake is shown in front of the person's own. Only `own` is ever saved, and a step to
+// undo has both, so that it brings back a cake that a friend's has replaced.
+data Cakes { own: Party, borrowed: Party? = none }
+
 live saved = storage.slot("party", Recipe.birthday.party(), on.outside_change: follow_other_tab())
 
-pub var party = @saved.value
+var cakes = Cakes { own: @saved.value }
+pub live party = @cakes.borrowed else @cakes.own
 
 var chosen: Flavor? = none
-var history = undo.History<Party>.new(max_steps: 200)
+var history = undo.History<Cakes>.new(max_steps: 200)
 
 // The gesture that's going on, and the party as it was before it.
 var ongoing: (Gesture, Party)? = none
@@ -37,8 +42,8 @@ pub fn change(make_change: fn(edit Party)) {
   var changed = @party
   make_change(edit changed)
   if changed == @party { return }
-  @history.record(@party)
-  show(changed)
+  @history.record(@cakes)
+  show(Cakes { own: changed })
 }
 
 pub fn change_tier(make_change: fn(edit Tier)) {
@@ -54,11 +59,11 @@ pub fn adjust(gesture: Gesture, make_change: fn(edit Party)) {
   make_change(edit changed)
   if changed == @party { return }
   if @ongoing is none {
-    @history.record(@party)
+    @history.record(@cakes)
     @ongoing = (gesture, @party)
   }
 
-  show(changed)
+  show(Cakes { own: changed })
 }
 
 pub fn adjust_tier(gesture: Gesture, make_change: fn(edit Tier)) {
@@ -85,36 +90,41 @@ fn new_batch() -> Int { Random.below(1 << 48) }
 
 pub fn undo_change() {
   end_gesture()
-  var earlier = @party
+  var earlier = @cakes
   if @history.undo(edit earlier) { show(earlier) }
 }
 
 pub fn redo_change() {
   end_gesture()
-  var later = @party
+  var later = @cakes
   if @history.redo(edit later) { show(later) }
 }
 
-fn show(take party: Party) {
+fn show(take next: Cakes) {
   // Undo, or a slider that's dragged back, can take away a guest who had a seat in the last round.
-  party.skip_ids_of(@party)
-  @saved.set(party)
-  @party = party
+  next.own.skip_ids_of(@party)
+  if edit next.borrowed is some(borrowed) { borrowed.skip_ids_of(@party) }
+  if next.own != @cakes.own { @saved.set(next.own) }
+  @cakes = next
 
   // The cake is no longer the one in the link, which a reload would otherwise bring back.
   if router.fragment() != "" { router.replace("./") }
 }
 
-// A friend's cake doesn't replace the one that's saved here until it's changed.
-pub fn borrow(shared: Party) {
+// Shows a friend's cake, or with none, the person's own again. A friend's doesn't replace the one
+// that's saved here until it's changed.
+pub fn borrow(shared: Party?) {
+  if shared is none and @cakes.borrowed is none { return }
   end_gesture()
-  @history.record(@party)
-  @party = shared.rebaked(new_batch())
+  @history.record(@cakes)
+  @cakes.borrowed = shared?.rebaked(new_batch())
 }
 
-// Undoing after this would erase the other tab's work.
 fn follow_other_tab() {
   end_gesture()
+  @cakes.own = @saved.value
+
+  // Undo mustn't erase the other tab's work, but it's still the way back from a friend's cake.
   @history.clear()
-  if router.fragment() == "" { @party = @saved.value }
+  if @cakes.borrowed is not none { @history.record(Cakes { own: @cakes.own }) }
 }

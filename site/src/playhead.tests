@@ -285,6 +285,17 @@ fn link_to_this_cake(tab: BrowserTab) -> Text {
   "/#{fragment else ""}"
 }
 
+test "a newcomer to a friend's cake had no seat, even after Undo has taken another one off it" {
+  tab = open_saved(cake_for_two())
+  tab.visit(link_to_this_cake(tab))
+  tab.click("Invite from bar 1")
+  loop_round(tab)
+  expect seats(tab) == "1 Ada, 4 Cleo, 7 Bo"
+  tab.click("Undo")
+  tab.click("Invite from bar 1")
+  expect seats(tab) == "1 Ada, 4 Bo, 7 Cleo"
+}
+
 test "a new tier has no old cuts, and Undo brings the old one back with its own" {
   tab = open_tab("/")
   loop_round(tab)

@@ -25,8 +25,10 @@ pub fn download() {
 task open_link {
   restart on router.fragment()
 
-  if router.fragment() == "" { return }
-  if link.read(router.fragment()) is some(shared) {
+  if router.fragment() == "" {
+    // The person has left the link, unless it was the kitchen that took it out of the address.
+    if router.arrival != :replaced { kitchen.borrow(none) }
+  } else if link.read(router.fragment()) is some(shared) {
     kitchen.borrow(shared)
     player.rewind()
   } else {
