@@ -1,3 +1,4 @@
+import codec
 import json
 import random
 import test_tabs { BrowserTab, css, open_blank_tab, open_tab }
@@ -143,6 +144,11 @@ test "Back from a friend's link shows my cake" {
 
 type Move = change | open_link | open_damaged_link | back | undo | redo | reload
 
+// This is much quicker to draw than the first screen's.
+fn plain_cake(tempo: Int) -> Text {
+  `{"tiers":[{"flavor":"lemon","steps":2,"guests":[],"drum":"kick"}],"bars":1,"tempo":` + "{tempo}}"
+}
+
 fn tempo_shown(tab: BrowserTab) -> Int { tab.value("Tempo").to_int() else panic("no tempo") }
 
 fn tempo_saved(tab: BrowserTab) -> Int {
@@ -153,9 +159,10 @@ fn tempo_saved(tab: BrowserTab) -> Int {
 test "only a change replaces my cake, and Undo brings it back, whatever the links and the tabs" {
   set_time_limit(120s)
   var rng = random.new(each(0..8))
-  links = Map.of([60, 61], tempo => (tempo, link_to_tempo(tempo)))
-  tabs = [open_tab("/"), open_tab("/")]
-  tabs[0].type("Tempo", "70")
+  links = Map.of([60, 61], tempo => (tempo, "/#{codec.base64_url(plain_cake(tempo))}"))
+  tabs = [open_blank_tab(), open_blank_tab()]
+  tabs[0].store(:local, "party", plain_cake(70))
+  for tab in tabs { tab.visit("/") }
   for turn in 1..=40 {
     which = rng.below(2)
     (tab, other) = (tabs[which], tabs[1 - which])
