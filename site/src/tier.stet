@@ -321,8 +321,15 @@ pub fn Tier.set_steps(edit self, wanted: Steps, bars: Bars) {
     if guest.bars_left(0, bars) > 0 { @guests.has(guest) }
   }
 
-  spec comers = (old @guests).filter(guest => guest.bars_left(0, bars) > 0)
-  claim @guests == if old @guests.size <= @steps { old @guests } else { comers }
+  // Nobody is dropped whose place isn't needed, and the rest are as they were, in their order.
+  claim @guests.size == min(old @guests.size, @steps)
+  claim @guests == (old @guests).filter(guest => @guests.has(guest))
+
+  // A typed name isn't dropped while a stock one could have been.
+  claim if any guest in @guests { guest.has_stock_name() and guest.bars_left(0, bars) == 0 } {
+    every guest in old @guests { guest.has_stock_name() or @guests.has(guest) }
+  }
+
   claim (@pin is none) == (old @pin is none)
   claim (@flavor, @batch, @drum, @is_muted, @next_guest_id)
     == old (@flavor, @batch, @drum, @is_muted, @next_guest_id)
