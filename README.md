@@ -37,7 +37,7 @@ These are proved of the edits. That each control makes the right edit, to the ri
 - Inviting, removing, renaming or ticking a guest leaves the others, their ids and their order as they were.
 - Adding a bar only copies the last bar's boxes to it. Removing a bar, or adding or removing a tier, changes no guest on the tiers that stay.
 - The Guests control reaches the number that's asked for, or as near as the steps allow. Everyone who stays on the list keeps their id, their name and their earlier bars, and only those who come or go are changed. Someone leaves the list only if they have a stock name, and came for no earlier bar.
-- Changing a tier's steps never drops a guest who comes for any of the bars, and drops nobody if there's room for all.
+- Changing a tier's steps never drops a guest who comes for any of the bars. It drops no more of the others than it has to, takes stock names before typed ones, and leaves the rest as they were.
 
 These are proved of the music, which is timed in ticks, a million to a bar. The proofs stop short of the player, which gives the knife its bars and turns ticks into seconds.
 
@@ -73,7 +73,7 @@ The page tests use a fake speaker. test/web_audio.mjs plays the built page throu
 - Undo brings back a removed guest or tier with their cuts and seats. If the music has looped since the removal, they weren't in the bar before, so they start afresh.
 - If rotations tie, the one that moves the other cuts least wins, and then the first one clockwise. How far they move is the sum of each old cut's steps to the nearest new one, by the shorter way round.
 - Guests whose cuts have gone choose new ones in the order of the list, and before any newcomer.
-- The Guests control adds or removes people from the bar that's showing to the end. Someone who then never comes leaves the list, if they have one of the page's stock names. Lowering the steps drops anyone who never comes, if their places are needed.
+- The Guests control adds or removes people from the bar that's showing to the end. Someone who then never comes leaves the list, if they have one of the page's stock names. If fewer steps need the places of those who never come, the last on the list goes first.
 - Hits are booked a fifth of a second ahead, or more on a slow speaker or in a hidden tab. An edit isn't heard in those that are booked already.
 - Pausing, or choosing a bar, returns the knife to the top of the bar.
 - The browser keeps one cake. A friend's link doesn't replace it until you change something, and then Undo brings yours back. Until then, Back or Undo returns to yours.
@@ -88,7 +88,7 @@ It's all in site/src.
 | division, rotation, seating, serving, round | The rules above, and their claims |
 | guest, tier, party, recipes, link | What a person chooses, and how it's written down |
 | drum, synth, score, recording | Sound, as plain functions |
-| proofs/score | The proof that a whole performance books each hit once |
+| proofs/score, proofs/tier | The proofs that a whole performance books each hit once, and that fewer steps keep the list in order |
 | geometry, commentary | The sums and the words behind the views |
 | kitchen, playhead, player, speaker, sharing | The page's state, and its ways out to the browser |
 | app, and the rest | The views, each with its own style sheet |

@@ -217,9 +217,10 @@ fn edit_list(tab: BrowserTab, change: ListEdit, edit rng: random.Rng) -> List<In
     :squeeze_steps => {
       tab.type("Steps", if before.steps == 8 { "2" } else { "8" })
       tab.focus("New guest's name")
-      if saved_tier(tab).guests.size < size {
-        return places.filter(place => before.guests[place].bars_left(0, 3) == 0)
-      }
+      absent = places
+        .filter(place => before.guests[place].bars_left(0, 3) == 0)
+        .sorted_by(place => (not before.guests[place].has_stock_name(), -place))
+      return absent[..size - saved_tier(tab).guests.size].sorted()
     }
     else => {}
   }

@@ -5,6 +5,8 @@ import ./division { Step, Steps, min_steps }
 import ./drum { Drum }
 import ./guest { Bar, Bars, Guest, Name, fresh_name, has_distinct_ids, max_bars }
 
+part proofs/tier
+
 pub table Flavor | label: Str {
   chocolate      | "Chocolate"
   strawberry     | "Strawberry"
@@ -313,8 +315,15 @@ pub fn Tier.fewest_steps(self, bars: Bars) -> Int {
   max(min_steps, @guests.count(guest => guest.bars_left(0, bars) > 0))
 }
 
-// Comes as near to `wanted` as the guests allow. Those who never come give up their places if they
-// have to, and the pin goes to the step that's nearest to where it was on the circle.
+// The place of the last guest who never comes, or better, the last of those with a stock name.
+fn Tier.least_missed(self, bars: Bars) -> Int {
+  @guests.find_last_where(guest => guest.bars_left(0, bars) == 0 and guest.has_stock_name())
+    else @guests.find_last_where(guest => guest.bars_left(0, bars) == 0)
+    else panic("everyone comes")
+}
+
+// Comes as near to `wanted` as the guests allow. Those who never come give up as many places as
+// they have to, and the pin goes to the step that's nearest to where it was on the circle.
 pub fn Tier.set_steps(edit self, wanted: Steps, bars: Bars) {
   claim @steps == max(wanted, (old self).fewest_steps(bars))
   claim every guest in old @guests {
@@ -335,7 +344,15 @@ pub fn Tier.set_steps(edit self, wanted: Steps, bars: Bars) {
     == old (@flavor, @batch, @drum, @is_muted, @next_guest_id)
 
   steps = max(wanted, @fewest_steps(bars))
-  if @guests.size > steps { @guests.retain(guest => guest.bars_left(0, bars) > 0) }
+  while @guests.size > steps {
+    invariant @guests == (old @guests).filter(guest => @guests.has(guest))
+
+    place = @least_missed(bars)
+    spec before = @guests
+    @uninvite(place)
+    proof removal_keeps_order(old @guests, before, @guests, place)
+  }
+
   if @pin is some(pin) { @pin = (2 * pin * steps + @steps) / (2 * @steps) % steps }
   @steps = steps
 }
