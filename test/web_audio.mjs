@@ -105,6 +105,22 @@ test("after a phone call, the hits that it covered are skipped, and the rest are
   assertTimes(sounds, [0, 2750, 3500])
 })
 
+const eighths = { drums: ["clave"], steps: 8, names: Array(8).fill("Ada") }
+
+const gapsBetween = sounds => sounds.slice(1).map((sound, i) => sound.at - sounds[i].at)
+
+test("on slow headphones, the hits that a stall held up don't come in a rush", async () => {
+  const gaps = gapsBetween(await perform(eighths, async () => {
+    studio.device.latency = 250
+    await studio.click("Play")
+    await studio.wait(600)
+    studio.stall(500)
+    await studio.wait(1000)
+    return studio.sounds()
+  }))
+  assert.deepEqual(gaps, [250, 250, 550, 250, 250])
+})
+
 test("the fullest cake doesn't clip", async () => {
   for (const drum of ["kick", "snare", "bass", "marimba"]) {
     const cake = { drums: Array(5).fill(drum), steps: 32, names: Array(32).fill("Ada") }

@@ -161,3 +161,17 @@ test "a hidden tab, which books well into the next round, books that round's own
   wait(2.7s)
   expect heard(:kick) == [0, 500, 1250, 2000, 2500, 3250]
 }
+
+test "a jump in tempo doesn't send new hits in among those that are booked" {
+  tab = open_at_120()
+  tab.type("Steps", "32")
+  tab.type("Guests in bar 1", "32")
+  tab.type("Tempo", "50")
+  tab.click("Play")
+  wait(500ms)
+  tab.type("Tempo", "150")
+  wait(300ms)
+
+  // A step takes 150 ms, and then 50.
+  expect heard(:marimba)[..8] == [0, 150, 300, 450, 600, 663, 713, 763]
+}

@@ -48,10 +48,16 @@ window.studio = (() => {
 
   const settle = () => scheduler.postTask(() => {}, { priority: "background" })
 
+  // Lets time pass while the page is too busy to run its timers.
+  function stall(time) {
+    for (const end = now + time; now < end; now++) {
+      if (context?.state === "running") pageTimes.push(now)
+    }
+  }
+
   async function wait(time) {
     for (const end = now + time; now < end;) {
-      if (context?.state === "running") pageTimes.push(now)
-      now += 1
+      stall(1)
       for (const [id, timer] of [...timers]) {
         if (timer.at > now || !timers.delete(id)) continue
         timer.run()
@@ -96,5 +102,5 @@ window.studio = (() => {
     return 2 * halfSecond.filter((sample, i) => sample < 0 && halfSecond[i + 1] >= 0).length
   }
 
-  return { device, wait, click, sounds }
+  return { device, stall, wait, click, sounds }
 })()
