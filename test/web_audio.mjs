@@ -11,12 +11,13 @@ after(() => chromium.close())
 
 const flavors = ["lemon", "chocolate", "strawberry", "pistachio", "blueberry"]
 
-// Runs `steps` in the page, on a cake whose one bar lasts two seconds.
-function perform({ drums, steps: tierSteps, names }, steps) {
+// Runs `steps` in the page, with the numbers `args`, on a cake whose one bar lasts two seconds.
+function perform({ drums, steps: tierSteps, names }, steps, ...args) {
   const guests = names.map(name => [name, 1])
   const tiers = drums.map((drum, i) => ({ flavor: flavors[i], steps: tierSteps, pin: 0, guests, drum }))
   const party = JSON.stringify({ tiers, bars: 1, tempo: 120 })
-  return chromium.run(`localStorage.party = ${JSON.stringify(party)};\n${studioScript}`, steps)
+  const setup = `localStorage.party = ${JSON.stringify(party)};\n${studioScript}`
+  return chromium.run(setup, `() => (${steps})(${args})`)
 }
 
 const tresillo = { drums: ["clave"], steps: 8, names: ["Ada", "Bo", "Cleo"] }
@@ -119,6 +120,25 @@ test("on slow headphones, the hits that a stall held up don't come in a rush", a
     return studio.sounds()
   }))
   assert.deepEqual(gaps, [250, 250, 550, 250, 250])
+})
+
+test("a stall only ever makes one gap longer, and by no more than it lasted", async () => {
+  for (const latency of [0, 120, 250, 400]) {
+    for (const stall of [100, 300, 450, 2500]) {
+      const gaps = gapsBetween(await perform(eighths, async (latency, stall) => {
+        studio.device.latency = latency
+        await studio.click("Play")
+        await studio.wait(600)
+        studio.stall(stall)
+        await studio.wait(1500)
+        return studio.sounds()
+      }, latency, stall))
+      const uneven = gaps.filter(gap => Math.abs(gap - 250) > 1)
+      const isRight = gaps.length >= 6 && uneven.length <= 1
+        && uneven.every(gap => 250 < gap && gap <= 250 + stall)
+      assert.ok(isRight, `With ${latency} ms of latency and a stall of ${stall}, they were ${gaps}.`)
+    }
+  }
 })
 
 test("the fullest cake doesn't clip", async () => {

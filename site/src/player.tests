@@ -1,4 +1,5 @@
-import test_tabs { BrowserTab, css, open_tab, wait }
+import random
+import test_tabs { BrowserTab, css, open_blank_tab, open_tab, wait }
 import ./drum { Drum }
 import ./helpers { QuietSpeaker, angles }
 
@@ -174,4 +175,32 @@ test "a jump in tempo doesn't send new hits in among those that are booked" {
 
   // A step takes 150 ms, and then 50.
   expect heard(:marimba)[..8] == [0, 150, 300, 450, 600, 663, 713, 763]
+}
+
+test "however the tempo changes, each hit comes one step after the one before" {
+  (slow, fast) = each((50, 180), (60, 75), (100, 150), (119, 120))
+  var rng = random.new(slow)
+  tab = open_blank_tab()
+  guests = List.filled(16, `["Ada",1]`).join(",")
+  tier = `{"flavor":"lemon","steps":16,"drum":"kick","guests":[` + guests + `]}`
+  tab.store(:local, "party", `{"bars":1,"tempo":` + "{slow}" + `,"tiers":[` + tier + `]}`)
+  tab.visit("/")
+  tab.set_frame_rate(4)
+  tab.click("Play")
+  for turn in 0..12 {
+    tab.type("Tempo", "{if turn % 2 == 0 { slow } else { fast }}")
+
+    // A hidden tab books much further ahead.
+    is_hidden = rng.below(4) == 0
+    if is_hidden { tab.hide() }
+    wait(Duration.from_ms(rng.below(700)))
+    if is_hidden { tab.show() }
+  }
+
+  wait(2s)
+  times = heard(:kick)
+  gaps = List.filled_by(times.size - 1, i => times[i + 1] - times[i])
+  (shortest, longest) = (15_000 / fast, 15_000.ceil_div(slow))
+  expect gaps.filter(gap => not (shortest <= gap <= longest)) == []
+  expect gaps[gaps.size - 1] <= shortest + 1
 }
