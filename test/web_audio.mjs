@@ -119,7 +119,7 @@ test("on slow headphones, the hits that a stall held up don't come in a rush", a
     await studio.wait(1000)
     return studio.sounds()
   }))
-  assert.deepEqual(gaps, [250, 250, 550, 250, 250])
+  assert.deepEqual(gaps, [250, 250, 551, 250, 250, 250])
 })
 
 test("a stall only ever makes one gap longer, and by no more than it lasted", async () => {
@@ -139,6 +139,16 @@ test("a stall only ever makes one gap longer, and by no more than it lasted", as
       assert.ok(isRight, `With ${latency} ms of latency and a stall of ${stall}, they were ${gaps}.`)
     }
   }
+})
+
+test("a speaker that's more than a bar late doesn't stop the music", async () => {
+  const sounds = await perform(eighths, async () => {
+    studio.device.latency = 2500
+    await studio.click("Play")
+    await studio.wait(6000)
+    return studio.sounds()
+  })
+  assert.ok(sounds.length >= 20, `${sounds.map(sound => sound.at)}`)
 })
 
 test("the fullest cake doesn't clip", async () => {

@@ -16,9 +16,9 @@ pub var is_playing = false
 
 var knife = Knife()
 
-// When the knife was where it is, or none while it's at rest. That's in the future during the
-// lead-in.
-var moved_at: F64? = none
+// When the music that's been booked runs out, or none while the knife is at rest. The knife and the
+// next hits are both timed from this, so they follow on from that music even if the tempo changes.
+var booked_until: F64? = none
 
 // This goes up to make the music start again from the top of the bar.
 var cues = 0
@@ -51,9 +51,9 @@ pub fn rewind() {
 }
 
 fn lift_knife() {
-  if @moved_at is not none { Speaker.hush() }
+  if @booked_until is not none { Speaker.hush() }
   @knife = Knife()
-  @moved_at = none
+  @booked_until = none
   @cues += 1
 }
 
@@ -73,7 +73,7 @@ task play {
     Speaker.prepare(sound)
   }
 
-  @moved_at = now() + lead_in + Speaker.latency()
+  @booked_until = now() + lead_in + Speaker.latency()
   loop {
     move_knife()
     book_hits()
@@ -94,17 +94,25 @@ fn ticks_in(seconds: F64) -> Size {
   (seconds * @ticks_per_second).round().to_int_clamped(0, ticks_per_bar)
 }
 
+// How long the knife will take to reach the end of what's booked, at the present tempo.
+fn seconds_booked() -> F64 { F64(@knife.ticks_booked()) / @ticks_per_second }
+
 fn move_knife() {
-  last = @moved_at else return
-  time = max(now(), last)
-  @moved_at = time
-  if @knife.move(ticks_in(time - last)) { playhead.advance() }
+  until = @booked_until else return
+  if @knife.move(max(@knife.ticks_booked() - ticks_in(until - now()), 0)) { playhead.advance() }
 }
 
 fn book_hits() {
-  start = @moved_at else return
+  until = @booked_until else return
+
+  // After a stall, the music goes on as soon as the speaker can be heard. Only a bar can be booked,
+  // so waiting for a speaker that's nearly a bar late would stop the knife for good.
+  soonest = now() + min(Speaker.latency(), kitchen.party.bar_seconds() / 2.0)
+  start = max(until, soonest) - seconds_booked()
   ahead = Speaker.latency() + if Window.is_visible() { lookahead } else { hidden_lookahead }
   for hit in @knife.book(ticks_in(ahead), @this_bar, @next_bar) {
     Speaker.play(hit.sound, hit.gain, start + F64(hit.at) / @ticks_per_second)
   }
+
+  @booked_until = start + seconds_booked()
 }

@@ -59,6 +59,9 @@ pub fn Knife.new() -> Knife {
   Knife { tick: 0, booked: 0 }
 }
 
+// How far the knife can go before it comes to the end of what's booked.
+pub fn Knife.ticks_booked(self) -> Size { @booked - @tick }
+
 // Returns true if the knife has passed the top. It waits at the end of what's booked, so if the
 // page stalls, the music is late and doesn't come all at once.
 pub fn Knife.move(edit self, elapsed: Size) -> Bool {
