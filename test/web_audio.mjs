@@ -151,6 +151,16 @@ test("a speaker that's more than a bar late doesn't stop the music", async () =>
   assert.ok(sounds.length >= 20, `${sounds.map(sound => sound.at)}`)
 })
 
+test("the beat is even on a device with a large buffer", async () => {
+  const gaps = gapsBetween(await perform(eighths, async () => {
+    studio.device.buffer = 85
+    await studio.click("Play")
+    await studio.wait(3900)
+    return studio.sounds()
+  }))
+  assert.deepEqual(gaps, Array(15).fill(250))
+})
+
 test("the fullest cake doesn't clip", async () => {
   for (const drum of ["kick", "snare", "bass", "marimba"]) {
     const cake = { drums: Array(5).fill(drum), steps: 32, names: Array(32).fill("Ada") }

@@ -4,9 +4,10 @@
 window.studio = (() => {
   // This isn't the synth's rate, so a buffer with the wrong one is out of tune.
   const samplesPerMs = 48
-  const audioClockJump = 20
   const realTimeout = setTimeout.bind(window)
-  const device = { latency: 0, isInterrupted: false, refuses: false }
+
+  // The audio clock moves a buffer at a time.
+  const device = { buffer: 20, latency: 0, isInterrupted: false, refuses: false }
 
   let now = 0, lastTimer = 0, context = null
   const timers = new Map()
@@ -32,7 +33,8 @@ window.studio = (() => {
     }
 
     get state() { return this.#isResumed && !device.isInterrupted ? "running" : "suspended" }
-    get currentTime() { return (pageTimes.length - pageTimes.length % audioClockJump) / 1000 }
+    get currentTime() { return (pageTimes.length - pageTimes.length % device.buffer) / 1000 }
+    get baseLatency() { return device.buffer / 1000 }
 
     async resume() {
       if (device.refuses) throw new DOMException("There's no device.", "InvalidStateError")
