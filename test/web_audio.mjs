@@ -151,14 +151,16 @@ test("a speaker that's more than a bar late doesn't stop the music", async () =>
   assert.ok(sounds.length >= 20, `${sounds.map(sound => sound.at)}`)
 })
 
-test("the beat is even on a device with a large buffer", async () => {
-  const gaps = gapsBetween(await perform(eighths, async () => {
-    studio.device.buffer = 85
-    await studio.click("Play")
-    await studio.wait(3900)
-    return studio.sounds()
-  }))
-  assert.deepEqual(gaps, Array(15).fill(250))
+test("the beat is even, however large the device's buffer is", async () => {
+  for (const buffer of [3, 10, 23, 43, 46, 64, 85, 93, 128, 171]) {
+    const gaps = gapsBetween(await perform(eighths, async buffer => {
+      studio.device.buffer = buffer
+      await studio.click("Play")
+      await studio.wait(3900)
+      return studio.sounds()
+    }, buffer))
+    assert.deepEqual(gaps, Array(15).fill(250), `With a buffer of ${buffer} ms, they were ${gaps}.`)
+  }
 })
 
 test("the fullest cake doesn't clip", async () => {
