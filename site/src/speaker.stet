@@ -92,11 +92,11 @@ fn Rig.play(edit self, sound: Sound, gain: F64, at: F64) {
   source.start(max(@audio_time(at), 0.0))
 }
 
-// The audio clock moves in jumps. Following them would make the rhythm uneven, so the offset only
-// changes when the clocks have really drifted apart.
+// The audio clock moves in jumps, which are as long as the device's buffer. Following them would
+// make the rhythm uneven, so the offset only changes when the clocks have really drifted apart.
 fn Rig.audio_time(edit self, page_time: F64) -> F64 {
   measured = @context.current_time - @latency() - now()
-  if (measured - @offset).abs() > 0.04 { @offset = measured }
+  if (measured - @offset).abs() > @context.base_latency + 0.04 { @offset = measured }
   page_time + @offset
 }
 
