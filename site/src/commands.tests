@@ -1,4 +1,4 @@
-import test_tabs { css, open_tab, role }
+import test_tabs { BrowserTab, css, open_tab, role }
 import ./helpers { QuietSpeaker }
 import ./speaker { Speaker }
 
@@ -41,4 +41,18 @@ test "a letter in the menu of recipes isn't a shortcut" {
   tab.click("Recipes")
   tab.press("m")
   expect tab.is_focused("Midnight snack") and tab.is_disabled("Undo")
+}
+
+fn hold_down(tab: BrowserTab, key: Str, repeats: Int) {
+  tab.key_down(key)
+  for _ in 0..repeats { tab.key_repeat(key) }
+  tab.key_up(key)
+}
+
+test "S that's held down makes one surprise, so one Undo brings my cake back" {
+  tab = open_tab("/")
+  tab.click("One step more")
+  hold_down(tab, "s", 3)
+  tab.click("Undo")
+  expect tab.value("Steps") == "17"
 }
