@@ -56,3 +56,29 @@ test "S that's held down makes one surprise, so one Undo brings my cake back" {
   tab.click("Undo")
   expect tab.value("Steps") == "17"
 }
+
+// What a key has done: the bar, the switches, and how many steps there are to undo.
+fn effect_of(key: Str, repeats: Int) -> (List<Text>, Bool, Int) {
+  tab = open_tab("/", browser: "{key} {repeats}")
+  hold_down(tab, key, repeats)
+  (position, is_playing) = (tab.texts(css(".position")), tab.is_visible("Pause"))
+  var steps = 0
+  while tab.is_enabled("Undo") {
+    tab.click("Undo")
+    steps += 1
+  }
+
+  (position, is_playing, steps)
+}
+
+test "every shortcut acts once for a press, unless it steps through the bars or the changes" {
+  stepping = [Action.previous_bar, Action.next_bar, Action.undo, Action.redo]
+  command = commands[each(0..commands.size)]
+  if not stepping.has(command.id) {
+    expect effect_of(command.keys, 1) == effect_of(command.keys, 0)
+  }
+}
+
+test "a key that steps through the bars goes on while it's held" {
+  expect effect_of("]", 2).0 == ["Bar 4 of 8 Round 1"]
+}
