@@ -35,8 +35,11 @@ fn is_for_control(key: KeyEvent) -> Bool {
 pub fn press(key: KeyEvent) {
   if is_for_control(key) { return }
   action_id = @listener.press(key, commands) else return
+
+  // A key that's held down only goes on if it steps through something.
+  if key.repeat and action_id is not :previous_bar | :next_bar | :undo | :redo { return }
   match action_id {
-    :play => if not key.repeat { player.toggle() }
+    :play => player.toggle()
     :previous_bar => player.go_to(max(playhead.bar - 1, 0))
     :next_bar => player.go_to(min(playhead.bar + 1, kitchen.party.bars - 1))
     :hold => playhead.toggle_hold()

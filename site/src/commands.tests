@@ -49,12 +49,13 @@ fn hold_down(tab: BrowserTab, key: Str, repeats: Int) {
   tab.key_up(key)
 }
 
-test "S that's held down makes one surprise, so one Undo brings my cake back" {
+test "a key that's held down makes one surprise, so one Undo brings my cake back" {
   tab = open_tab("/")
   tab.click("One step more")
-  hold_down(tab, "s", 3)
+  tab.focus("Surprise me")
+  hold_down(tab, each("s", "enter"), 3)
   tab.click("Undo")
-  expect tab.value("Steps") == "17"
+  expect tab.texts(css(".share")) == ["5/17", "4/16", "3/8", "2/8"]
 }
 
 // What a key has done: the bar, the switches, and how many steps there are to undo.
