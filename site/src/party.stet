@@ -60,7 +60,9 @@ pub fn Party.rebaked(self, batch: Int) -> Party {
 
 // Puts a tier on top, if there's a flavor left. It has three guests, so that it's heard at once.
 pub fn Party.add_tier(edit self, batch: Int) {
-  claim @tiers.size >= old @tiers.size and every level, tier in @tiers {
+  spec has_room = any flavor in Flavor.all { (old @tiers).all(tier => tier.flavor != flavor) }
+  claim @tiers.size == old @tiers.size + if has_room { 1 } else { 0 }
+  claim every level, tier in @tiers {
     if level < old @tiers.size { tier == (old @tiers)[level] } else { tier.batch == batch }
   }
 

@@ -97,7 +97,12 @@ pub fn Tier.is_version_of(self, other: Tier) -> Bool {
 
 // A new tier that's just like this one, but has none of its past.
 pub fn Tier.rebaked(self, batch: Int) -> Tier {
-  claim result.flavor == @flavor and result.batch == batch
+  claim result.batch == batch
+  claim (result.flavor, result.steps, result.pin, result.drum, result.is_muted)
+    == (@flavor, @steps, @pin, @drum, @is_muted)
+  claim result.guests.size == @guests.size and every place, guest in result.guests {
+    (guest.name, guest.is_here) == (@guests[place].name, @guests[place].is_here)
+  }
 
   guests = List.filled_by(@guests.size, place => Guest { ..@guests[place], id: place })
   Tier { ..self, batch, guests, next_guest_id: guests.size }
@@ -322,10 +327,16 @@ fn Tier.least_missed(self, bars: Bars) -> Int {
     else panic("everyone comes")
 }
 
+// `step` is within half a step of where `was` lay on the circle. The top is also the end.
+spec fn is_nearest_step(step: Int, steps: Int, was: Int, old_steps: Int) -> Bool {
+  2 * (step * old_steps - was * steps).abs() <= old_steps
+    or (step == 0 and 2 * (steps * old_steps - was * steps) <= old_steps)
+}
+
 // Comes as near to `wanted` as the guests allow. Those who never come give up as many places as
 // they have to, and the pin goes to the step that's nearest to where it was on the circle.
 pub fn Tier.set_steps(edit self, wanted: Steps, bars: Bars) {
-  claim @steps == max(wanted, (old self).fewest_steps(bars))
+  claim @steps == max(wanted, (old @guests).count(guest => guest.bars_left(0, bars) > 0))
   claim every guest in old @guests {
     if guest.bars_left(0, bars) > 0 { @guests.has(guest) }
   }
@@ -339,7 +350,11 @@ pub fn Tier.set_steps(edit self, wanted: Steps, bars: Bars) {
     every guest in old @guests { guest.has_stock_name() or @guests.has(guest) }
   }
 
+  // A pinned downbeat stays put, and any other pin moves by half a step at most.
   claim (@pin is none) == (old @pin is none)
+  claim if old @pin == 0 { @pin == 0 }
+  claim is_nearest_step(@pin else 0, @steps, old @pin else 0, old @steps)
+
   claim (@flavor, @batch, @drum, @is_muted, @next_guest_id)
     == old (@flavor, @batch, @drum, @is_muted, @next_guest_id)
 
