@@ -9,6 +9,14 @@ It's written in Stet, whose pages are experimental. It has only been tried in Ch
     stet test           # runs the tests, a few of which need Chromium; --scripts adds Web Audio's
     stet release        # writes the site to site/dist
 
+## Questions for the owner
+
+1. **Should an edit keep the cuts that were just heard?** "Previous cuts" are those of the bar before in the plan, even while a bar is held, or after a jump to it. So if you hold the first cake's bar 1 and add a guest, 1 of the 5 cuts that you were hearing stays, where a turn could keep 3. Each repeat could count as a new bar instead, but then a link or a saved file wouldn't sound like what you heard.
+2. **Is one saved cake enough?** A recipe, a surprise or a change to a friend's cake replaces yours without asking, and only Undo brings it back. Undo has 200 steps, an arrow key on a slider takes one for each notch, and a reload or a change in another tab clears them all. The page could ask first, or keep the cakes that were replaced.
+3. **Should a typed name be safe if it's also a stock name?** If you invite a friend called Zoe from bar 1, "One guest fewer" takes her off the list, where Grandma would only be unticked. Telling them apart means saving whether each name was typed.
+4. **Should an edit replace hits that are already booked?** It doesn't, for about a fifth of a second. So if Hold is pressed at the very end of a bar, the repeat starts with the next bar's hits, and can miss its pinned downbeat once. A speaker that's more than a bar late also plays unevenly, since only one bar is ever booked.
+5. **Which bar should a drag of Guests change, if the music moves on meanwhile?** It's the bar that's showing at the drag's last move, and the earlier one goes back to how it was. It could be the bar where the drag began.
+
 ## Using it
 
 - Press **Play**. Click a small cake to go to that bar, or hold a bar to stay on it.
@@ -56,13 +64,13 @@ These are only tested:
 - A guest keeps their id, and a tier its batch, through edits of the whole cake, Undo and Redo, in this tab or another. A newcomer or a new tier never gets one that's been used. Batches are random, so for them that's only very unlikely.
 - The list keeps its order when the Guests control shortens it.
 - Each hit's note and accent.
-- The player sends each booked hit to the speaker on time, and the saved file has a hit at each cut.
+- The player sends each booked hit to the speaker on time and in order, even as the tempo changes, and the saved file has a hit at each cut.
 - The drawings, the figures and the words agree with the plan.
 - Your cake is replaced only by a change, whatever the links, tabs and Undo do.
 - The controls, Undo, saving and links. A link or a saved cake without ids or batches still opens.
 - Each drum's level and decay, and the pitch of a few of them.
 
-The page tests use a fake speaker. test/web_audio.mjs plays the built page through Chromium's Web Audio, and measures the timing, pitch and level of what comes out. It covers Pause, slow headphones, an interruption, the fullest cake and a browser with no sound. Its clocks and its sound device are simulated, and nobody has yet judged the sounds by ear.
+The page tests use a fake speaker. test/web_audio.mjs plays the built page through Chromium's Web Audio, and measures the timing, pitch and level of what comes out. It covers Pause, slow headphones, large buffers, a stall, an interruption, the fullest cake and a browser with no sound. Its clocks and its sound device are simulated, and nobody has yet judged the sounds by ear.
 
 ## Choices that the brief left open
 
@@ -75,10 +83,10 @@ The page tests use a fake speaker. test/web_audio.mjs plays the built page throu
 - If rotations tie, the one that moves the other cuts least wins, and then the first one clockwise. How far they move is the sum of each old cut's steps to the nearest new one, by the shorter way round.
 - Guests whose cuts have gone choose new ones in the order of the list, and before any newcomer.
 - The Guests control adds or removes people from the bar that's showing to the end. Someone who then never comes leaves the list, if they have one of the page's stock names. If fewer steps need the places of those who never come, the last on the list goes first.
-- Hits are booked a fifth of a second ahead, or more on a slow speaker or in a hidden tab. An edit isn't heard in those that are booked already.
+- Hits are booked a fifth of a second ahead, or more on a slow speaker or in a hidden tab. An edit isn't heard in those that are booked already, and a new tempo begins where they end. If the page stalls, the music waits for it.
 - Pausing, or choosing a bar, returns the knife to the top of the bar.
 - The browser keeps one cake. A friend's link doesn't replace it until you change something, and then Undo brings yours back. Until then, Back or Undo returns to yours.
-- Undo goes back up to 200 steps. A reload, or a change in another tab, clears it.
+- A shortcut that's held down acts once, apart from those for the bars, Undo and Redo.
 
 ## The code
 
