@@ -8,13 +8,6 @@ proof fn removal_keeps_order(all: [Guest], before: [Guest], after: [Guest], plac
 
   picks_compose(all, before, after)
   prove not after.has(before[place])
-  prove before == before[..place] + [before[place]] + before[place + 1..]
-
-  filter_all(before[..place], guest => after.has(guest))
-  filter_all(before[place + 1..], guest => after.has(guest))
-  filter_join(before[..place], [before[place]], guest => after.has(guest))
-  filter_join(before[..place] + [before[place]], before[place + 1..], guest => after.has(guest))
-  prove before.filter(guest => after.has(guest)) == after
 }
 
 // Picking a few guests from a list is the same as picking them from a part that has them all.
