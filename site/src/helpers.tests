@@ -1,4 +1,4 @@
-// Ways to read the page back and to draw a tier, for the tests.
+// Ways to work the page, to read it back and to draw a tier, for the tests.
 import test_tabs { BrowserTab, css }
 import ./division { Step, Steps }
 import ./drum { Drum, Sound }
@@ -30,6 +30,43 @@ fn angles_as_drawn(tab: BrowserTab, selector: Str) -> List<F64> {
   }
 
   found
+}
+
+// How many guests a tier has in each bar, as the small cakes show it.
+pub fn guests_by_bar(tab: BrowserTab, flavor: Flavor) -> List<Int> {
+  List.filled_by(
+    tab.count(css(".bar")),
+    bar => tab.count(css(".bar:nth-child({bar + 1}) .{flavor.name} line")),
+  )
+}
+
+pub fn invite(tab: BrowserTab, name: Str) {
+  tab.type("New guest's name", name)
+  tab.press("enter")
+}
+
+pub fn choose_recipe(tab: BrowserTab, recipe: Str) {
+  tab.click("Recipes")
+  tab.click(recipe)
+}
+
+pub fn link_to_this_cake(tab: BrowserTab) -> Text {
+  tab.click("Copy link")
+  (_, fragment) = (tab.copied() else "").cut('#')
+  "/#{fragment else ""}"
+}
+
+// The title of each entry in Earlier cakes, from the top.
+pub fn earlier_cakes(tab: BrowserTab) -> List<Text> {
+  tab.click("Earlier cakes")
+  titles = tab.texts(css(".earlier-cake b"))
+  tab.press("escape")
+  titles
+}
+
+pub fn choose_earlier(tab: BrowserTab, title: Str) {
+  tab.click("Earlier cakes")
+  tab.click(css(".earlier-cake b", text: title))
 }
 
 // A Tier that's generated whole seldom has more than a few guests, since their ids have to differ.

@@ -3,7 +3,7 @@ import json
 import random
 import test_tabs { BrowserTab, becomes_true, css, open_blank_tab, open_tab }
 import ./division { Step, Steps }
-import ./helpers { QuietSpeaker, steps_of }
+import ./helpers { QuietSpeaker, choose_recipe, link_to_this_cake, steps_of }
 import ./party { Party }
 import ./rotation { recut }
 import ./seating { hand_out }
@@ -31,11 +31,6 @@ fn open_saved(cake: Str) -> BrowserTab {
   tab.store(:local, "party", cake)
   tab.visit("/")
   tab
-}
-
-fn choose_recipe(tab: BrowserTab, recipe: Str) {
-  tab.click("Recipes")
-  tab.click(recipe)
 }
 
 // Plays the last bar, and pauses at the top of the next round.
@@ -279,12 +274,6 @@ test "a seat follows its own guest across the loop, however the list is edited" 
 const no_old_cuts = "There are no old cuts to keep, so it starts from the pin."
 
 fn choose_tier(tab: BrowserTab, flavor: Flavor) { tab.click(css(".tab-label.{flavor.name}")) }
-
-fn link_to_this_cake(tab: BrowserTab) -> Text {
-  tab.click("Copy link")
-  (_, fragment) = (tab.copied() else "").cut('#')
-  "/#{fragment else ""}"
-}
 
 test "a newcomer to a friend's cake had no seat, even after Undo has taken another one off it" {
   tab = open_saved(cake_for_two())

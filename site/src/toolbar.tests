@@ -1,5 +1,6 @@
 import json
 import test_tabs { css, open_tab }
+import ./helpers { choose_earlier, choose_recipe, earlier_cakes, guests_by_bar, invite }
 
 with test_tabs
 
@@ -44,4 +45,20 @@ test "the sound is saved at the cake's own length and tempo" {
   // One bar of two seconds, and 1.2 more to ring out.
   expect tab.downloads().map(file => (file.name, file.body.size))
     == [("cake-rhythm.wav", 44 + 2 * 141_120)]
+}
+
+test "my cake outlasts a recipe, a dozen surprises and a reload" {
+  tab = open_tab("/")
+  invite(tab, "Grandma")
+  choose_recipe(tab, "Havana")
+  for _ in 0..12 { tab.click("Surprise me") }
+  tab.reload()
+  last_surprise = tab.texts(css(".tab-label, .tempo, .slice"))
+  expect earlier_cakes(tab) == ["104 bpm, with Grandma"]
+  choose_earlier(tab, "104 bpm, with Grandma")
+  expect tab.value("Tempo") == "104" and tab.value("Name of guest 10") == "Grandma"
+  expect guests_by_bar(tab, :strawberry) == [6, 6, 7, 8, 8, 10, 10, 8]
+  tab.click("Undo")
+  expect tab.texts(css(".tab-label, .tempo, .slice")) == last_surprise and tab.is_disabled("Undo")
+  expect earlier_cakes(tab) == ["104 bpm, with Grandma"]
 }
