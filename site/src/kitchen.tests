@@ -2,6 +2,7 @@ import codec
 import json
 import random
 import test_tabs { BrowserTab, css, open_blank_tab, open_tab }
+import ./helpers { choose_earlier, choose_recipe, earlier_cakes }
 
 with test_tabs
 
@@ -151,9 +152,9 @@ fn plain_cake(tempo: Int) -> Text {
 
 fn tempo_shown(tab: BrowserTab) -> Int { tab.value("Tempo").to_int() else panic("no tempo") }
 
-fn tempo_saved(tab: BrowserTab) -> Int {
-  json.decode<Party>(tab.stored(:local, "party") else "").tempo
-}
+fn party_saved(tab: BrowserTab) -> Party { json.decode<Party>(tab.stored(:local, "party") else "") }
+
+fn tempo_saved(tab: BrowserTab) -> Int { party_saved(tab).tempo }
 
 // A cake is known by its tempo. Friends' cakes are slow, and each change gives a new, faster one.
 test "only a change replaces my cake, and Undo brings it back, whatever the links and the tabs" {
@@ -204,4 +205,60 @@ test "only a change replaces my cake, and Undo brings it back, whatever the link
         or (links.has(tempo_shown(either)) and either.is_enabled("Undo"))
     }
   }
+}
+
+type Errand = recipe | surprise | earlier | open_link | undo | redo | reload
+
+// A cake is known by its tempo. Mine are 130 or faster, and no recipe, surprise or friend's is.
+test "Earlier cakes has the last ten changed cakes that were replaced, however that came about" {
+  set_time_limit(120s)
+  var rng = random.new(each(0..6))
+  tabs = [open_blank_tab(), open_blank_tab()]
+  tabs[0].store(:local, "party", plain_cake(130))
+  for tab in tabs { tab.visit("/") }
+  var kept = List<Int>()
+  for turn in 1..=50 {
+    tab = tabs[rng.below(2)]
+    if rng.below(3) > 0 {
+      mine = party_saved(tab)
+      tab.type("Tempo", "{130 + turn}")
+      tab.focus("Play")
+      note_if_replaced(edit kept, mine, tab)
+    }
+
+    var before = party_saved(tab)
+    errand = Errand.all[rng.below(Errand.all.size)]
+    match errand {
+      :recipe => choose_recipe(tab, "One by one")
+      :surprise => tab.click("Surprise me")
+      :earlier if not kept.is_empty() => {
+        tempo = kept[rng.below(kept.size)]
+        choose_earlier(tab, "{tempo} bpm")
+        expect tempo_shown(tab) == tempo
+      }
+      :open_link => tab.visit("/#{codec.base64_url(plain_cake(60))}")
+      :undo | :redo => {
+        // Undo takes a step back, and replaces nothing. Redo may replace a cake over again.
+        for _ in 0..=rng.below(3) {
+          if tab.is_enabled("Undo") { tab.click("Undo") }
+        }
+
+        before = party_saved(tab)
+        if errand == :redo and tab.is_enabled("Redo") { tab.click("Redo") }
+      }
+      :reload => tab.reload()
+      else => {}
+    }
+
+    note_if_replaced(edit kept, before, tab)
+    expect earlier_cakes(tabs[turn % 2]) == kept.map(tempo => "{tempo} bpm")
+  }
+}
+
+// A change of tempo leaves the batch as it was, and a new cake has another.
+fn note_if_replaced(edit kept: List<Int>, mine: Party, tab: BrowserTab) {
+  if mine.tempo < 130 or party_saved(tab).tiers[0].batch == mine.tiers[0].batch { return }
+  kept.retain(tempo => tempo != mine.tempo)
+  kept.insert(0, mine.tempo)
+  kept.truncate(10)
 }
