@@ -12,7 +12,6 @@ It's written in Stet, whose pages are experimental. It has only been tried in Ch
 ## Questions for the owner
 
 1. **Should an edit keep the cuts that were just heard?** "Previous cuts" are those of the bar before in the plan, even while a bar is held, or after a jump to it. So if you hold the first cake's bar 1 and add a guest, 1 of the 5 cuts that you were hearing stays, where a turn could keep 3. Each repeat could count as a new bar instead, but then a link or a saved file wouldn't sound like what you heard.
-2. **Is one saved cake enough?** A recipe, a surprise or a change to a friend's cake replaces yours without asking, and only Undo brings it back. Undo has 200 steps, an arrow key on a slider takes one for each notch, and a reload or a change in another tab clears them all. The page could ask first, or keep the cakes that were replaced.
 3. **Should a typed name be safe if it's also a stock name?** If you invite a friend called Zoe from bar 1, "One guest fewer" takes her off the list, where Grandma would only be unticked. Telling them apart means saving whether each name was typed.
 4. **Should an edit replace hits that are already booked?** It doesn't, for about a fifth of a second. So if Hold is pressed at the very end of a bar, the repeat starts with the next bar's hits, and can miss its pinned downbeat once. A speaker that's more than a bar late also plays unevenly, since only one bar is ever booked.
 5. **Which bar should a drag of Guests change, if the music moves on meanwhile?** It's the bar that's showing at the drag's last move, and the earlier one goes back to how it was. It could be the bar where the drag began.
@@ -24,6 +23,7 @@ It's written in Stet, whose pages are experimental. It has only been tried in Ch
 - In the **guest list**, tick the bars that each guest is here for. On the marimba, the glass and the bass, a guest's name picks their note.
 - The candle is the **pin**. Click any step on the cake to move it there, or its own step to take it out.
 - **Why these cuts?** shows every turn that was weighed, and how many old cuts each one keeps.
+- **Earlier cakes** has the last ten cakes of yours that were replaced.
 - Try the **recipes**, copy a **link** to your cake, or **save** its first round as a WAV file. Press `?` for the keys.
 
 ## The rules
@@ -48,6 +48,10 @@ These are proved of the edits. That each control makes the right edit, to the ri
 - Changing a tier's steps never drops a guest who comes for any of the bars. It drops no more of the others than it has to, takes stock names before typed ones, and leaves the rest as they were. A pinned downbeat stays put, and any other pin goes to a nearest step.
 - A tier from a link or a recipe keeps its steps, pin, sound and guests when it's given a new batch. Reading the link is only tested.
 
+This is proved of Earlier cakes. Knowing when to keep a cake, and saving the list, are only tested.
+
+- Keeping a cake puts it on top of a list of at most ten, above the others in their order, and takes out any that's just like it. No cake drops more than one place at a time, so it's there until ten newer ones have been kept.
+
 These are proved of the music, which is timed in ticks, a million to a bar. The proofs stop short of the player, which gives the knife its bars and turns ticks into seconds.
 
 - A bar has one hit for each cut of an unmuted tier, and no others. It's on that tier's drum, as far through the bar as the cut is round the tier, and never silent.
@@ -67,6 +71,7 @@ These are only tested:
 - The player sends each booked hit to the speaker on time and in order, even as the tempo changes, and the saved file has a hit at each cut.
 - The drawings, the figures and the words agree with the plan.
 - Your cake is replaced only by a change, whatever the links, tabs and Undo do.
+- A cake that you've changed is kept whenever it's replaced, in any tab. A damaged entry costs none of the others.
 - The controls, Undo, saving and links. A link or a saved cake without ids or batches still opens.
 - Each drum's level and decay, and the pitch of a few of them.
 
@@ -85,7 +90,10 @@ The page tests use a fake speaker. test/web_audio.mjs plays the built page throu
 - The Guests control adds or removes people from the bar that's showing to the end. Someone who then never comes leaves the list, if they have one of the page's stock names. If fewer steps need the places of those who never come, the last on the list goes first.
 - Hits are booked a fifth of a second ahead, or more on a slow speaker or in a hidden tab. An edit isn't heard in those that are booked already, and a new tempo begins where they end. If the page stalls, the music waits for it.
 - Pausing, or choosing a bar, returns the knife to the top of the bar.
-- The browser keeps one cake. A friend's link doesn't replace it until you change something, and then Undo brings yours back. Until then, Back or Undo returns to yours.
+- A friend's link doesn't replace your cake until you change something, and then Undo brings yours back. Until then, Back or Undo returns to yours.
+- When a recipe, a surprise, an earlier cake or a change to a friend's cake replaces yours, it's kept in Earlier cakes, without asking. Redo of such a step keeps it too, and Undo keeps nothing. The list has the newest ten, newest first, and a cake that's there already moves to the top. It outlasts a reload, and is the same in every tab.
+- An untouched recipe or surprise isn't kept, nor one whose changes were all undone. A cake that came back from the list, or was saved before there was one, counts as changed.
+- An entry shows its tempo, its first four typed names, its tiers and how many guests each bar has. Choosing it is one step to undo, and leaves it on the list.
 - A shortcut that's held down acts once, apart from those for the bars, Undo and Redo.
 
 ## The code
@@ -95,9 +103,9 @@ It's all in site/src.
 | Files | What they have |
 |-|-|
 | division, rotation, seating, serving, round | The rules above, and their claims |
-| guest, tier, party, recipes, link | What a person chooses, and how it's written down |
+| guest, tier, party, recipes, link, earlier | What a person chooses, and how it's written down |
 | drum, synth, score, recording | Sound, as plain functions |
-| proofs/score, proofs/tier | The proofs that a whole performance books each hit once, and that fewer steps keep the list in order |
+| proofs/score, proofs/tier, proofs/earlier | The proofs that a whole performance books each hit once, that fewer steps keep the list in order, and that an earlier cake drops one place at most |
 | geometry, commentary | The sums and the words behind the views |
 | kitchen, playhead, player, speaker, sharing | The page's state, and its ways out to the browser |
 | app, and the rest | The views, each with its own style sheet |

@@ -38,6 +38,7 @@ test "the fullest controls fit a phone, and the cake stays in sight above them" 
   tab.type("Steps", "32")
   for _ in 0..8 { tab.click("Add a bar") }
   expect not tab.overflows_horizontally(css("html"))
+  expect tab.bounding_box("Save sound").y == tab.bounding_box("Recipes").y
   tab.focus("New guest's name")
   expect tab.bounding_box(css(".cake")).y >= 0.0
 }

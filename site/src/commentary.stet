@@ -1,5 +1,6 @@
-// Says in words how a tier has been cut, and why.
+// Says in words how a tier has been cut and why, and what tells one cake from another.
 import ./division { Division }
+import ./party { Party }
 import ./rotation { Rotation, rotations }
 import ./round { Layer }
 
@@ -38,6 +39,31 @@ pub fn distinct_turns(layer: Layer) -> List<Rotation> {
   first = all[0].division.pattern()
   repeat = all[1..].find_where(turn => turn.division.pattern() == first) else return all
   all[..=repeat]
+}
+
+// A cake has no name, so it goes by its tempo and the names that were typed.
+pub fn cake_title(party: Party) -> Text {
+  friends = party.tiers
+    .flat_map(tier => tier.guests.filter(guest => not guest.has_stock_name()))
+    .map(guest => Text(guest.label()))
+  if friends.is_empty() { return "{party.tempo} bpm" }
+  more = if friends.size > 4 { " and {friends.size - 4} more" } else { "" }
+  "{party.tempo} bpm, with {friends[..min(friends.size, 4)].join(", ")}{more}"
+}
+
+// Each tier as its tab shows it in the first bar.
+pub fn tier_shares(party: Party) -> Text {
+  party.tiers
+    .map(tier => {
+      muted = if tier.is_muted { " (muted)" } else { "" }
+      "{tier.drum.label} {tier.headcount(0)}/{tier.steps}{muted}"
+    })
+    .join(", ")
+}
+
+pub fn guests_in_each_bar(party: Party) -> Text {
+  counts = List.filled_by(party.bars, bar => "{party.tiers.sum(tier => tier.headcount(bar))}")
+  "Guests in each bar: {counts.join(", ")}"
 }
 
 // From Godfried Toussaint's "The Euclidean Algorithm Generates Traditional Musical Rhythms". Each

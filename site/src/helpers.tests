@@ -45,6 +45,13 @@ pub fn invite(tab: BrowserTab, name: Str) {
   tab.press("enter")
 }
 
+// Moves the pointer along the Guests slider, whose thumb is 16 pixels wide.
+pub fn drag_guests_to(tab: BrowserTab, guests: Int) {
+  (box, steps) =
+    (tab.bounding_box(css("#guests")), tab.value("Steps").to_float() else panic("no steps"))
+  tab.point_at(css("#guests"), 8.0 + (box.width - 16.0) * F64(guests) / steps, box.height / 2.0)
+}
+
 pub fn choose_recipe(tab: BrowserTab, recipe: Str) {
   tab.click("Recipes")
   tab.click(recipe)

@@ -1,7 +1,11 @@
-// The party that's being edited, and the tier that the controls are for.
+// The party that's being edited, those that it has replaced, and the tier that the controls are
+// for.
+import format { Flat }
+import json { Json }
 import router
 import storage
 import extra/undo
+import ./earlier
 import ./party { Party }
 import ./recipes { Recipe }
 import ./tier { Flavor, Tier }
@@ -9,20 +13,39 @@ import ./tier { Flavor, Tier }
 // A drag of a slider, or a burst of typing.
 pub type Gesture = steps | guests | tempo | name(place: Int)
 
+// `is_changed` is false for a recipe or a surprise that's untouched, which isn't worth keeping. A
+// cake that's saved without it counts as changed.
+data OwnCake { party: Flat<Party>, is_changed: Bool = true }
+OwnCake is Json
+
 // A friend's cake is shown in front of the person's own. Only `own` is ever saved, and a step to
 // undo has both, so that it brings back a cake that a friend's has replaced.
-data Cakes { own: Party, borrowed: Party? = none }
+data Cakes { own: OwnCake, borrowed: Party? = none }
 
-live saved = storage.slot("party", Recipe.birthday.party(), on.outside_change: follow_other_tab())
+fn Cakes.new(take party: Party, is_changed: Bool = true) -> Cakes {
+  Cakes { own: OwnCake { party: Flat(party), is_changed } }
+}
+
+fn Cakes.showing(self) -> Party { @borrowed else @own.party.value }
+
+live saved = storage.slot(
+  "party",
+  Cakes(Recipe.birthday.party(), is_changed: false).own,
+  on.outside_change: follow_other_tab(),
+)
+
+live saved_earlier =
+  storage.slot("earlier", List<Party>(), from_text: earlier.read, to_text: earlier.write)
 
 var cakes = Cakes { own: @saved.value }
-pub live party = @cakes.borrowed else @cakes.own
+pub live party = @cakes.showing()
+pub live earlier_cakes = @saved_earlier.value
 
 var chosen: Flavor? = none
 var history = undo.History<Cakes>.new(max_steps: 200)
 
-// The gesture that's going on, and the party as it was before it.
-var ongoing: (Gesture, Party)? = none
+// The gesture that's going on, and the cakes as they were before it.
+var ongoing: (Gesture, Cakes)? = none
 
 // If the chosen tier has gone, the bottom one stands in.
 pub live level = @party.tiers.find_where(tier => tier.flavor == @chosen) else 0
@@ -43,7 +66,7 @@ pub fn change(make_change: fn(edit Party)) {
   make_change(edit changed)
   if changed == @party { return }
   @history.record(@cakes)
-  show(Cakes { own: changed })
+  go_on_to(Cakes(changed))
 }
 
 pub fn change_tier(make_change: fn(edit Tier)) {
@@ -55,15 +78,16 @@ pub fn change_tier(make_change: fn(edit Tier)) {
 // undo.
 pub fn adjust(gesture: Gesture, make_change: fn(edit Party)) {
   if @ongoing?.0 != gesture { end_gesture() }
-  var changed = @ongoing?.1 else @party
+  before = @ongoing?.1 else @cakes
+  var changed = before.showing()
   make_change(edit changed)
   if changed == @party { return }
   if @ongoing is none {
     @history.record(@cakes)
-    @ongoing = (gesture, @party)
+    @ongoing = (gesture, before)
   }
 
-  show(Cakes { own: changed })
+  go_on_to(Cakes(changed, is_changed: before.own.is_changed or changed != before.own.party.value))
 }
 
 pub fn adjust_tier(gesture: Gesture, make_change: fn(edit Tier)) {
@@ -80,8 +104,12 @@ pub fn add_tier() {
 }
 
 // Choosing the cake that's already showing isn't a step to undo.
-pub fn start_over_with(fresh: Party) {
-  if fresh.rebaked(0) != @party.rebaked(0) { change(party => party = fresh.rebaked(new_batch())) }
+pub fn start_over_with(fresh: Party, is_changed: Bool) {
+  if fresh.rebaked(0) != @party.rebaked(0) {
+    @history.record(@cakes)
+    go_on_to(Cakes(fresh.rebaked(new_batch()), is_changed))
+  }
+
   choose(fresh.tiers[0].flavor)
 }
 
@@ -90,19 +118,29 @@ fn new_batch() -> Int { Random.below(1 << 48) }
 
 pub fn undo_change() {
   end_gesture()
-  var earlier = @cakes
-  if @history.undo(edit earlier) { show(earlier) }
+  var before = @cakes
+  if @history.undo(edit before) { show(before) }
 }
 
 pub fn redo_change() {
   end_gesture()
   var later = @cakes
-  if @history.redo(edit later) { show(later) }
+  if @history.redo(edit later) { go_on_to(later) }
+}
+
+// Every step but Undo's goes through here, so none can replace a changed cake without keeping it.
+fn go_on_to(take next: Cakes) {
+  mine = @cakes.own.party.value
+  if @cakes.own.is_changed and not next.own.party.value.is_version_of(mine) {
+    @saved_earlier.change(list => earlier.keep(edit list, mine))
+  }
+
+  show(next)
 }
 
 fn show(take next: Cakes) {
   // Undo, or a slider that's dragged back, can take away a guest who had a seat in the last round.
-  next.own.skip_ids_of(@party)
+  next.own.party.value.skip_ids_of(@party)
   if edit next.borrowed is some(borrowed) { borrowed.skip_ids_of(@party) }
   if next.own != @cakes.own { @saved.set(next.own) }
   @cakes = next

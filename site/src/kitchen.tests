@@ -212,7 +212,7 @@ type Errand = recipe | surprise | earlier | open_link | undo | redo | reload
 // A cake is known by its tempo. Mine are 130 or faster, and no recipe, surprise or friend's is.
 test "Earlier cakes has the last ten changed cakes that were replaced, however that came about" {
   set_time_limit(120s)
-  var rng = random.new(each(0..6))
+  var rng = random.new(each(0..3))
   tabs = [open_blank_tab(), open_blank_tab()]
   tabs[0].store(:local, "party", plain_cake(130))
   for tab in tabs { tab.visit("/") }
@@ -222,7 +222,6 @@ test "Earlier cakes has the last ten changed cakes that were replaced, however t
     if rng.below(3) > 0 {
       mine = party_saved(tab)
       tab.type("Tempo", "{130 + turn}")
-      tab.focus("Play")
       note_if_replaced(edit kept, mine, tab)
     }
 

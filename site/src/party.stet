@@ -44,6 +44,11 @@ pub fn Party.change_tier(edit self, level: Int, make_change: fn(edit Tier)) {
   @tiers[level] = tier
 }
 
+// Whether these are the same cake, before and after an edit. No edit replaces every tier.
+pub fn Party.is_version_of(self, other: Party) -> Bool {
+  @tiers.any(tier => other.tiers.any(it => it.is_version_of(tier)))
+}
+
 // Keeps newcomers from getting any id that another version of this party has given out.
 pub fn Party.skip_ids_of(edit self, other: Party) {
   for edit tier in @tiers {

@@ -3,7 +3,7 @@ import json
 import random
 import test_tabs { BrowserTab, becomes_true, css, open_blank_tab, open_tab }
 import ./division { Step, Steps }
-import ./helpers { QuietSpeaker, choose_recipe, link_to_this_cake, steps_of }
+import ./helpers { QuietSpeaker, choose_recipe, drag_guests_to, link_to_this_cake, steps_of }
 import ./party { Party }
 import ./rotation { recut }
 import ./seating { hand_out }
@@ -113,11 +113,6 @@ test "a newcomer had no seat, even with the name of someone who's gone" {
   tab.click(each("Remove Cleo", "One guest fewer", "Undo"))
   tab.click("Invite from bar 1")
   expect seats(tab) == "1 Ada, 4 Bo, 7 Cleo"
-}
-
-fn drag_guests_to(tab: BrowserTab, guests: Int) {
-  box = tab.bounding_box("Guests in bar 1")
-  tab.point_at("Guests in bar 1", 8.0 + (box.width - 16.0) * F64(guests) / 8.0, box.height / 2.0)
 }
 
 test "a guest whom a slider brings is one person, until it's let go without them" {

@@ -1,14 +1,15 @@
 // The buttons that act on the whole cake.
 import icons { Icon }
 import widgets/menus
+import ./commentary { cake_title, guests_in_each_bar, tier_shares }
 import ./kitchen
 import ./party { Party }
 import ./player
 import ./recipes { Recipe, surprise }
 import ./sharing
 
-fn start_over_with(fresh: Party) {
-  kitchen.start_over_with(fresh)
+fn start_over_with(fresh: Party, is_changed: Bool = false) {
+  kitchen.start_over_with(fresh, is_changed)
   player.rewind()
 }
 
@@ -27,6 +28,7 @@ pub view Toolbar() {
         </menus.MenuItem>
       }
     </menus.Menu>
+    <EarlierCakes/>
     <button class="ghost" data-tip="Make up a new cake" on.click={bake_surprise()}>
       <Icon name={icons.dices}/>
       <span class="words">"Surprise me"</span>
@@ -62,4 +64,27 @@ pub view Toolbar() {
       <span class="words">"Save sound"</span>
     </button>
   </div>
+}
+
+view EarlierCakes() {
+  <menus.Menu class="ghost" popup_label="Earlier cakes" data-tip="Bring back a cake of yours">
+    view label() {
+      <Icon name={icons.history}/>
+      <span class="words">"Earlier cakes"</span>
+    }
+    for place, cake in kitchen.earlier_cakes key place {
+      <menus.MenuItem on.click={start_over_with(cake, is_changed: true)}>
+        <span class="recipe earlier-cake">
+          <b>{cake_title(cake)}</b>
+          <small>{tier_shares(cake)}</small>
+          <small>{guests_in_each_bar(cake)}</small>
+        </span>
+      </menus.MenuItem>
+    }
+    if kitchen.earlier_cakes.is_empty() {
+      <p class="none-kept">
+        "None yet. A cake that you've changed is kept here when another replaces it."
+      </p>
+    }
+  </menus.Menu>
 }
