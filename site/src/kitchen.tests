@@ -261,3 +261,16 @@ fn note_if_replaced(edit kept: List<Int>, mine: Party, tab: BrowserTab) {
   kept.insert(0, mine.tempo)
   kept.truncate(10)
 }
+
+test "my cake isn't written over before there's been room to keep it" {
+  tab = open_tab("/")
+  tab.type("Tempo", "61")
+  tab.set_storage_full(true)
+  choose_recipe(tab, "One by one")
+  tab.set_storage_full(false)
+  is_edited = each(true, false)
+  if is_edited { tab.type("Tempo", "62") }
+  tab.reload()
+  expect (tempo_shown(tab), earlier_cakes(tab))
+    == if is_edited { (62, ["61 bpm"]) } else { (61, []) }
+}
