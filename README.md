@@ -94,6 +94,7 @@ The page tests use a fake speaker. test/web_audio.mjs plays the built page throu
 - When a recipe, a surprise, an earlier cake or a change to a friend's cake replaces yours, it's kept in Earlier cakes, without asking. Redo of such a step keeps it too, and Undo keeps nothing. The list has the newest ten, newest first, and a cake that's there already moves to the top. It outlasts a reload, and is the same in every tab.
 - An untouched recipe or surprise isn't kept, nor one whose changes were all undone. A cake that came back from the list, or was saved before there was one, counts as changed.
 - An entry shows its tempo, its first four typed names, its tiers and how many guests each bar has. Choosing it is one step to undo, and leaves it on the list.
+- If the browser has no room for the list, the page says so, and doesn't save over your old cake until there is.
 - A shortcut that's held down acts once, apart from those for the bars, Undo and Redo.
 
 ## The code

@@ -142,11 +142,20 @@ fn show(take next: Cakes) {
   // Undo, or a slider that's dragged back, can take away a guest who had a seat in the last round.
   next.own.party.value.skip_ids_of(@party)
   if edit next.borrowed is some(borrowed) { borrowed.skip_ids_of(@party) }
-  if next.own != @cakes.own { @saved.set(next.own) }
+  if next.own != @cakes.own { save(next.own) }
   @cakes = next
 
   // The cake is no longer the one in the link, which a reload would otherwise bring back.
   if router.fragment() != "" { router.replace("./") }
+}
+
+// If there was no room for the list, the saved cake may be the only copy of one that it has kept.
+fn save(own: OwnCake) {
+  if @saved_earlier.has_failed {
+    @saved_earlier.change(_ => {})
+  }
+
+  if not @saved_earlier.has_failed { @saved.set(own) }
 }
 
 // Shows a friend's cake, or with none, the person's own again. A friend's doesn't replace the one

@@ -267,6 +267,7 @@ test "my cake isn't written over before there's been room to keep it" {
   tab.type("Tempo", "61")
   tab.set_storage_full(true)
   choose_recipe(tab, "One by one")
+  expect tab.screen().contains("saved") and tempo_shown(tab) == 120
   tab.set_storage_full(false)
   is_edited = each(true, false)
   if is_edited { tab.type("Tempo", "62") }
