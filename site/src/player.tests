@@ -204,3 +204,63 @@ test "however the tempo changes, each hit comes one step after the one before" {
   expect gaps.filter(gap => not (shortest <= gap <= longest)) == []
   expect gaps[gaps.size - 1] <= shortest + 1
 }
+
+// A tier, as it's saved, whose guests all come for the same bars. Those have one bit each.
+fn tier_of(flavor: Str, drum: Drum, steps: Int, guests: Int, bars: Int) -> Text {
+  list = List.filled(guests, "[\"Ada\",{bars}]").join(",")
+  json_start = "\{\"flavor\":\"{flavor}\",\"drum\":\"{drum.name}\",\"steps\":{steps}"
+  json_start + `,"pin":0,"guests":[` + list + `]}`
+}
+
+fn open_cake_at_120(bars: Int, tiers: [Text]) -> BrowserTab {
+  tab = open_blank_tab()
+  tab.store(
+    :local,
+    "party",
+    `{"tempo":120,"bars":` + "{bars}" + `,"tiers":[` + tiers.join(",") + `]}`,
+  )
+  tab.visit("/")
+  tab.set_frame_rate(4)
+  tab
+}
+
+// Presses Play, and waits out the lead-in.
+fn play_for(tab: BrowserTab, time: Duration) {
+  tab.click("Play")
+  wait(80ms + time)
+}
+
+test "a Hold that comes once the next bar is being booked holds that bar" {
+  tab = open_cake_at_120(2, [tier_of("lemon", :kick, 8, 4, 0b01)])
+  play_for(tab, 1900ms)
+  tab.click("Hold this bar")
+  expect tab.attribute("Hold this bar", "aria-pressed") == "true"
+  expect position(tab) == "Bar 1 of 2 Holding"
+  wait(5s)
+  expect heard(:kick) == [0, 500, 1000, 1500] and position(tab) == "Bar 2 of 2 Holding"
+}
+
+test "a Hold that comes in time holds this bar, downbeat and all" {
+  tab = open_cake_at_120(2, [tier_of("lemon", :kick, 8, 4, 0b01)])
+  play_for(tab, 1000ms)
+  tab.click("Hold this bar")
+  wait(4.6s)
+  expect heard(:kick) == List.filled_by(12, beat => beat * 500)
+  expect position(tab) == "Bar 1 of 2 Holding"
+}
+
+test "a bar that's let go once its repeat is being booked goes round once more" {
+  tab = open_cake_at_120(2, [tier_of("lemon", :kick, 8, 4, 0b10)])
+  tab.click("Hold this bar")
+  top = now() + lead_in
+  play_for(tab, 1900ms)
+  tab.click("Hold this bar")
+  expect tab.attribute("Hold this bar", "aria-pressed") == "false"
+  wait(2050ms)
+  expect position(tab) == "Bar 1 of 2 Round 1"
+  wait(100ms)
+  expect position(tab) == "Bar 2 of 2 Round 1"
+  wait(1.8s)
+  expect heard(:kick) == [0, 500, 1000, 1500]
+  expect (Speaker.play.calls[0].args.at - top - 4.0).abs() < 0.001
+}
