@@ -1,5 +1,5 @@
 import random
-import test_tabs { BrowserTab, css, open_blank_tab, open_tab, wait }
+import test_tabs { BrowserTab, css, open_blank_tab, open_tab, role, wait }
 import ./drum { Drum }
 import ./helpers { QuietSpeaker, angles }
 
@@ -263,4 +263,48 @@ test "a bar that's let go once its repeat is being booked goes round once more" 
   wait(1.8s)
   expect heard(:kick) == [0, 500, 1000, 1500]
   expect (Speaker.play.calls[0].args.at - top - 4.0).abs() < 0.001
+}
+
+// Each bar has a drum of its own, on every step. A bar that's added sounds like the third.
+test "each bar that's heard is the whole of the bar that shows, whenever the way on is changed" {
+  set_time_limit(120s)
+  var rng = random.new(each(0..4))
+  drums = [Drum.kick, Drum.snare, Drum.hat]
+  flavors = ["lemon", "chocolate", "strawberry"]
+  tab = open_cake_at_120(
+    3,
+    List.filled_by(3, bar => tier_of(flavors[bar], drums[bar], 16, 16, 1 << bar)),
+  )
+  play_for(tab, 100ms)
+  var seen = List<Drum>()
+  for _ in 0..16 {
+    bar = tab.texts(css(".bar[aria-pressed=true]"))[0].to_int() else panic("no bar")
+    seen.extend(List.filled(16, drums[min(bar, 3) - 1]))
+
+    // These take two seconds in all. A hidden tab books much further ahead.
+    for pause in [1200ms, 450ms, 100ms, 100ms, 30ms, 120ms] {
+      is_hidden = rng.below(4) == 0
+      if is_hidden { tab.hide() }
+      wait(pause)
+      if is_hidden { tab.show() }
+      match rng.below(8) {
+        0 => tab.click(role(:button, "Hold this bar"))
+        1 => tab.press("h")
+        2 if tab.has_text(css(".position"), "Bar 3 of 3") => tab.click("Add a bar")
+        else => {}
+      }
+    }
+  }
+
+  played = drums.flat_map(drum => heard(drum).map(time => (time, drum.name))).sorted()
+  expect played[..seen.size] == List.filled_by(seen.size, step => (step * 125, seen[step].name))
+}
+
+test "a bar that's added once the next round is being booked waits for that round" {
+  tab = open_cake_at_120(2, [tier_of("lemon", :kick, 8, 4, 0b01)])
+  play_for(tab, 3900ms)
+  tab.click("Add a bar")
+  wait(1.8s)
+  expect position(tab) == "Bar 1 of 3 Round 2"
+  expect heard(:kick) == [0, 500, 1000, 1500, 4000, 4500, 5000, 5500]
 }
