@@ -11,9 +11,7 @@ It's written in Stet, whose pages are experimental. It has only been tried in Ch
 
 ## Questions for the owner
 
-1. **Should an edit keep the cuts that were just heard?** "Previous cuts" are those of the bar before in the plan, even while a bar is held, or after a jump to it. So if you hold the first cake's bar 1 and add a guest, 1 of the 5 cuts that you were hearing stays, where a turn could keep 3. Each repeat could count as a new bar instead, but then a link or a saved file wouldn't sound like what you heard.
 3. **Should a typed name be safe if it's also a stock name?** If you invite a friend called Zoe from bar 1, "One guest fewer" takes her off the list, where Grandma would only be unticked. Telling them apart means saving whether each name was typed.
-4. **Should an edit replace hits that are already booked?** It doesn't, for about a fifth of a second. So if Hold is pressed at the very end of a bar, the repeat starts with the next bar's hits, and can miss its pinned downbeat once. A speaker that's more than a bar late also plays unevenly, since only one bar is ever booked.
 5. **Which bar should a drag of Guests change, if the music moves on meanwhile?** It's the bar that's showing at the drag's last move, and the earlier one goes back to how it was. It could be the bar where the drag began.
 
 ## Using it
@@ -69,6 +67,7 @@ These are only tested:
 - The list keeps its order when the Guests control shortens it.
 - Each hit's note and accent.
 - The player sends each booked hit to the speaker on time and in order, even as the tempo changes, and the saved file has a hit at each cut.
+- However Hold is pressed, each bar that you hear is the whole of the bar that you see.
 - The drawings, the figures and the words agree with the plan.
 - Your cake is replaced only by a change, whatever the links, tabs and Undo do.
 - A cake that you've changed is kept whenever it's replaced, in any tab. A damaged entry costs none of the others.
@@ -81,7 +80,7 @@ The page tests use a fake speaker. test/web_audio.mjs plays the built page throu
 
 - A cake has 1 to 5 tiers of 2 to 32 steps, and plays 1 to 16 bars. Every tier goes round once a bar, so different steps make a polyrhythm.
 - The pin starts on the downbeat, but it can go on any step, or be left out. When the steps change, it goes to the nearest one.
-- "Previous cuts" are those of the bar before, and that holds across the loop, so a later round may lie differently from the first. **Back to the start** returns to the first round, whose first bar starts from the pin. So does a bar that follows an empty one.
+- "Previous cuts" are those of the bar before in the plan, even while a bar is held, so that a link sounds like what you heard. That holds across the loop, so a later round may lie differently from the first. **Back to the start** returns to the first round, whose first bar starts from the pin. So does a bar that follows an empty one.
 - Guests who share a name are different people, and a guest who's renamed is the same one. Someone who's newly invited had no seat, whatever their name.
 - A tier that's added, or that comes from a recipe or a link, is a new one, and has no old cuts.
 - Undo brings back a removed guest or tier with their cuts and seats. If the music has looped since the removal, they weren't in the bar before, so they start afresh.
@@ -89,6 +88,8 @@ The page tests use a fake speaker. test/web_audio.mjs plays the built page throu
 - Guests whose cuts have gone choose new ones in the order of the list, and before any newcomer.
 - The Guests control adds or removes people from the bar that's showing to the end. Someone who then never comes leaves the list, if they have one of the page's stock names. If fewer steps need the places of those who never come, the last on the list goes first.
 - Hits are booked a fifth of a second ahead, or more on a slow speaker or in a hidden tab. An edit isn't heard in those that are booked already, and a new tempo begins where they end. If the page stalls, the music waits for it.
+- Once the next bar has begun to be booked, pressing Hold, or letting it go, counts as done in that next bar, though the button answers at once. A bar that's added that late in the last bar is first heard in the next round. Removing a bar is an edit like any other, so its booked hits still play.
+- Only one bar is ever booked, so a speaker that's over a bar late may play unevenly.
 - Pausing, or choosing a bar, returns the knife to the top of the bar.
 - A friend's link doesn't replace your cake until you change something, and then Undo brings yours back. Until then, Back or Undo returns to yours.
 - When a recipe, a surprise, an earlier cake or a change to a friend's cake replaces yours, it's kept in Earlier cakes, without asking. Redo of such a step keeps it too, and Undo keeps nothing. The list has the newest ten, newest first, and a cake that's there already moves to the top. It outlasts a reload, and is the same in every tab.

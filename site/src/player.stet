@@ -2,7 +2,7 @@
 import widgets/toasts
 import ./guest { Bar }
 import ./kitchen
-import ./playhead
+import ./playhead { Sequel }
 import ./score { Knife, hits, ticks_per_bar }
 import ./speaker { Speaker, now }
 
@@ -20,6 +20,11 @@ var knife = Knife()
 // next hits are both timed from this, so they follow on from that music even if the tempo changes.
 var booked_until: F64? = none
 
+// The way on is settled once the next bar has begun to be booked, or that bar would be heard as a
+// mixture of two. So a later press of Hold counts in that bar.
+var booked_sequel: Sequel? = none
+live sequel = @booked_sequel else playhead.sequel
+
 // This goes up to make the music start again from the top of the bar.
 var cues = 0
 
@@ -27,7 +32,7 @@ var cues = 0
 pub live angle = F64(@knife.tick) / F64(ticks_per_bar)
 
 live this_bar = hits(playhead.cake)
-live next_bar = hits(playhead.next_cake)
+live next_bar = hits(playhead.cake_after(@sequel))
 live ticks_per_second = F64(ticks_per_bar) / kitchen.party.bar_seconds()
 
 // The step that the knife is on, if it's moving, on a tier that has this many.
@@ -54,6 +59,7 @@ fn lift_knife() {
   if @booked_until is not none { Speaker.hush() }
   @knife = Knife()
   @booked_until = none
+  @booked_sequel = none
   @cues += 1
 }
 
@@ -99,7 +105,10 @@ fn seconds_booked() -> F64 { F64(@knife.ticks_booked()) / @ticks_per_second }
 
 fn move_knife() {
   until = @booked_until else return
-  if @knife.move(max(@knife.ticks_booked() - ticks_in(until - now()), 0)) { playhead.advance() }
+  if @knife.move(max(@knife.ticks_booked() - ticks_in(until - now()), 0)) {
+    playhead.advance(@sequel)
+    @booked_sequel = none
+  }
 }
 
 fn book_hits() {
@@ -115,4 +124,5 @@ fn book_hits() {
   }
 
   @booked_until = start + seconds_booked()
+  if @knife.tick + @knife.ticks_booked() > ticks_per_bar { @booked_sequel = @sequel }
 }

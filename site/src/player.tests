@@ -308,3 +308,21 @@ test "a bar that's added once the next round is being booked waits for that roun
   expect position(tab) == "Bar 1 of 3 Round 2"
   expect heard(:kick) == [0, 500, 1000, 1500, 4000, 4500, 5000, 5500]
 }
+
+test "a late Hold counts in this bar after all, once Pause has silenced what was booked" {
+  tab = open_cake_at_120(2, [tier_of("lemon", :kick, 8, 4, 0b01)])
+  play_for(tab, 1900ms)
+  tab.click("Hold this bar")
+  tab.click("Pause")
+  play_for(tab, 2100ms)
+  expect position(tab) == "Bar 1 of 2 Holding"
+}
+
+test "the next round follows, if the bar that was being booked is removed" {
+  tab = open_cake_at_120(2, [tier_of("lemon", :kick, 8, 4, 0b11)])
+  play_for(tab, 1900ms)
+  tab.click("Remove the last bar")
+  wait(1.8s)
+  expect position(tab) == "Bar 1 of 1 Round 2"
+  expect heard(:kick) == List.filled_by(8, beat => beat * 500)
+}

@@ -3,6 +3,9 @@ import ./guest { Bar }
 import ./kitchen
 import ./round { Cake, plan_round }
 
+// Where the knife goes when it comes to the end of a bar.
+pub type Sequel = same_bar | next_bar | next_round
+
 var wanted_bar: Bar = 0
 
 // The cake as the last round left it.
@@ -19,16 +22,20 @@ pub live round = plan_round(kitchen.party, @leftover)
 pub live bar: Bar = min(@wanted_bar, kitchen.party.bars - 1)
 pub live cake = @round[@bar]
 
-// What `advance` will show.
-pub live next_cake = if @is_holding {
-  @cake
-} else {
-  @round.get(@bar + 1) else plan_round(kitchen.party, @cake)[0]
+live is_last_bar = @bar + 1 == kitchen.party.bars
+
+pub live sequel: Sequel = if @is_holding { :same_bar } else if @is_last_bar { :next_round } else { :next_bar }
+
+// What `advance` will show. If the next bar has been removed, the next round follows.
+pub fn cake_after(way: Sequel) -> Cake {
+  if way == :same_bar { return @cake }
+  if way == :next_bar and not @is_last_bar { return @round[@bar + 1] }
+  plan_round(kitchen.party, @cake)[0]
 }
 
-pub fn advance() {
-  if @is_holding { return }
-  if @bar + 1 < kitchen.party.bars {
+pub fn advance(way: Sequel) {
+  if way == :same_bar { return }
+  if way == :next_bar and not @is_last_bar {
     @wanted_bar = @bar + 1
     return
   }
