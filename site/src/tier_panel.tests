@@ -1,7 +1,8 @@
-import test_tabs { css, open_tab, role }
-import ./helpers { angles }
+import test_tabs { becomes_true, css, open_tab, role }
+import ./helpers { QuietSpeaker, angles, drag_guests_to, guests_by_bar }
+import ./speaker { Speaker }
 
-with test_tabs
+with test_tabs, Speaker = QuietSpeaker {}
 
 test "the steps and the guests set the cuts" {
   tab = open_tab("/")
@@ -75,4 +76,22 @@ test "a cake has from one tier to five" {
   expect tab.count(css(".tier")) == 5 and not tab.is_visible("Add a tier")
   for _ in 0..4 { tab.click("Remove this tier") }
   expect tab.texts(css(".sound")) == ["Clap"] and tab.is_disabled("Remove this tier")
+}
+
+test "a drag of Guests stays with its bar while the music goes on" {
+  set_time_limit(120s)
+  tab = open_tab("/")
+  tab.set_frame_rate(2)
+  tab.click("Play")
+  drag_guests_to(tab, 5)
+  tab.pointer_down()
+  drag_guests_to(tab, 6)
+  expect becomes_true(3s, () => tab.is_visible("Bar 2 of 8"))
+  expect tab.texts(css("label[for=guests], output[for=guests]")) == ["Guests in bar 1", "6"]
+  drag_guests_to(tab, 7)
+  tab.pointer_up()
+  expect guests_by_bar(tab, :strawberry) == [7, 7, 8, 9, 9, 11, 11, 9]
+  expect tab.is_visible("Guests in bar 2")
+  tab.click("Undo")
+  expect guests_by_bar(tab, :strawberry) == [5, 5, 6, 7, 7, 9, 9, 7] and tab.is_disabled("Undo")
 }
