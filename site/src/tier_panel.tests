@@ -1,4 +1,5 @@
-import test_tabs { becomes_true, css, open_tab, role }
+import random
+import test_tabs { BrowserTab, becomes_true, css, open_tab, role, wait }
 import ./helpers { QuietSpeaker, angles, drag_guests_to, guests_by_bar }
 import ./speaker { Speaker }
 
@@ -78,6 +79,10 @@ test "a cake has from one tier to five" {
   expect tab.texts(css(".sound")) == ["Clap"] and tab.is_disabled("Remove this tier")
 }
 
+fn guests_dial(tab: BrowserTab) -> List<Text> {
+  tab.texts(css("label[for=guests], output[for=guests]"))
+}
+
 test "a drag of Guests stays with its bar while the music goes on" {
   set_time_limit(120s)
   tab = open_tab("/")
@@ -87,11 +92,46 @@ test "a drag of Guests stays with its bar while the music goes on" {
   tab.pointer_down()
   drag_guests_to(tab, 6)
   expect becomes_true(3s, () => tab.is_visible("Bar 2 of 8"))
-  expect tab.texts(css("label[for=guests], output[for=guests]")) == ["Guests in bar 1", "6"]
+  expect guests_dial(tab) == ["Guests in bar 1", "6"]
   drag_guests_to(tab, 7)
   tab.pointer_up()
   expect guests_by_bar(tab, :strawberry) == [7, 7, 8, 9, 9, 11, 11, 9]
   expect tab.is_visible("Guests in bar 2")
   tab.click("Undo")
   expect guests_by_bar(tab, :strawberry) == [5, 5, 6, 7, 7, 9, 9, 7] and tab.is_disabled("Undo")
+}
+
+fn bar_showing(tab: BrowserTab) -> Int {
+  tab.texts(css(".bar[aria-pressed=true]"))[0].to_int() else panic("no bar")
+}
+
+// Another browser sets the last number in one go, with the music stopped.
+test "a drag of Guests does what one move would have, wherever the music goes meanwhile" {
+  set_time_limit(120s)
+  var rng = random.new(each(0..3))
+  (tab, still) = (open_tab("/"), open_tab("/", browser: "still"))
+  tab.set_frame_rate(2)
+  tab.click("Play")
+  for _ in 0..3 {
+    bar = bar_showing(tab)
+    var guests = guests_by_bar(tab, :strawberry)[bar - 1]
+    drag_guests_to(tab, guests)
+    tab.pointer_down()
+
+    // The bar may go by before the pointer has moved at all.
+    for _ in 0..2 {
+      if rng.below(2) == 0 { wait(2.4s) } else { tab.press(["[", "]"][rng.below(2)]) }
+      expect guests_dial(tab) == ["Guests in bar {bar}", "{guests}"]
+      guests = rng.below(17)
+      drag_guests_to(tab, guests)
+    }
+
+    tab.pointer_up()
+    still.click("Bar {bar}")
+    still.type(css("#guests"), "{guests}")
+    counts = guests_by_bar(tab, :strawberry)
+    expect counts == guests_by_bar(still, :strawberry) and counts[bar - 1] == guests
+    now = bar_showing(tab)
+    expect guests_dial(tab) == ["Guests in bar {now}", "{counts[now - 1]}"]
+  }
 }
