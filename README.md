@@ -12,7 +12,6 @@ It's written in Stet, whose pages are experimental. It has only been tried in Ch
 ## Questions for the owner
 
 3. **Should a typed name be safe if it's also a stock name?** If you invite a friend called Zoe from bar 1, "One guest fewer" takes her off the list, where Grandma would only be unticked. Telling them apart means saving whether each name was typed.
-5. **Which bar should a drag of Guests change, if the music moves on meanwhile?** It's the bar that's showing at the drag's last move, and the earlier one goes back to how it was. It could be the bar where the drag began.
 
 ## Using it
 
@@ -86,7 +85,7 @@ The page tests use a fake speaker. test/web_audio.mjs plays the built page throu
 - Undo brings back a removed guest or tier with their cuts and seats. If the music has looped since the removal, they weren't in the bar before, so they start afresh.
 - If rotations tie, the one that moves the other cuts least wins, and then the first one clockwise. How far they move is the sum of each old cut's steps to the nearest new one, by the shorter way round.
 - Guests whose cuts have gone choose new ones in the order of the list, and before any newcomer.
-- The Guests control adds or removes people from the bar that's showing to the end. Someone who then never comes leaves the list, if they have one of the page's stock names. If fewer steps need the places of those who never come, the last on the list goes first.
+- The Guests control adds or removes people from the bar that's showing to the end. A drag stays with the bar where it began, and the control shows that bar until it's let go. Someone who then never comes leaves the list, if they have one of the page's stock names. If fewer steps need the places of those who never come, the last on the list goes first.
 - Hits are booked a fifth of a second ahead, or more on a slow speaker or in a hidden tab. An edit isn't heard in those that are booked already, and a new tempo begins where they end. If the page stalls, the music waits for it.
 - Once the next bar has begun to be booked, pressing Hold, or letting it go, counts as done in that next bar, though the button answers at once. A bar that's added that late in the last bar is first heard in the next round. Removing a bar is an edit like any other, so its booked hits still play.
 - Only one bar is ever booked, so a speaker that's over a bar late may play unevenly.

@@ -1,7 +1,8 @@
 // A number to set with a slider, or one at a time with the buttons beside it.
 import icons { Icon }
 
-// `on.slide` comes for each value on the way, and `on.release` when the choice has been made.
+// `on.grab` comes when a pointer takes hold of the slider, `on.slide` for each value on the way,
+// and `on.release` when the choice has been made.
 pub view Dial(
   id: HtmlName,
   label: Str,
@@ -9,6 +10,7 @@ pub view Dial(
   number: Int,
   least: Int,
   most: Int,
+  on.grab,
   on.slide: Int,
   on.release,
 ) {
@@ -34,9 +36,11 @@ pub view Dial(
       min={least}
       max={most}
       value={number}
+      on.pointerdown={if event.button == 0 { on.grab() }}
       on.input={on.slide(value)}
       on.change={on.release()}
       on.pointerup={on.release()}
+      on.pointercancel={on.release()}
       on.blur={on.release()}
     />
     <button

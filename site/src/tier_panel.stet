@@ -4,6 +4,7 @@ import widgets/tabs
 import ./dial { Dial }
 import ./division { Step, Steps, max_steps, min_steps }
 import ./drum { Drum }
+import ./guest { Bar }
 import ./guest_list { GuestList }
 import ./kitchen
 import ./party { names_on }
@@ -58,6 +59,10 @@ view Numbers() {
   var refused: Int? = none
   live fewest = kitchen.tier.fewest_steps(kitchen.party.bars)
 
+  // Guests stays with the bar where a drag began, as long as there is such a bar.
+  var grabbed: Bar? = none
+  live bar: Bar = min(@grabbed else playhead.bar, kitchen.party.bars - 1)
+
   fn set_steps(wanted: Int) {
     steps = Steps.of(wanted) else return
     bars = kitchen.party.bars
@@ -66,13 +71,19 @@ view Numbers() {
   }
 
   fn set_headcount(wanted: Int) {
-    (bar, bars) = (playhead.bar, kitchen.party.bars)
+    @grabbed = @bar
+    bars = kitchen.party.bars
     kitchen.adjust(:guests, party => {
       taken = names_on(party.tiers)
-      party.change_tier(kitchen.level, tier => tier.set_headcount(wanted, bar, bars, taken))
+      party.change_tier(kitchen.level, tier => tier.set_headcount(wanted, @bar, bars, taken))
     })
 
     @refused = none
+  }
+
+  fn let_go() {
+    kitchen.end_gesture()
+    @grabbed = none
   }
 
   <div class="numbers">
@@ -88,13 +99,14 @@ view Numbers() {
     />
     <Dial
       id="guests"
-      label="Guests in bar {playhead.bar + 1}"
+      label="Guests in bar {@bar + 1}"
       unit="guest"
-      number={kitchen.tier.headcount(playhead.bar)}
+      number={kitchen.tier.headcount(@bar)}
       least={0}
       most={kitchen.tier.steps}
+      on.grab={@grabbed = @bar}
       on.slide={set_headcount(value)}
-      on.release={kitchen.end_gesture()}
+      on.release={let_go()}
     />
     if @refused is some(steps) and steps < @fewest {
       <p class="alert warning" role="alert">

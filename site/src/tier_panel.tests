@@ -1,5 +1,5 @@
 import random
-import test_tabs { BrowserTab, becomes_true, css, open_tab, role, wait }
+import test_tabs { BrowserTab, becomes_true, css, open_blank_tab, open_tab, role, wait }
 import ./helpers { QuietSpeaker, angles, drag_guests_to, guests_by_bar }
 import ./speaker { Speaker }
 
@@ -134,4 +134,31 @@ test "a drag of Guests does what one move would have, wherever the music goes me
     now = bar_showing(tab)
     expect guests_dial(tab) == ["Guests in bar {now}", "{counts[now - 1]}"]
   }
+}
+
+test "Guests follows the music again once it's let go, however that happens" {
+  set_time_limit(120s)
+  tab = open_blank_tab()
+  tab.add_touch_screen()
+  tab.visit("/")
+  box = tab.bounding_box(css("#guests"))
+  (x, y) = (8.0 + (box.width - 16.0) * 5.0 / 16.0, box.height / 2.0)
+  way = each("away", "cancel", "lift", "right button", "key")
+  match way {
+    "away" => {
+      drag_guests_to(tab, 5)
+      tab.pointer_down()
+      tab.point_at(css("#guests"), x, 200.0)
+      tab.pointer_up()
+    }
+    "cancel" | "lift" => {
+      tab.finger_down(css("#guests"), x, y)
+      if way == "lift" { tab.finger_up() } else { tab.cancel_touch() }
+    }
+    "right button" => tab.right_click(css("#guests"))
+    else => tab.press_in(css("#guests"), "right")
+  }
+
+  tab.press("]")
+  expect tab.is_visible("Guests in bar 2")
 }
