@@ -1,5 +1,5 @@
 import test_tabs { css, open_tab }
-import ./helpers { angles }
+import ./helpers { angles, invite, link_to_this_cake }
 
 with test_tabs
 
@@ -69,4 +69,43 @@ test "removing a guest from the middle leaves the others" {
   tab.click("Remove Cleo")
   expect tab.texts(css(".tier.strawberry .slice")) == ["Ada", "Bo", "Dev", "Eli"]
   expect tab.value("Name of guest 3") == "Dev"
+}
+
+test "a friend with a stock name is only unticked, even after a reload, a link or Undo" {
+  var tab = open_tab("/")
+  invite(tab, "Zoe")
+  match each("reload", "link", "undo") {
+    "reload" => tab.reload()
+    "link" => tab = open_tab(link_to_this_cake(tab), browser: "friend")
+    else => for label in ["Remove Zoe", "Undo"] { tab.click(label) }
+  }
+
+  tab.click("One guest fewer")
+  expect tab.count(css(".name")) == 10 and tab.value("Name of guest 10") == "Zoe"
+  for bar in 1..=8 { expect not tab.is_checked("Zoe in bar {bar}") }
+}
+
+test "a guest who's renamed to a stock name is only unticked" {
+  tab = open_tab("/")
+  tab.type("Name of guest 5", "Zoe")
+  tab.click("One guest fewer")
+  expect tab.value("Name of guest 5") == "Zoe" and not tab.is_checked("Zoe in bar 1")
+}
+
+test "a guest whom the page named leaves the list again" {
+  tab = open_tab("/")
+  tab.click(each("One guest more", "Invite from bar 1"))
+  expect tab.count(css(".name")) == 10
+  tab.click("One guest fewer")
+  expect tab.count(css(".name")) == 9
+}
+
+test "fewer steps take the place of a stock name before a friend's who's spelled like one" {
+  tab = open_tab("/")
+  invite(tab, "Zoe")
+  for bar in 1..=8 { tab.click("Zoe in bar {bar}") }
+  tab.click("Ivo in bar 7")
+  tab.click("Ivo in bar 6")
+  tab.type("Steps", "9")
+  expect tab.count(css(".name")) == 9 and tab.value("Name of guest 9") == "Zoe"
 }
