@@ -9,11 +9,17 @@ pub type Bars = Int where 1 <= it <= max_bars
 pub type Name = Text where it.size <= max_name_bytes
 
 // `id` says who they are, since a name can be shared or changed, and a place on the list shifts.
-// Their tier sets it when they're invited.
-pub data Guest { name: Name, is_here: [Bool; max_bars] = [false; max_bars], id: Int = 0 }
+// Their tier sets it when they're invited. `is_typed` says that a person typed the name, which
+// older links and saved cakes don't record.
+pub data Guest {
+  name: Name,
+  is_here: [Bool; max_bars] = [false; max_bars],
+  id: Int = 0,
+  is_typed: Bool = false,
+}
 
 // To keep a link short, a guest is written as a name and one bit for each bar. Their tier
-// writes the ids.
+// writes the ids, and whose names were typed.
 pub Guest is StandIn {
   fn stand_in(self) -> (Name, u16) {
     var bits: u16 = 0
@@ -56,7 +62,7 @@ pub fn Guest.bars_left(self, first: Bar, bars: Bars) -> Int {
 
 // This is the guest `was`, with the box for one bar ticked or cleared.
 pub spec fn Guest.is_ticked(self, was: Guest, bar: Bar, is_here: Bool) -> Bool {
-  (@id, @name) == (was.id, was.name) and every each_bar in 0..max_bars {
+  (@id, @name, @is_typed) == (was.id, was.name, was.is_typed) and every each_bar in 0..max_bars {
     @is_here[each_bar] == if each_bar == bar { is_here } else { was.is_here[each_bar] }
   }
 }
@@ -65,7 +71,7 @@ pub spec fn Guest.is_ticked(self, was: Guest, bar: Bar, is_here: Bool) -> Bool {
 // `first` on. Nobody is asked in who was here for that bar already, or sent home who wasn't.
 pub spec fn Guest.follows(self, was: Guest, first: Bar, is_here: Bool) -> Bool {
   self == was
-    or ((@id, @name) == (was.id, was.name)
+    or ((@id, @name, @is_typed) == (was.id, was.name, was.is_typed)
       and was.is_here[first] != is_here
       and every bar in 0..max_bars {
         @is_here[bar] == if bar < first { was.is_here[bar] } else { is_here }
@@ -73,7 +79,7 @@ pub spec fn Guest.follows(self, was: Guest, first: Bar, is_here: Bool) -> Bool {
 }
 
 pub fn Guest.set_from(edit self, first: Bar, is_here: Bool) {
-  claim (@id, @name) == old (@id, @name)
+  claim (@id, @name, @is_typed) == old (@id, @name, @is_typed)
   claim every bar in 0..max_bars {
     @is_here[bar] == if bar < first { (old @is_here)[bar] } else { is_here }
   }

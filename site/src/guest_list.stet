@@ -97,7 +97,7 @@ view Invitation() {
       @typed.trim().first_bytes(max_name_bytes)
     }
 
-    guest = Guest(name, playhead.bar)
+    guest = Guest { ..Guest(name, playhead.bar), is_typed: not @typed.is_blank() }
     if kitchen.tier.is_full() { return }
     kitchen.change_tier(tier => tier.invite(guest))
     @typed = ""

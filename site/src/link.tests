@@ -33,6 +33,8 @@ test "a link that breaks the rules is refused" {
     (`"kick"`, `"kick","guest_ids":[[1,1],2]`),
     (`"kick"`, `"kick","guest_ids":[[0,2],2]`),
     (`"kick"`, `"kick","guest_ids":[[0,1],9223372036854775807]`),
+    (`"kick"`, `"kick","typed_names":[2]`),
+    (`"kick"`, `"kick","typed_names":[-1]`),
   ]
   for (right, wrong) in faults {
     expect read(codec.base64_url(good.replace(right, wrong))) is none

@@ -24,7 +24,13 @@ pub live cake = @round[@bar]
 
 live is_last_bar = @bar + 1 == kitchen.party.bars
 
-pub live sequel: Sequel = if @is_holding { :same_bar } else if @is_last_bar { :next_round } else { :next_bar }
+pub live sequel: Sequel = if @is_holding {
+  :same_bar
+} else if @is_last_bar {
+  :next_round
+} else {
+  :next_bar
+}
 
 // What `advance` will show. If the next bar has been removed, the next round follows.
 pub fn cake_after(way: Sequel) -> Cake {

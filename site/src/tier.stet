@@ -37,6 +37,7 @@ pub type Tier {
 
 // A tier as it's saved, or put in a link. `guest_ids` has each guest's id, and then the next one.
 // Without it, they're numbered by place. Without `batch`, it's known by what's written.
+// `typed_names` has the places of the guests whose names were typed.
 pub data WrittenTier {
   flavor: Flavor,
   steps: Steps,
@@ -46,6 +47,7 @@ pub data WrittenTier {
   is_muted: Bool = false,
   batch: Int? = none,
   guest_ids: (List<Int>, Int)? = none,
+  typed_names: List<Int>? = none,
 }
 
 pub WrittenTier is Json
@@ -53,6 +55,7 @@ pub WrittenTier is Json
 pub Tier is StandIn {
   fn stand_in(self) -> WrittenTier {
     ids = (@guests.map(guest => guest.id), @next_guest_id)
+    typed = List.filled_by(@guests.size, place => place).filter(place => @guests[place].is_typed)
     WrittenTier {
       flavor: @flavor,
       steps: @steps,
@@ -62,18 +65,27 @@ pub Tier is StandIn {
       is_muted: @is_muted,
       batch: @batch,
       guest_ids: if ids == ids_by_place(@guests) { none } else { ids },
+      typed_names: if typed.is_empty() { none } else { typed },
     }
   }
 
   fn from_stand_in(take written: WrittenTier) -> Tier? {
     batch = written.batch else Int(fnv.hash_32(json.encode(written)))
-    WrittenTier { flavor, steps, pin, guests, drum, is_muted, guest_ids, .. } = take written
+    WrittenTier { flavor, steps, pin, guests, drum, is_muted, guest_ids, typed_names, .. } =
+      take written
+    typed = typed_names else []
     (ids, next_guest_id) = guest_ids else ids_by_place(guests)
     if guests.size > steps or (pin else 0) >= steps { return none }
+    if typed.any(place => not (0 <= place < guests.size)) { return none }
 
     // A count that's too big for a Size could overflow as more guests are invited.
     if ids.size != guests.size or Size.of(next_guest_id) is none { return none }
-    numbered = List.filled_by(guests.size, place => Guest { ..guests[place], id: ids[place] })
+    numbered = List.filled_by(guests.size, place => Guest {
+      ..guests[place],
+      id: ids[place],
+      is_typed: typed.has(place),
+    })
+
     if not has_distinct_ids(numbered) or ids.any(id => id >= next_guest_id) { return none }
     Tier { flavor, batch, steps, pin, guests: numbered, drum, is_muted, next_guest_id }
   }
@@ -100,9 +112,8 @@ pub fn Tier.rebaked(self, batch: Int) -> Tier {
   claim result.batch == batch
   claim (result.flavor, result.steps, result.pin, result.drum, result.is_muted)
     == (@flavor, @steps, @pin, @drum, @is_muted)
-  claim result.guests.size == @guests.size and every place, guest in result.guests {
-    (guest.name, guest.is_here) == (@guests[place].name, @guests[place].is_here)
-  }
+  claim result.guests.size == @guests.size
+    and every place, guest in result.guests { guest == Guest { ..@guests[place], id: guest.id } }
 
   guests = List.filled_by(@guests.size, place => Guest { ..@guests[place], id: place })
   Tier { ..self, batch, guests, next_guest_id: guests.size }
@@ -186,12 +197,13 @@ pub fn Tier.uninvite(edit self, place: Int) {
 pub fn Tier.rename(edit self, place: Int, take name: Name) {
   require 0 <= place < @guests.size
   claim @guests.size == old @guests.size and every at, was in old @guests {
-    @guests[at] == if at == place { Guest { ..was, name: old name } } else { was }
+    @guests[at] == if at == place { Guest { ..was, name: old name, is_typed: true } } else { was }
   }
 
   claim @differs_only_in_guests(old self)
 
   @guests[place].name = name
+  @guests[place].is_typed = true
 }
 
 pub fn Tier.set_here(edit self, place: Int, bar: Bar, is_here: Bool) {
@@ -277,6 +289,13 @@ pub fn Tier.set_headcount(edit self, wanted: Int, bar: Bar, bars: Bars, take tak
   claim if wanted <= old @headcount(bar) { @has_only_sent_home(old self, bar) }
   claim @differs_only_in_guests(old self)
 
+  // A name that was typed is never taken off the list, however it's spelled.
+  claim every was in old @guests {
+    if was.is_typed {
+      any guest in @guests { guest == Guest { ..was, is_here: guest.is_here } }
+    }
+  }
+
   headcount = @headcount(bar)
   for count in reverse wanted..headcount {
     invariant @headcount(bar) == max(count, 0)
@@ -347,7 +366,9 @@ pub fn Tier.set_steps(edit self, wanted: Steps, bars: Bars) {
 
   // A typed name isn't dropped while a stock one could have been.
   claim if any guest in @guests { guest.has_stock_name() and guest.bars_left(0, bars) == 0 } {
-    every guest in old @guests { guest.has_stock_name() or @guests.has(guest) }
+    every guest in old @guests {
+      (guest.has_stock_name() and not guest.is_typed) or @guests.has(guest)
+    }
   }
 
   // A pinned downbeat stays put, and any other pin moves by half a step at most.
