@@ -11,7 +11,6 @@ It's written in Stet, whose pages are experimental. It has only been tried in Ch
 
 ## Questions for the owner
 
-3. **Should a typed name be safe if it's also a stock name?** If you invite a friend called Zoe from bar 1, "One guest fewer" takes her off the list, where Grandma would only be unticked. Telling them apart means saving whether each name was typed.
 
 ## Using it
 
@@ -41,9 +40,9 @@ These are proved of the edits. That each control makes the right edit, to the ri
 - A tier never has more guests than steps.
 - Inviting, removing, renaming or ticking a guest leaves the others, their ids and their order as they were.
 - A tier can be added whenever a flavor is spare. Adding a bar only copies the last bar's boxes to it. Removing a bar, or adding or removing a tier, changes no guest on the tiers that stay.
-- The Guests control reaches the number that's asked for, or as near as the steps allow. Everyone who stays on the list keeps their id, their name and their earlier bars, and only those who come or go are changed. Someone leaves the list only if they have a stock name, and came for no earlier bar.
+- The Guests control reaches the number that's asked for, or as near as the steps allow. Everyone who stays on the list keeps their id, their name and their earlier bars, and only those who come or go are changed. Someone leaves the list only if they have a stock name, and came for no earlier bar. A name that was typed never does, however it's spelled.
 - Changing a tier's steps never drops a guest who comes for any of the bars. It drops no more of the others than it has to, takes stock names before typed ones, and leaves the rest as they were. A pinned downbeat stays put, and any other pin goes to a nearest step.
-- A tier from a link or a recipe keeps its steps, pin, sound and guests when it's given a new batch. Reading the link is only tested.
+- A tier from a link or a recipe keeps its steps, pin, sound, guests and typed names when it's given a new batch. Reading the link is only tested.
 
 This is proved of Earlier cakes. Knowing when to keep a cake, and saving the list, are only tested.
 
@@ -70,7 +69,7 @@ These are only tested:
 - The drawings, the figures and the words agree with the plan.
 - Your cake is replaced only by a change, whatever the links, tabs and Undo do.
 - A cake that you've changed is kept whenever it's replaced, in any tab. A damaged entry costs none of the others.
-- The controls, Undo, saving and links. A link or a saved cake without ids or batches still opens.
+- The controls, Undo, saving and links. A link or a saved cake without ids, batches or a record of typed names still opens.
 - Each drum's level and decay, and the pitch of a few of them.
 
 The page tests use a fake speaker. test/web_audio.mjs plays the built page through Chromium's Web Audio, and measures the timing, pitch and level of what comes out. It covers Pause, slow headphones, large buffers, a stall, an interruption, the fullest cake and a browser with no sound. Its clocks and its sound device are simulated, and nobody has yet judged the sounds by ear.
@@ -85,7 +84,8 @@ The page tests use a fake speaker. test/web_audio.mjs plays the built page throu
 - Undo brings back a removed guest or tier with their cuts and seats. If the music has looped since the removal, they weren't in the bar before, so they start afresh.
 - If rotations tie, the one that moves the other cuts least wins, and then the first one clockwise. How far they move is the sum of each old cut's steps to the nearest new one, by the shorter way round.
 - Guests whose cuts have gone choose new ones in the order of the list, and before any newcomer.
-- The Guests control adds or removes people from the bar that's showing to the end. A drag stays with the bar where it began, and the control shows that bar until it's let go. Someone who then never comes leaves the list, if they have one of the page's stock names. If fewer steps need the places of those who never come, the last on the list goes first.
+- The Guests control adds or removes people from the bar that's showing to the end. A drag stays with the bar where it began, and the control shows that bar until it's let go. Someone who then never comes leaves the list, if the page gave them their name. If fewer steps need the places of those who never come, the last on the list goes first.
+- A name that you've typed, by inviting or renaming, is a typed name however it's spelled, for the Guests control and for fewer steps. That survives Undo, a reload and a link. In older links and saved cakes, a stock spelling counts as stock.
 - Hits are booked a fifth of a second ahead, or more on a slow speaker or in a hidden tab. An edit isn't heard in those that are booked already, and a new tempo begins where they end. If the page stalls, the music waits for it.
 - Once the next bar has begun to be booked, pressing Hold, or letting it go, counts as done in that next bar, though the button answers at once. A bar that's added that late in the last bar is first heard in the next round. Removing a bar is an edit like any other, so its booked hits still play.
 - Only one bar is ever booked, so a speaker that's over a bar late may play unevenly.

@@ -100,7 +100,8 @@ const stock_names: List<Name> = [
   "Noor", "Omar", "Paz", "Rex", "Sana", "Teo", "Una", "Vera", "Will", "Yara", "Zoe",
 ]
 
-pub fn Guest.has_stock_name(self) -> Bool { stock_names.has(@name) }
+// Whether the page named them. Where that wasn't recorded, it goes by the spelling.
+pub fn Guest.has_stock_name(self) -> Bool { not @is_typed and stock_names.has(@name) }
 
 // The first of the stock names that the fewest guests have.
 pub fn fresh_name(taken: [Name]) -> Name {

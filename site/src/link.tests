@@ -43,3 +43,12 @@ test "a link that breaks the rules is refused" {
   expect read(codec.base64_url(good.replace(tier, ""))) is none
   expect read(codec.base64_url(good.replace(tier, "{tier},{tier}"))) is none
 }
+
+test "in a link from before typed names were recorded, a stock spelling counts as stock" {
+  tier = `{"flavor":"lemon","steps":2,"guests":[["Zoe",1],["Grandma",1]],"drum":"kick"}`
+  party =
+    read(codec.base64_url(`{"tiers":[` + tier + `],"bars":1,"tempo":90}`)) else panic("refused")
+  var emptied = copy party.tiers[0]
+  emptied.set_headcount(0, 0, 1, [])
+  expect emptied.guests.map(guest => guest.name) == ["Grandma"]
+}
