@@ -34,3 +34,9 @@ test "removing the bar that's showing shows the one before" {
   for _ in 0..15 { tab.click("Add a bar") }
   expect tab.count(css(".bar")) == 16 and tab.is_disabled("Add a bar")
 }
+
+test "adding a bar in place of the one that was showing doesn't move to it" {
+  tab = open_tab("/")
+  for label in ["Bar 8", "Remove the last bar", "Add a bar"] { tab.click(label) }
+  expect tab.is_visible("Bar 7 of 8")
+}
