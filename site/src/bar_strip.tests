@@ -1,4 +1,5 @@
-import test_tabs { css, open_tab }
+import random
+import test_tabs { css, open_tab, role }
 import ./helpers { angles }
 
 with test_tabs
@@ -39,4 +40,23 @@ test "adding a bar in place of the one that was showing doesn't move to it" {
   tab = open_tab("/")
   for label in ["Bar 8", "Remove the last bar", "Add a bar"] { tab.click(label) }
   expect tab.is_visible("Bar 7 of 8")
+}
+
+test "the bar that's showing changes only if it's gone, however bars come and go" {
+  set_time_limit(120s)
+  var rng = random.new(each(0..2))
+  tabs = [open_tab("/"), open_tab("/")]
+  var showing = 1
+  for turn in 0..30 {
+    if turn % 5 == 0 {
+      showing = tabs[0].count(css(".bar"))
+      tabs[0].click("Bar {showing}")
+    }
+
+    editor = tabs[turn / 10 % 2]
+    button = role(:button, ["Add a bar", "Remove the last bar", "Undo", "Redo"][rng.below(4)])
+    if editor.is_enabled(button) { editor.click(button) }
+    showing = min(showing, tabs[0].count(css(".bar")))
+    expect tabs[0].texts(css(".bar[aria-pressed=true]")) == ["{showing}"]
+  }
 }
