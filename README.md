@@ -9,8 +9,9 @@ It's written in Stet, whose pages are experimental. It has only been tried in Ch
     stet test           # runs the tests, a few of which need Chromium; --scripts adds Web Audio's
     stet release        # writes the site to site/dist
 
-## Questions for the owner
+## A question for the owner
 
+**What should give way when you choose the last of ten earlier cakes, and yours has to be kept?** The list can't hold yours, the nine newer ones and the chosen one. For now the chosen one drops off, since ten newer ones have been kept. It's your cake now, and goes back on the list when it's replaced, but if you edit it or undo the choice first, only Undo or Redo has it as it was. The list could have eleven for that while instead.
 
 ## Using it
 
@@ -89,11 +90,12 @@ The page tests use a fake speaker. test/web_audio.mjs plays the built page throu
 - Hits are booked a fifth of a second ahead, or more on a slow speaker or in a hidden tab. An edit isn't heard in those that are booked already, and a new tempo begins where they end. If the page stalls, the music waits for it.
 - Once the next bar has begun to be booked, pressing Hold, or letting it go, counts as done in that next bar, though the button answers at once. A bar that's added that late in the last bar is first heard in the next round. Removing a bar is an edit like any other, so its booked hits still play.
 - Only one bar is ever booked, so a speaker that's over a bar late may play unevenly.
+- Adding a bar never changes which bar is showing, even if it comes back by Undo or Redo, or from another tab.
 - Pausing, or choosing a bar, returns the knife to the top of the bar.
 - A friend's link doesn't replace your cake until you change something, and then Undo brings yours back. Until then, Back or Undo returns to yours.
 - When a recipe, a surprise, an earlier cake or a change to a friend's cake replaces yours, it's kept in Earlier cakes, without asking. Redo of such a step keeps it too, and Undo keeps nothing. The list has the newest ten, newest first, and a cake that's there already moves to the top. It outlasts a reload, and is the same in every tab.
 - An untouched recipe or surprise isn't kept, nor one whose changes were all undone. A cake that came back from the list, or was saved before there was one, counts as changed.
-- An entry shows its tempo, its first four typed names, its tiers and how many guests each bar has. Choosing it is one step to undo, and leaves it on the list.
+- An entry shows its tempo, its first four typed names, its tiers and how many guests each bar has. Choosing it is one step to undo, and leaves it on the list, unless it was tenth and yours is new to the list.
 - If the browser has no room for the list, the page says so, and doesn't save over your old cake until there is.
 - A shortcut that's held down acts once, apart from those for the bars, Undo and Redo.
 

@@ -51,6 +51,13 @@ pub fn advance(way: Sequel) {
   @wanted_bar = 0
 }
 
+// A bar that has been removed is no longer wanted, or the page would jump to it if it came back.
+task forget_removed_bar {
+  restart on kitchen.party.bars
+
+  @wanted_bar = @bar
+}
+
 pub fn go_to(bar: Bar) { @wanted_bar = bar }
 
 pub fn rewind() {
