@@ -43,7 +43,7 @@ These are proved of the edits. That each control makes the right edit, to the ri
 - A tier can be added whenever a flavor is spare. Adding a bar only copies the last bar's boxes to it. Removing a bar, or adding or removing a tier, changes no guest on the tiers that stay.
 - The Guests control reaches the number that's asked for, or as near as the steps allow. Everyone who stays on the list keeps their id, their name and their earlier bars, and only those who come or go are changed. Someone leaves the list only if they have a stock name, and came for no earlier bar. A name that was typed never does, however it's spelled.
 - Changing a tier's steps never drops a guest who comes for any of the bars. It drops no more of the others than it has to, takes stock names before typed ones, and leaves the rest as they were. A pinned downbeat stays put, and any other pin goes to a nearest step.
-- A tier from a link or a recipe keeps its steps, pin, sound, guests and typed names when it's given a new batch. Reading the link is only tested.
+- A cake from a link, a recipe or Earlier cakes keeps its tempo, its bars and its tiers when it's given a new batch, and each tier keeps its steps, pin, sound, guests and typed names. Reading the link is only tested.
 
 This is proved of Earlier cakes. Knowing when to keep a cake, and saving the list, are only tested.
 

@@ -60,6 +60,10 @@ pub fn Party.skip_ids_of(edit self, other: Party) {
 
 // A new cake that's just like this one, but has none of its past.
 pub fn Party.rebaked(self, batch: Int) -> Party {
+  claim (result.bars, result.tempo) == (@bars, @tempo)
+  claim result.tiers.size == @tiers.size
+    and every level, tier in @tiers { result.tiers[level] == tier.rebaked(batch) }
+
   Party { ..self, tiers: @tiers.map(tier => tier.rebaked(batch)) }
 }
 
