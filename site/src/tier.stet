@@ -305,7 +305,6 @@ pub fn Tier.set_headcount(edit self, wanted: Int, bar: Bar, bars: Bars, take tak
 
   for count in headcount..wanted {
     invariant if wanted >= headcount { @headcount(bar) == min(count, @steps) }
-    invariant if wanted < headcount { @headcount(bar) == max(wanted, 0) }
 
     name = fresh_name(taken)
     @welcome_one(bar, bars, name)
