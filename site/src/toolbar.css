@@ -6,7 +6,7 @@
 .none-kept { margin: 0.5rem; color: var(--muted-foreground); }
 
 /* On a narrower screen the icons stand alone, and only screen readers get the words. */
-@media (max-width: 64rem) {
+@media (max-width: 70rem) {
   .words { position: absolute; width: 1px; height: 1px; overflow: hidden; clip-path: inset(50%); }
   button:has(.words) { padding-inline: 0.6rem; }
 }
