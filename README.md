@@ -41,7 +41,7 @@ These are proved of the edits. That each control makes the right edit, to the ri
 - A tier never has more guests than steps.
 - Inviting, removing, renaming or ticking a guest leaves the others, their ids and their order as they were.
 - A tier can be added whenever a flavor is spare. Adding a bar only copies the last bar's boxes to it. Removing a bar, or adding or removing a tier, changes no guest on the tiers that stay.
-- The Guests control reaches the number that's asked for, or as near as the steps allow. Everyone who stays on the list keeps their id, their name and their earlier bars, and only those who come or go are changed. Someone leaves the list only if they have a stock name, and came for no earlier bar. A name that was typed never does, however it's spelled.
+- The Guests control reaches the number that's asked for, or as near as the steps allow. Everyone who stays on the list keeps their id, their name and their earlier bars, and only those who come or go are changed. Someone leaves the list only if they have a stock name, and came for no earlier bar. A name that's recorded as typed never does, however it's spelled. Renaming records that. That inviting by name does, and that the record is saved, is only tested.
 - Changing a tier's steps never drops a guest who comes for any of the bars. It drops no more of the others than it has to, takes stock names before typed ones, and leaves the rest as they were. A pinned downbeat stays put, and any other pin goes to a nearest step.
 - A cake from a link, a recipe or Earlier cakes keeps its tempo, its bars and its tiers when it's given a new batch, and each tier keeps its steps, pin, sound, guests and typed names. Reading the link is only tested.
 
@@ -67,6 +67,7 @@ These are only tested:
 - Each hit's note and accent.
 - The player sends each booked hit to the speaker on time and in order, even as the tempo changes, and the saved file has a hit at each cut.
 - However Hold is pressed, each bar that you hear is the whole of the bar that you see.
+- A drag of Guests keeps to its bar, and adding a bar doesn't change which is showing.
 - The drawings, the figures and the words agree with the plan.
 - Your cake is replaced only by a change, whatever the links, tabs and Undo do.
 - A cake that you've changed is kept whenever it's replaced, in any tab. A damaged entry costs none of the others.
@@ -81,7 +82,7 @@ The page tests use a fake speaker. test/web_audio.mjs plays the built page throu
 - The pin starts on the downbeat, but it can go on any step, or be left out. When the steps change, it goes to the nearest one.
 - "Previous cuts" are those of the bar before in the plan, even while a bar is held, so that a link sounds like what you heard. That holds across the loop, so a later round may lie differently from the first. **Back to the start** returns to the first round, whose first bar starts from the pin. So does a bar that follows an empty one.
 - Guests who share a name are different people, and a guest who's renamed is the same one. Someone who's newly invited had no seat, whatever their name.
-- A tier that's added, or that comes from a recipe or a link, is a new one, and has no old cuts.
+- A tier that's added, or that comes from a recipe, a link or Earlier cakes, is a new one, and has no old cuts.
 - Undo brings back a removed guest or tier with their cuts and seats. If the music has looped since the removal, they weren't in the bar before, so they start afresh.
 - If rotations tie, the one that moves the other cuts least wins, and then the first one clockwise. How far they move is the sum of each old cut's steps to the nearest new one, by the shorter way round.
 - Guests whose cuts have gone choose new ones in the order of the list, and before any newcomer.

@@ -1,6 +1,6 @@
 import random
 import test_tabs { css, open_tab, role }
-import ./helpers { angles }
+import ./helpers { angles, guests_by_bar }
 
 with test_tabs
 
@@ -19,8 +19,7 @@ test "choosing a bar shows its cuts, with the new ones and those that have gone"
 
 test "each small cake has its own bar's cuts" {
   tab = open_tab("/")
-  counts = List.filled_by(8, bar => tab.count(css(".bar:nth-child({bar + 1}) .strawberry line")))
-  expect counts == [5, 5, 6, 7, 7, 9, 9, 7]
+  expect guests_by_bar(tab, :strawberry) == [5, 5, 6, 7, 7, 9, 9, 7]
   expect tab.attribute(css(".bar:nth-child(1) .lemon line:nth-of-type(1)"), "x2") == "86.5"
   expect tab.attribute("Bar 1", "data-tip") == "14 guests"
 }

@@ -20,8 +20,7 @@ test "a guest who's added stays for the later bars, and the earlier ones are lef
   tab = open_tab("/")
   tab.click("Bar 3")
   tab.click("One guest more")
-  counts = List.filled_by(8, bar => tab.count(css(".bar:nth-child({bar + 1}) .strawberry line")))
-  expect counts == [5, 5, 7, 8, 8, 10, 10, 8]
+  expect guests_by_bar(tab, :strawberry) == [5, 5, 7, 8, 8, 10, 10, 8]
 }
 
 test "a tier has from no guests to one for each step" {
@@ -54,8 +53,7 @@ test "a slider that's dragged too far and back leaves the guest list as it was" 
   expect tab.count(css(".tier.strawberry .cut")) == 16
   tab.point_at("Guests in bar 1", start, box.height / 2.0)
   tab.pointer_up()
-  counts = List.filled_by(8, bar => tab.count(css(".bar:nth-child({bar + 1}) .strawberry line")))
-  expect counts == [5, 5, 6, 7, 7, 9, 9, 7]
+  expect guests_by_bar(tab, :strawberry) == [5, 5, 6, 7, 7, 9, 9, 7]
 }
 
 test "a step on the cake pins its own tier, and a second click takes the pin out" {
