@@ -9,10 +9,6 @@ It's written in Stet, whose pages are experimental. It has only been tried in Ch
     stet test           # runs the tests, a few of which need Chromium; --scripts adds Web Audio's
     stet release        # writes the site to site/dist
 
-## A question for the owner
-
-**What should give way when you choose the last of ten earlier cakes, and yours has to be kept?** The list can't hold yours, the nine newer ones and the chosen one. For now the chosen one drops off, since ten newer ones have been kept. It's your cake now, and goes back on the list when it's replaced, but if you edit it or undo the choice first, only Undo or Redo has it as it was. The list could have eleven for that while instead.
-
 ## Using it
 
 - Press **Play**. Click a small cake to go to that bar, or hold a bar to stay on it.
@@ -21,7 +17,32 @@ It's written in Stet, whose pages are experimental. It has only been tried in Ch
 - The candle is the **pin**. Click any step on the cake to move it there, or its own step to take it out.
 - **Why these cuts?** shows every turn that was weighed, and how many old cuts each one keeps.
 - **Earlier cakes** has the last ten cakes of yours that were replaced.
-- Try the **recipes**, copy a **link** to your cake, or **save** its first round as a WAV file. Press `?` for the keys.
+- **Save sound** takes a bar, a round or the repeating rounds into other software, as a WAV file, a loop or MIDI.
+- Try the **recipes**, or copy a **link** to your cake. Press `?` for the keys.
+
+## Saving sound
+
+It's about the cake, round and bar that were showing when you opened it, and the music goes on meanwhile. It begins on This round and Sound. These always hold:
+
+- A file has every hit that the page plays in those bars, once and at its time, and no others.
+- When the repeating rounds are looped, every bar has the cuts that the page would play next, even the first after the last.
+- Saving changes neither your cake nor what you're hearing. A friend's cake can be saved without replacing yours.
+
+| Which bars | What you get |
+|-|-|
+| This bar, This round | Just what the page has, even after edits in a later round. Hold makes no difference. |
+| The repeating rounds | The page goes on from this round, with no edits or Hold, until a round has the same cuts as an earlier one, in every bar of every unmuted tier. You get the rounds from that earlier one up to the repeat, with their own notes. If they come to over 64 bars, this choice is off. |
+
+| Which form | What you get |
+|-|-|
+| Sound | A WAV file, with 1.2 seconds more for the last hits to ring. |
+| Sound that loops | A WAV file as long as its bars, to the nearest sample. What rings past its end is heard at its start. It never clips. |
+| MIDI | A file of format 1, in 4/4 at the cake's tempo, with 960 ticks to a beat. |
+
+- After the tempo's track, MIDI has one for each unmuted tier, from the bottom up, named like "Chocolate Kick". They all end with the last bar.
+- A note runs from the tick nearest to its cut to the tick nearest to the next step, and ends before the next one starts. Its velocity is 127 on the pin, 79 for the smaller slices where there are two sizes, and otherwise 102.
+- Untuned sounds have General MIDI's keys on channel 10. Each tuned tier has a channel of its own, with Electric Bass (finger), Marimba or Glockenspiel, and the pitches that the page plays.
+- Muted tiers are in no file, and a silent cake gives a silent file of the right length. Files are named like cake-104bpm-8bars.wav, cake-104bpm-8bars-loop.wav and cake-104bpm-1bar.mid.
 
 ## The rules
 
@@ -96,7 +117,7 @@ The page tests use a fake speaker. test/web_audio.mjs plays the built page throu
 - A friend's link doesn't replace your cake until you change something, and then Undo brings yours back. Until then, Back or Undo returns to yours.
 - When a recipe, a surprise, an earlier cake or a change to a friend's cake replaces yours, it's kept in Earlier cakes, without asking. Redo of such a step keeps it too, and Undo keeps nothing. The list has the newest ten, newest first, and a cake that's there already moves to the top. It outlasts a reload, and is the same in every tab.
 - An untouched recipe or surprise isn't kept, nor one whose changes were all undone. A cake that came back from the list, or was saved before there was one, counts as changed.
-- An entry shows its tempo, its first four typed names, its tiers and how many guests each bar has. Choosing it is one step to undo, and leaves it on the list, unless it was tenth and yours is new to the list.
+- An entry shows its tempo, its first four typed names, its tiers and how many guests each bar has. Choosing it is one step to undo, and leaves it on the list, unless it was tenth and yours is new to the list. Then it goes back on when it's replaced.
 - If the browser has no room for the list, the page says so, and doesn't save over your old cake until there is.
 - A shortcut that's held down acts once, apart from those for the bars, Undo and Redo.
 
