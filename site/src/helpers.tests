@@ -2,7 +2,10 @@
 import test_tabs { BrowserTab, css }
 import ./division { Step, Steps }
 import ./drum { Drum, Sound }
+import ./excerpt { Excerpt }
 import ./guest { Guest }
+import ./party { Party }
+import ./round { Cake, plan_round }
 import ./speaker { Speaker }
 import ./tier { Flavor, Tier }
 
@@ -75,6 +78,8 @@ pub fn choose_earlier(tab: BrowserTab, title: Str) {
   tab.click("Earlier cakes")
   tab.click(css(".earlier-cake b", text: title))
 }
+
+pub fn first_round(party: Party) -> Excerpt { Excerpt { party, bars: plan_round(party, Cake {}) } }
 
 // A Tier that's generated whole seldom has more than a few guests, since their ids have to differ.
 pub data DrawnTier {

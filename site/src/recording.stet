@@ -1,7 +1,6 @@
-// The first round of a party, as a WAV file.
+// Some bars of the music, as a WAV file.
 import ./drum { Sound }
-import ./party { Party }
-import ./round { Cake, plan_round }
+import ./excerpt { Excerpt }
 import ./score { hits, ticks_per_bar }
 import ./synth { render, sample_rate, samples_in }
 
@@ -11,16 +10,26 @@ const tail_seconds = 1.2
 // The loudest sample is this far up the 16-bit range, so the file never clips.
 const peak_level = 30_000.0
 
-pub fn record(party: Party) -> List<u8> { wav(normalized(mix(party))) }
+pub fn record(excerpt: Excerpt) -> List<u8> {
+  wav(normalized(mix(excerpt, excerpt.seconds() + tail_seconds)))
+}
 
-fn mix(party: Party) -> List<F64> {
-  var track = List.filled(samples_in(F64(party.bars) * party.bar_seconds() + tail_seconds), 0.0)
+pub fn record_loop(excerpt: Excerpt) -> List<u8> {
+  wav(normalized(mix(excerpt, excerpt.seconds())))
+}
+
+// Whatever rings past the end of the track is heard at its start.
+fn mix(excerpt: Excerpt, seconds: F64) -> List<F64> {
+  var track = List.filled(samples_in(seconds), 0.0)
   var rendered = Map<Sound, List<F32>>()
-  for bar, cake in plan_round(party, Cake {}) {
+  for bar, cake in excerpt.bars {
     for hit in hits(cake) {
       if not rendered.has(hit.sound) { rendered[hit.sound] = render(hit.sound) }
-      start = samples_in((F64(bar) + F64(hit.at) / F64(ticks_per_bar)) * party.bar_seconds())
-      for i, sample in rendered[hit.sound] { track[start + i] += F64(sample) * hit.gain }
+      start =
+        samples_in((F64(bar) + F64(hit.at) / F64(ticks_per_bar)) * excerpt.party.bar_seconds())
+      for i, sample in rendered[hit.sound] {
+        track[(start + i) % track.size] += F64(sample) * hit.gain
+      }
     }
   }
 

@@ -2,10 +2,12 @@
 import browser
 import router
 import widgets/toasts
+import ./excerpt { Excerpt }
 import ./kitchen
 import ./link
 import ./player
 import ./recording { record }
+import ./round { Cake, plan_round }
 
 pub action copy_link() {
   skip if running
@@ -19,7 +21,8 @@ pub action copy_link() {
 }
 
 pub fn download() {
-  Files.download(Files.from_bytes("cake-rhythm.wav", "audio/wav", record(kitchen.party)))
+  excerpt = Excerpt { party: kitchen.party, bars: plan_round(kitchen.party, Cake {}) }
+  Files.download(Files.from_bytes("cake-rhythm.wav", "audio/wav", record(excerpt)))
 }
 
 task open_link {
