@@ -1,4 +1,5 @@
 // Which bar is showing, and how the cake is cut in it.
+import ./excerpt { Snapshot }
 import ./guest { Bar }
 import ./kitchen
 import ./round { Cake, plan_round }
@@ -30,6 +31,10 @@ pub live sequel: Sequel = if @is_holding {
   :next_round
 } else {
   :next_bar
+}
+
+pub fn snapshot() -> Snapshot {
+  Snapshot { party: kitchen.party, round: @round, round_number: @round_number, bar: @bar }
 }
 
 // What `advance` will show. If the next bar has been removed, the next round follows.

@@ -5,7 +5,7 @@ import ./score { hits, ticks_per_bar }
 import ./synth { render, sample_rate, samples_in }
 
 // The last hits get this long to ring.
-const tail_seconds = 1.2
+pub const tail_seconds = 1.2
 
 // The loudest sample is this far up the 16-bit range, so the file never clips.
 const peak_level = 30_000.0

@@ -1,13 +1,13 @@
 // Passing a cake on to a friend.
 import browser
 import router
+import worker
 import widgets/toasts
 import ./excerpt { Excerpt }
+import ./file_form { FileForm }
 import ./kitchen
 import ./link
 import ./player
-import ./recording { record }
-import ./round { Cake, plan_round }
 
 pub action copy_link() {
   skip if running
@@ -20,9 +20,15 @@ pub action copy_link() {
   }
 }
 
-pub fn download() {
-  excerpt = Excerpt { party: kitchen.party, bars: plan_round(kitchen.party, Cake {}) }
-  Files.download(Files.from_bytes("cake-rhythm.wav", "audio/wav", record(excerpt)))
+// A long recording takes seconds to make, so a worker does that while the music goes on.
+pub action download(excerpt: Excerpt, form: FileForm) {
+  queue if running
+
+  if await worker.run(() => form.bytes(excerpt)) is some(bytes) {
+    Files.download(Files.from_bytes(form.file_name(excerpt), form.content_type, bytes))
+  } else {
+    toasts.show("The file couldn't be made. Check your connection, and try again.", kind: :error)
+  }
 }
 
 task open_link {

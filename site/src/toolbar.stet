@@ -2,10 +2,13 @@
 import icons { Icon }
 import widgets/menus
 import ./commentary { cake_title, guests_in_each_bar, tier_shares }
+import ./excerpt { Snapshot }
 import ./kitchen
 import ./party { Party }
 import ./player
+import ./playhead
 import ./recipes { Recipe, surprise }
+import ./save_dialog { SaveDialog }
 import ./sharing
 
 fn start_over_with(fresh: Party, is_changed: Bool = false) {
@@ -55,15 +58,25 @@ pub view Toolbar() {
       <Icon name={icons.link}/>
       <span class="words">"Copy link"</span>
     </button>
-    <button
-      class="ghost"
-      data-tip="Save the first round as a WAV file"
-      on.click={sharing.download()}
-    >
-      <Icon name={icons.download}/>
-      <span class="words">"Save sound"</span>
-    </button>
+    <SaveSound/>
   </div>
+}
+
+view SaveSound() {
+  var opened_on: Snapshot? = none
+
+  <button
+    class="ghost"
+    data-tip="Save some bars as a WAV file, a loop or MIDI"
+    aria-busy={sharing.download.running}
+    on.click={@opened_on = playhead.snapshot()}
+  >
+    <Icon name={icons.download}/>
+    <span class="words">"Save sound"</span>
+  </button>
+  if @opened_on is some(snapshot) {
+    <SaveDialog snapshot={snapshot} on.close={@opened_on = none}/>
+  }
 }
 
 view EarlierCakes() {

@@ -1,5 +1,5 @@
 import json
-import test_tabs { css, open_blank_tab, open_tab }
+import test_tabs { css, open_blank_tab, open_tab, wait }
 import ./helpers {
   choose_earlier, choose_recipe, drag_guests_to, earlier_cakes, guests_by_bar, invite,
   link_to_this_cake,
@@ -44,10 +44,12 @@ test "the sound is saved at the cake's own length and tempo" {
   for _ in 0..7 { tab.click("Remove the last bar") }
   tab.type("Tempo", "120")
   tab.click("Save sound")
+  tab.click("Save")
+  wait(100ms)
 
   // One bar of two seconds, and 1.2 more to ring out.
   expect tab.downloads().map(file => (file.name, file.body.size))
-    == [("cake-rhythm.wav", 44 + 2 * 141_120)]
+    == [("cake-120bpm-1bar.wav", 44 + 2 * 141_120)]
 }
 
 test "my cake outlasts a recipe, a dozen surprises and a reload" {
