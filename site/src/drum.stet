@@ -22,6 +22,11 @@ pub Drum is Json
 // `note` counts up a pentatonic scale, in which any notes go together.
 pub data Sound { drum: Drum, note: Int = 0 }
 
+const pentatonic = [0, 2, 4, 7, 9]
+
+// How far it is above its drum's lowest note.
+pub fn Sound.semitones(self) -> Int { @note / 5 * 12 + pentatonic[@note % 5] }
+
 // On a tuned drum, each guest has a note of their own, which comes from their name.
 pub fn Drum.sound_for(self, name: Str) -> Sound {
   claim result.drum == self and 0 <= result.note < @notes

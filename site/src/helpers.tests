@@ -3,7 +3,7 @@ import test_tabs { BrowserTab, css }
 import ./division { Step, Steps }
 import ./drum { Drum, Sound }
 import ./excerpt { Excerpt }
-import ./guest { Guest }
+import ./guest { Bars, Guest }
 import ./party { Party }
 import ./round { Cake, plan_round }
 import ./speaker { Speaker }
@@ -80,6 +80,18 @@ pub fn choose_earlier(tab: BrowserTab, title: Str) {
 }
 
 pub fn first_round(party: Party) -> Excerpt { Excerpt { party, bars: plan_round(party, Cake {}) } }
+
+// A cake whose tiers all play the clave, with their steps, pins and guests in each bar.
+pub fn claves(bars: Bars, parts: [(Steps, Step?, List<Int>)]) -> Party {
+  tiers = List.filled_by(parts.size, level => {
+    (steps, pin, headcounts) = parts[level]
+    var tier = Tier(Flavor.all[level], :clave, steps, pin)
+    tier.invite_enough_for(headcounts, [])
+    tier
+  })
+
+  Party { tiers, bars, tempo: 120 }
+}
 
 // A Tier that's generated whole seldom has more than a few guests, since their ids have to differ.
 pub data DrawnTier {

@@ -1,5 +1,7 @@
 import test_tabs { BrowserTab, css, open_tab, role, wait }
-import ./helpers { QuietSpeaker, choose_recipe, earlier_cakes, invite, link_to_this_cake }
+import ./drum { Sound }
+import ./helpers { QuietSpeaker, choose_recipe, earlier_cakes, invite, link_to_this_cake, steps_of }
+import ./midi_reader { MidiFile, read_midi }
 import ./speaker { Speaker }
 
 with test_tabs, Speaker = QuietSpeaker {}
@@ -88,4 +90,70 @@ test "Enter only opens it, however long that's held down" {
   tab.key_up("enter")
   wait(100ms)
   expect tab.count(role(:dialog)) == 1 and tab.downloads().is_empty()
+}
+
+fn save_midi(tab: BrowserTab, span: Str) -> MidiFile { read_midi(save(tab, [span, "MIDI"]).1) }
+
+test "this round is as the page has it, even after an edit in a later round, and Hold is ignored" {
+  set_time_limit(120s)
+  tab = open_tab("/")
+  tab.set_frame_rate(2)
+  tab.click("3/8 Chocolate Kick")
+  tab.click("Bar 8")
+  tab.click("Play")
+  wait(3s)
+  tab.click("Pause")
+  tab.click("Bar 8")
+  tab.click("One guest more")
+  tab.click("Hold this bar")
+  kicks = save_midi(tab, "This round").track("Chocolate Kick").starts()
+  expect kicks[..3] == [0, 960, 2400] and kicks.size == 29
+  expect save_midi(tab, "This bar").track("Chocolate Kick").starts()
+    == steps_of(tab, :chocolate, ".cut").sorted().map(step => step * 480)
+  tab.click("Back to the start")
+  expect save_midi(tab, "This round").track("Chocolate Kick").starts()[..3] == [0, 1440, 2880]
+}
+
+// Everything that's been played since the call `first`, timed in milliseconds from that one.
+fn heard_since(first: Int) -> List<(Sound, F64, Text)> {
+  calls = Speaker.play.calls[first..]
+  calls.map(
+    call => (call.args.sound, call.args.gain, (call.args.at - calls[0].args.at).to_fixed(3))
+  )
+}
+
+test "the bar that was showing is saved, and the music goes on just as it would have" {
+  set_time_limit(120s)
+  tab = open_tab("/")
+  tab.set_frame_rate(2)
+  tab.click("Play")
+  wait(5s)
+  open_dialog(tab)
+  wait(2.5s)
+  expect tab.texts(css(".position")) == ["Bar 4 of 8 Round 1"]
+  (name, bytes) = finish_saving(tab, ["This bar", "MIDI"])
+  file = read_midi(bytes)
+  expect name == "cake-104bpm-1bar.mid" and file.tracks.all(track => track.end == 3840)
+  expect file.tracks.map(track => track.notes.size) == [0, 6, 8, 3, 2]
+  wait(2s)
+  expect tab.is_disabled("Undo") and Speaker.hush.calls.is_empty()
+
+  // Four bars have 14, 16, 19 and 20 hits.
+  tab.click("Pause")
+  while_saving = heard_since(0)
+  tab.click("Back to the start")
+  tab.click("Play")
+  wait(12s)
+  expect while_saving.size > 69
+  expect heard_since(while_saving.size)[..69].sorted_by(hit => (hit.2, hit.0.drum.label))
+    == while_saving[..69].sorted_by(hit => (hit.2, hit.0.drum.label))
+}
+
+test "a change in another tab doesn't change what an open dialog saves" {
+  tab = open_tab("/")
+  expected = save(tab, ["MIDI"])
+  open_dialog(tab)
+  choose_recipe(open_tab("/"), "Havana")
+  wait(1s)
+  expect tab.texts(css(".tempo")) == ["112 bpm"] and finish_saving(tab, ["MIDI"]) == expected
 }

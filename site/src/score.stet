@@ -9,6 +9,20 @@ pub const ticks_per_bar = 1_000_000
 
 pub data Hit { at: Int, sound: Sound, gain: F64 }
 
+// How hard a cut is hit, on the page and in MIDI.
+pub table Accent | gain: F64 | velocity: u8 {
+  pinned         | 1.0       | 127
+  plain          | 0.8       | 102
+  light          | 0.62      | 79
+}
+
+// The pinned cut is accented, and the bigger slices are hit a little harder than the rest.
+pub fn accent_of(layer: Layer, slice: Int) -> Accent {
+  division = layer.serving.division
+  is_big = division.slices[slice] * division.cuts.size >= division.steps
+  if layer.tier.pin == division.cuts[slice] { :pinned } else if is_big { :plain } else { :light }
+}
+
 // When a tier should be heard, and on which drum. A cut is as far through the bar as it is round
 // the tier.
 spec fn beats_of(layer: Layer) -> [(Int, Drum)] {
@@ -36,9 +50,7 @@ pub fn hits(cake: Cake) -> List<Hit> {
       invariant beats_in(found)
         == cake.layers[..level].flat_map(beats_of) + beats_of(layer)[..index]
 
-      // The pinned cut is accented, and the bigger slices are hit a little harder than the rest.
-      is_big = division.slices[index] * division.cuts.size >= division.steps
-      gain = if layer.tier.pin == cut { 1.0 } else if is_big { 0.8 } else { 0.62 }
+      gain = accent_of(layer, index).gain
       sound = layer.tier.drum.sound_for(layer.name_at(cut))
       found.push(Hit { at: cut * ticks_per_bar / division.steps, sound, gain })
     }

@@ -6,13 +6,12 @@ import ./drum { Drum, Sound }
 pub const sample_rate = 44_100
 
 const middle_c = 261.63
-const pentatonic = [0, 2, 4, 7, 9]
 
 // The sound's samples, which peak at its drum's level, and start and end in silence.
 pub fn render(sound: Sound) -> List<F32> {
   length = samples_in(sound.drum.seconds)
   hiss = noise(length, hiss_hertz(sound.drum))
-  pitch = hertz_of(sound.note)
+  pitch = middle_c * 2.0.pow(F64(sound.semitones()) / 12.0)
   raw = List.filled_by(length, i => {
     t = F64(i) / F64(sample_rate)
     voice(sound.drum, pitch, t, hiss[i]) * edge_fade(t, sound.drum.seconds)
@@ -25,11 +24,6 @@ pub fn render(sound: Sound) -> List<F32> {
 
 pub fn samples_in(seconds: F64) -> Int {
   (seconds * F64(sample_rate)).round().to_int() else panic("a sound can't last that long")
-}
-
-fn hertz_of(note: Int) -> F64 {
-  semitones = note / 5 * 12 + pentatonic[note % 5]
-  middle_c * 2.0.pow(F64(semitones) / 12.0)
 }
 
 // A drum's level `t` seconds after it's hit. Only the tuned ones use `pitch`.
