@@ -1,18 +1,47 @@
 // Asks which bars to save, and in which form.
+import worker
 import widgets/dialog
 import ./excerpt { Snapshot }
 import ./file_form { FileForm }
+import ./repeat { Repeat, find_repeat, max_repeat_bars }
 import ./sharing
 
-type Span = bar | round
+type Span = bar | round | repeat
+
+type Search = under_way | found(Repeat) | too_long | failed
+
+fn Search.sentence(self) -> Text {
+  match self {
+    :under_way => "Finding them…"
+    :found(repeat) => match repeat.last - repeat.first {
+      0 => "Round {repeat.first} alone"
+      1 => "Rounds {repeat.first} and {repeat.last}"
+      else => "Rounds {repeat.first} to {repeat.last}"
+    }
+    :too_long => "They come to over {max_repeat_bars} bars, which is too many to save."
+    :failed => "They couldn't be found. Check your connection, and try again."
+  }
+}
 
 pub view SaveDialog(snapshot: Snapshot, on.close) {
   var span = Span.round
   var form = FileForm.sound
+  var search = Search.under_way
 
   live excerpt = match @span {
     :bar => snapshot.this_bar()
     :round => snapshot.this_round()
+    :repeat => if @search is :found(repeat) { repeat.excerpt } else { panic("that choice is off") }
+  }
+
+  // A full cake takes long enough to hold up the music, so a worker does this.
+  task search_for_repeat {
+    start = snapshot
+    @search = match await worker.run(() => find_repeat(start)) {
+      some(some(repeat)) => :found(repeat)
+      some(none) => :too_long
+      none => :failed
+    }
   }
 
   fn save() {
@@ -39,6 +68,14 @@ pub view SaveDialog(snapshot: Snapshot, on.close) {
           autofocus
           checked={@span == :round}
           on.change={@span = :round}
+        />
+        <Choice
+          label="The repeating rounds"
+          hint={@search.sentence()}
+          name="span"
+          disabled={@search is not :found(_)}
+          checked={@span == :repeat}
+          on.change={@span = :repeat}
         />
       </fieldset>
       <fieldset>

@@ -1,6 +1,9 @@
-import test_tabs { BrowserTab, css, open_tab, role, wait }
+import json
+import test_tabs { BrowserTab, css, open_blank_tab, open_tab, role, wait }
 import ./drum { Sound }
-import ./helpers { QuietSpeaker, choose_recipe, earlier_cakes, invite, link_to_this_cake, steps_of }
+import ./helpers {
+  QuietSpeaker, choose_recipe, claves, earlier_cakes, invite, link_to_this_cake, steps_of,
+}
 import ./midi_reader { MidiFile, read_midi }
 import ./speaker { Speaker }
 
@@ -156,4 +159,71 @@ test "a change in another tab doesn't change what an open dialog saves" {
   choose_recipe(open_tab("/"), "Havana")
   wait(1s)
   expect tab.texts(css(".tempo")) == ["112 bpm"] and finish_saving(tab, ["MIDI"]) == expected
+}
+
+test "Birthday's repeating rounds are round 2 alone" {
+  tab = open_tab("/")
+  open_dialog(tab)
+  expect tab.is_visible("Round 2 alone")
+  (name, bytes) = finish_saving(tab, ["The repeating rounds", "MIDI"])
+  expect name == "cake-104bpm-8bars.mid"
+  expect read_midi(bytes).track("Chocolate Kick").starts()[..3] == [0, 960, 2400]
+  expect tab.texts(css(".position")) == ["Bar 1 of 8 Round 1"]
+}
+
+test "Havana's are rounds 1 and 2, or with the conga muted, round 1 alone" {
+  set_time_limit(120s)
+  tab = open_tab("/")
+  choose_recipe(tab, "Havana")
+  open_dialog(tab)
+  for choice in ["The repeating rounds", "Sound that loops"] { tab.click(choice) }
+  expect tab.is_visible("Rounds 1 and 2") and length(tab) == "16 bars, 34.3 seconds"
+  expect samples_in(finish_saving(tab, [])) == ("cake-112bpm-16bars-loop.wav", 1_512_000)
+  congas = save_midi(tab, "The repeating rounds").track("Chocolate Conga").starts()
+  expect congas.filter(tick => tick / 3840 % 8 == 0) == [240, 1440, 2880, 30_720, 32_160, 33_360]
+
+  tab.click("3/16 Chocolate Conga")
+  tab.click("Mute")
+  open_dialog(tab)
+  expect tab.is_visible("Round 1 alone")
+  file = read_midi(finish_saving(tab, ["The repeating rounds", "MIDI"]).1)
+  expect file.tracks[1..].map(track => (track.name, track.end))
+    == [("Lemon Shaker", 30_720), ("Strawberry Clave", 30_720), ("Pistachio Bass", 30_720)]
+}
+
+test "repeating rounds of over 64 bars are off, and the other choices still work" {
+  tab = open_blank_tab()
+  party = claves(5, [(16, none, [1, 3, 4, 4, 4]), (16, none, [1, 5, 3, 3, 3])])
+  tab.store(:local, "party", json.encode(party))
+  tab.visit("/")
+  open_dialog(tab)
+  expect tab.is_visible("Rounds 1 to 12")
+  expect finish_saving(tab, ["The repeating rounds", "MIDI"]).0 == "cake-120bpm-60bars.mid"
+
+  tab.click("Add a bar")
+  open_dialog(tab)
+  expect tab.is_disabled("The repeating rounds")
+  expect tab.is_visible("They come to over 64 bars, which is too many to save.")
+  expect finish_saving(tab, ["MIDI"]).0 == "cake-120bpm-6bars.mid"
+  expect save(tab, ["This bar", "MIDI"]).0 == "cake-120bpm-1bar.mid"
+}
+
+test "the repeating rounds, twice over, are the cuts that the page goes on to play" {
+  set_time_limit(120s)
+  tab = open_blank_tab()
+  tab.store(:local, "party", json.encode(claves(3, [(16, none, [1, 3, 4])])))
+  tab.visit("/")
+  tab.set_frame_rate(1)
+  tab.click("Play")
+  wait(6.5s)
+  open_dialog(tab)
+  expect tab.is_visible("Rounds 2 to 5")
+  saved = read_midi(finish_saving(tab, ["The repeating rounds", "MIDI"]).1).tracks[1].starts()
+  wait(48s)
+
+  // A bar has 3840 ticks and lasts two seconds. The first hit was on the first downbeat.
+  calls = Speaker.play.calls
+  heard = calls.map(call => ((call.args.at - calls[0].args.at) * 1920.0).round().to_int() else -1)
+  expect heard.sorted().map(tick => tick - 3 * 3840).filter(tick => 0 <= tick < 24 * 3840)
+    == saved + saved.map(tick => tick + 12 * 3840)
 }
