@@ -2,5 +2,5 @@
 h2 { margin: 0; font: italic 700 1.5rem var(--font-heading); color: var(--primary-text); }
 .choice span { display: grid; }
 .choice small { color: var(--muted-foreground); font-weight: 400; }
-footer { align-items: center; }
-.length { flex: 1; margin: 0; font-weight: 600; }
+form { gap: 0.9rem; }
+.length { margin: 0; font-weight: 600; }

@@ -44,8 +44,15 @@ pub view SaveDialog(snapshot: Snapshot, on.close) {
     }
   }
 
-  fn save() {
+  action save() {
+    skip if running
+
     sharing.download(@excerpt, @form)
+
+    // If it closed at once, the second click of a double click would edit the cake behind it.
+    await sleep(500ms)
+
+    // This isn't awaited, so after Escape it does nothing, and can't close the next dialog.
     on.close()
   }
 
@@ -90,12 +97,12 @@ pub view SaveDialog(snapshot: Snapshot, on.close) {
           />
         }
       </fieldset>
+      <p class="length" role="status">
+        "{@excerpt.bars.size.with_noun("bar", "bars")}, {@form.seconds(@excerpt).to_fixed(1)} seconds"
+      </p>
       <footer>
-        <p class="length" role="status">
-          "{@excerpt.bars.size.with_noun("bar", "bars")}, {@form.seconds(@excerpt).to_fixed(1)} seconds"
-        </p>
-        <button type="button" on.click={on.close()}>"Cancel"</button>
-        <button class="primary">"Save"</button>
+        <button type="button" disabled={save.running} on.click={on.close()}>"Cancel"</button>
+        <button class="primary" aria-busy={save.running}>"Save"</button>
       </footer>
     </form>
   </dialog.Dialog>

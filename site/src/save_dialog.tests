@@ -14,7 +14,7 @@ fn finish_saving(tab: BrowserTab, choices: [Str]) -> (Text, List<u8>) {
   before = tab.downloads().size
   for choice in choices { tab.click(choice) }
   tab.click("Save")
-  wait(100ms)
+  wait(600ms)
   expect tab.downloads().size == before + 1 and tab.count(role(:dialog)) == 0
   file = tab.downloads()[before]
   (file.name, file.body)
@@ -75,7 +75,7 @@ test "it's worked by the keyboard, whose shortcuts don't reach the cake meanwhil
   tab.press_in("Save sound", "enter")
   expect tab.is_focused("This round")
   for key in ["s", "m", "]", "space", "up", "tab", "down", "enter"] { tab.press(key) }
-  wait(100ms)
+  wait(600ms)
   expect tab.downloads().map(file => file.name) == ["cake-104bpm-1bar-loop.wav"]
   expect tab.is_focused("Save sound") and tab.is_disabled("Undo") and tab.is_visible("Play")
   expect tab.texts(css(".position")) == ["Bar 1 of 8 Round 1"]
@@ -226,4 +226,47 @@ test "the repeating rounds, twice over, are the cuts that the page goes on to pl
   heard = calls.map(call => ((call.args.at - calls[0].args.at) * 1920.0).round().to_int() else -1)
   expect heard.sorted().map(tick => tick - 3 * 3840).filter(tick => 0 <= tick < 24 * 3840)
     == saved + saved.map(tick => tick + 12 * 3840)
+}
+
+test "a double click on Save makes one file, and doesn't reach the cake behind" {
+  set_time_limit(120s)
+  tab = open_tab("/")
+  open_dialog(tab)
+  tab.click("MIDI")
+  tab.point_at("Save", 10.0, 10.0)
+  for _ in 0..2 {
+    expect tab.count(role(:dialog)) == 1
+    tab.pointer_down()
+    tab.pointer_up()
+    wait(300ms)
+  }
+
+  expect tab.downloads().size == 1 and tab.count(role(:dialog)) == 0 and tab.is_disabled("Undo")
+}
+
+test "it fits a phone, and is worked by touch" {
+  set_time_limit(120s)
+  tab = open_blank_tab()
+  tab.add_touch_screen()
+  tab.resize(360, 640)
+  tab.visit("/")
+  tab.tap("Save sound")
+  wait(1s)
+  (box, button) = (tab.bounding_box(role(:dialog)), tab.bounding_box("Save"))
+  expect box.x >= 0.0 and box.x + box.width <= 360.0 and box.y >= 0.0
+  expect button.y + button.height <= min(640.0, box.y + box.height)
+  expect not tab.overflows_horizontally(role(:dialog))
+  for target in ["This bar", "MIDI", "Save"] { tab.tap(target) }
+  wait(600ms)
+  expect tab.downloads().map(file => file.name) == ["cake-104bpm-1bar.mid"]
+}
+
+test "Escape just after Save loses no file, and the dialog stays when it's opened again" {
+  tab = open_tab("/")
+  tab.click("Save sound")
+  for target in ["MIDI", "Save"] { tab.click(target) }
+  tab.press("escape")
+  tab.click("Save sound")
+  wait(1s)
+  expect tab.downloads().size == 1 and tab.count(role(:dialog)) == 1
 }
