@@ -6,7 +6,7 @@ import ./recording { record, record_loop, tail_seconds }
 pub table FileForm | label: Str         | blurb: Str                                        | ending: Str | content_type: Str {
   sound            | "Sound"            | "A WAV file, with time for the last hits to ring" | ".wav"      | "audio/wav"
   looped           | "Sound that loops" | "A WAV file that's just as long as its bars"      | "-loop.wav" | "audio/wav"
-  midi | "MIDI" | "A track for each tier, for your own instruments" | ".mid" | "audio/midi"
+  midi             | "MIDI"             | "A track for each tier, for your own instruments" | ".mid"      | "audio/midi"
 }
 
 pub fn FileForm.file_name(self, excerpt: Excerpt) -> Text {

@@ -1,6 +1,6 @@
 // Asks which bars to save, and in which form.
-import worker
 import widgets/dialog
+import ./background
 import ./excerpt { Snapshot }
 import ./file_form { FileForm }
 import ./repeat { Repeat, find_repeat, max_repeat_bars }
@@ -19,7 +19,7 @@ fn Search.sentence(self) -> Text {
       else => "Rounds {repeat.first} to {repeat.last}"
     }
     :too_long => "They come to over {max_repeat_bars} bars, which is too many to save."
-    :failed => "They couldn't be found. Check your connection, and try again."
+    :failed => "They couldn't be found while the music plays. Pause it, and try again."
   }
 }
 
@@ -37,7 +37,7 @@ pub view SaveDialog(snapshot: Snapshot, on.close) {
   // A full cake takes long enough to hold up the music, so a worker does this.
   task search_for_repeat {
     start = snapshot
-    @search = match await worker.run(() => find_repeat(start)) {
+    @search = match await background.run(() => find_repeat(start)) {
       some(some(repeat)) => :found(repeat)
       some(none) => :too_long
       none => :failed

@@ -1,8 +1,8 @@
 // Passing a cake on to a friend.
 import browser
 import router
-import worker
 import widgets/toasts
+import ./background
 import ./excerpt { Excerpt }
 import ./file_form { FileForm }
 import ./kitchen
@@ -24,10 +24,13 @@ pub action copy_link() {
 pub action download(excerpt: Excerpt, form: FileForm) {
   queue if running
 
-  if await worker.run(() => form.bytes(excerpt)) is some(bytes) {
+  if await background.run(() => form.bytes(excerpt)) is some(bytes) {
     Files.download(Files.from_bytes(form.file_name(excerpt), form.content_type, bytes))
   } else {
-    toasts.show("The file couldn't be made. Check your connection, and try again.", kind: :error)
+    toasts.show(
+      "The file couldn't be made while the music plays. Pause it, and try again.",
+      kind: :error,
+    )
   }
 }
 

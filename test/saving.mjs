@@ -1,0 +1,65 @@
+#!/usr/bin/env node
+// Saves files from the built page, with its real workers. A page test has only simulated ones.
+import assert from "node:assert/strict"
+import { readFileSync } from "node:fs"
+import { after, test } from "node:test"
+import { startChromium } from "./support/chromium.mjs"
+
+const scripts = ["support/studio.js", "support/saver.js"]
+  .map(name => readFileSync(new URL(name, import.meta.url), "utf8"))
+const chromium = await startChromium(process.env.SITE)
+after(() => chromium.close())
+
+// A tier of the glass, which rings longest. The last headcount goes on to the sixteenth bar.
+function tier(flavor, steps, headcounts) {
+  const barsOf = place => Array.from({ length: 16 }, (_, bar) => headcounts[bar] ?? headcounts.at(-1))
+    .reduce((bits, guests, bar) => bits | (place < guests) << bar, 0)
+  const guests = Array.from({ length: Math.max(...headcounts) }, (_, i) => [`Guest ${i}`, barsOf(i)])
+  return { flavor, steps, pin: null, guests, drum: "glass" }
+}
+
+function perform(party, steps, setup = "") {
+  const stored = `localStorage.party = ${JSON.stringify(JSON.stringify(party))}`
+  return chromium.run([stored, ...scripts, setup].join(";\n"), steps)
+}
+
+// The bottom tier repeats every four rounds, which makes 64 bars at the slowest tempo.
+const full = ["chocolate", "strawberry", "pistachio", "blueberry"].map(it => tier(it, 32, [32]))
+const largest = { tiers: [tier("lemon", 16, [1, 3, 4]), ...full], bars: 16, tempo: 50 }
+
+test("the largest files are made while the page is free to go on playing", async () => {
+  const [sound, loop, midi] = await perform(largest, async () => {
+    await studio.click("Play")
+    const files = []
+    for (const form of ["Sound", "Sound that loops", "MIDI"]) {
+      files.push(await saver.save("The repeating rounds", form))
+    }
+
+    return files
+  })
+
+  assert.deepEqual([sound.name, sound.size], ["cake-50bpm-64bars.wav", 44 + 2 * 13_600_440])
+  assert.deepEqual([loop.name, loop.size], ["cake-50bpm-64bars-loop.wav", 44 + 2 * 13_547_520])
+  assert.equal(midi.name, "cake-50bpm-64bars.mid")
+
+  // It's a share of the time, so that it holds on a slow machine. With no worker it would be all.
+  for (const { took, longestStall } of [sound, loop]) {
+    assert.ok(longestStall < took / 2, `The page stalled for ${longestStall} ms of ${took}.`)
+  }
+})
+
+test("with no worker, a file is still made, unless that would hold up the music", async () => {
+  const party = { tiers: [tier("lemon", 16, [1, 3, 4])], bars: 3, tempo: 120 }
+  const noWorker = `window.Worker = class extends Worker {
+    constructor(_, options) { super("gone.js", options) }
+  }`
+
+  const { paused, playing } = await perform(party, async () => {
+    const paused = await saver.save("The repeating rounds", "MIDI")
+    await studio.click("Play")
+    return { paused, playing: await saver.save("This bar", "MIDI") }
+  }, noWorker)
+
+  assert.equal(paused.name, "cake-120bpm-12bars.mid")
+  assert.match(playing.toast, /Pause it, and try again/)
+})
