@@ -10,6 +10,7 @@ pub fn Excerpt.seconds(self) -> F64 { F64(@bars.size) * @party.bar_seconds() }
 
 // What the page was showing at one moment. Its music may have gone on since.
 pub data Snapshot { party: Party, round: List<Cake>, round_number: Int, bar: Bar }
+  where round.size == party.bars
 
 pub fn Snapshot.this_bar(self) -> Excerpt { Excerpt { party: @party, bars: [@round[@bar]] } }
 

@@ -1,5 +1,5 @@
 // Some bars of the music, as a standard MIDI file. Ticks here are the file's, and not the score's.
-import ./division { Steps }
+import ./division { Step, Steps }
 import ./drum { Drum }
 import ./excerpt { Excerpt }
 import ./party { Tempo }
@@ -48,10 +48,40 @@ table program_of(drum: Drum) -> u8? {
 
 data Note { start: Int, end: Int, key: Int, velocity: u8 }
 
+// The tick is within half a tick of the step, in a bar of four beats of 960.
+spec fn is_nearest(tick: Int, step: Int, steps: Steps) -> Bool {
+  2 * (tick * steps - step * 3840).abs() <= steps
+}
+
+spec fn is_note_for(note: Note, cut: Step, steps: Steps) -> Bool {
+  is_nearest(note.start, cut, steps) and is_nearest(note.end, cut + 1, steps)
+}
+
 // A tier's notes in one bar, in order, and timed from the top of the bar.
 fn notes_of(layer: Layer) -> List<Note> {
+  spec cuts = layer.serving.division.cuts
+  claim every cut in cuts {
+    any note in result { is_note_for(note, cut, layer.tier.steps) }
+  }
+
+  claim every note in result {
+    any cut in cuts { is_note_for(note, cut, layer.tier.steps) }
+  }
+
+  // No note is doubled, is cut short by the end of another, or spills out of its bar.
+  claim every note in result { 0 <= note.start < note.end <= 3840 }
+  claim every i in 1..result.size { result[i - 1].end <= result[i].start }
+
   var notes = List<Note>()
   for step in 0..layer.tier.steps {
+    invariant every cut in cuts {
+      if cut < step {
+        any note in notes { is_note_for(note, cut, layer.tier.steps) }
+      }
+    }
+
+    invariant every note in notes { note.end <= nearest_tick(step, layer.tier.steps) }
+
     slice = layer.serving.division.cuts.find(step) else continue
     sound = layer.tier.drum.sound_for(layer.name_at(step))
     notes.push(Note {

@@ -1,16 +1,48 @@
 // The rounds that the music settles into, if it's left alone.
-import ./division { max_steps }
-import ./excerpt { Excerpt, Snapshot }
+import ./division { Step, max_steps }
+import ./excerpt { Snapshot }
+import ./party { Party }
 import ./round { Cake, Layer, plan_round }
 
 pub const max_repeat_bars = 64
 
-// The rounds from `first` to `last`, as the page numbers them.
-pub data Repeat { first: Int, last: Int, excerpt: Excerpt }
+// `first` is the number that the page gives the first of these rounds.
+pub data Repeat { first: Int, rounds: List<List<Cake>> }
+
+pub fn Repeat.last(self) -> Int { @first + @rounds.size - 1 }
+
+pub fn Repeat.bars(self) -> List<Cake> { @rounds.flat_map(round => round) }
+
+// In every bar, each tier that's heard is cut at just the same steps.
+spec fn is_same_groove(round: [Cake], other: [Cake]) -> Bool {
+  round.size == other.size and every bar, cake in round {
+    cake.layers.size == other[bar].layers.size and every level, layer in cake.layers {
+      layer.tier.is_muted or every step: Step {
+        layer.serving.division.cuts.has(step)
+          == other[bar].layers[level].serving.division.cuts.has(step)
+      }
+    }
+  }
+}
+
+// Each round is the one that's planned after the one before. The one after the last has the cuts
+// of the first, and no earlier one has.
+spec fn goes_round(rounds: [List<Cake>], party: Party) -> Bool {
+  not rounds.is_empty()
+    and rounds.all(round => round.size == party.bars)
+    and is_same_groove(rounds[0], plan_round(party, rounds[rounds.size - 1][party.bars - 1]))
+    and every i in 1..rounds.size {
+      rounds[i] == plan_round(party, rounds[i - 1][party.bars - 1])
+        and not is_same_groove(rounds[0], rounds[i])
+    }
+}
 
 // Goes on from the snapshot's round until one has the cuts of an earlier one. It's none if the
 // rounds from there to the repeat come to over `max_repeat_bars`.
 pub fn find_repeat(snapshot: Snapshot) -> Repeat? {
+  claim if result is some(repeat) { goes_round(repeat.rounds, snapshot.party) }
+  claim if result is some(repeat) { repeat.rounds.size * snapshot.party.bars <= 64 }
+
   party = snapshot.party
   most_rounds = max_repeat_bars / party.bars
   var rounds: List<List<Cake>> = [snapshot.round]
@@ -19,14 +51,19 @@ pub fn find_repeat(snapshot: Snapshot) -> Repeat? {
   // ways as it has steps. So every tier has settled after `max_steps` rounds, and a repeat that
   // hasn't come `most_rounds` after that is too long. Waiting for it could take a million rounds.
   while rounds.size <= max_steps + most_rounds {
+    invariant not rounds.is_empty() and every round in rounds { round.size == party.bars }
+    invariant every i in 1..rounds.size {
+      rounds[i] == plan_round(party, rounds[i - 1][party.bars - 1])
+    }
+
+    invariant every later in 0..rounds.size {
+      every earlier in 0..later { not is_same_groove(rounds[earlier], rounds[later]) }
+    }
+
     next = plan_round(party, rounds[rounds.size - 1][party.bars - 1])
     if rounds.find_where(round => has_same_cuts(round, next)) is some(first) {
       if rounds.size - first > most_rounds { return none }
-      return Repeat {
-        first: snapshot.round_number + first,
-        last: snapshot.round_number + rounds.size - 1,
-        excerpt: Excerpt { party, bars: rounds[first..].flat_map(round => round) },
-      }
+      return Repeat { first: snapshot.round_number + first, rounds: rounds[first..] }
     }
 
     rounds.push(next)
@@ -36,8 +73,10 @@ pub fn find_repeat(snapshot: Snapshot) -> Repeat? {
 }
 
 fn has_same_cuts(round: [Cake], other: [Cake]) -> Bool {
-  every bar, cake in round {
-    every level, layer in cake.layers {
+  claim result == is_same_groove(round, other)
+
+  round.size == other.size and every bar, cake in round {
+    cake.layers.size == other[bar].layers.size and every level, layer in cake.layers {
       layer.tier.is_muted or is_cut_alike(layer, other[bar].layers[level])
     }
   }

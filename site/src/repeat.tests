@@ -13,7 +13,7 @@ fn snapshot_in(party: Party, round_number: Int) -> Snapshot {
 // The first and last of the repeating rounds, and how many bars they have.
 fn repeat_from(party: Party, round_number: Int) -> (Int, Int, Int)? {
   repeat = try find_repeat(snapshot_in(party, round_number))
-  (repeat.first, repeat.last, repeat.excerpt.bars.size)
+  (repeat.first, repeat.last(), repeat.bars().size)
 }
 
 test "Birthday settles in round 2, and Havana alternates unless its conga is muted" {
@@ -79,12 +79,12 @@ fn expect_as_the_page_plays(snapshot: Snapshot) {
   found = find_repeat(snapshot)
   expect (found is none) == (to - from > 64)
   repeat = found else return
-  expect repeat.excerpt.bars == played[from..to]
-  expect (repeat.first, repeat.last)
+  expect repeat.bars() == played[from..to]
+  expect (repeat.first, repeat.last())
     == (snapshot.round_number + from / party.bars, snapshot.round_number + to / party.bars - 1)
 
   while played.size < to + 2 * (to - from) { played += plan_round(party, played[played.size - 1]) }
-  expect patterns(played[to..]) == patterns(repeat.excerpt.bars + repeat.excerpt.bars)
+  expect patterns(played[to..]) == patterns(repeat.bars() + repeat.bars())
 }
 
 // Generated tiers nearly all repeat at once. These have few guests and few pins, so they wander.

@@ -1,7 +1,7 @@
 // Asks which bars to save, and in which form.
 import widgets/dialog
 import ./background
-import ./excerpt { Snapshot }
+import ./excerpt { Excerpt, Snapshot }
 import ./file_form { FileForm }
 import ./repeat { Repeat, find_repeat, max_repeat_bars }
 import ./sharing
@@ -13,10 +13,10 @@ type Search = under_way | found(Repeat) | too_long | failed
 fn Search.sentence(self) -> Text {
   match self {
     :under_way => "Finding them…"
-    :found(repeat) => match repeat.last - repeat.first {
-      0 => "Round {repeat.first} alone"
-      1 => "Rounds {repeat.first} and {repeat.last}"
-      else => "Rounds {repeat.first} to {repeat.last}"
+    :found(repeat) => match repeat.rounds.size {
+      1 => "Round {repeat.first} alone"
+      2 => "Rounds {repeat.first} and {repeat.last()}"
+      else => "Rounds {repeat.first} to {repeat.last()}"
     }
     :too_long => "They come to over {max_repeat_bars} bars, which is too many to save."
     :failed => "They couldn't be found while the music plays. Pause it, and try again."
@@ -31,7 +31,11 @@ pub view SaveDialog(snapshot: Snapshot, on.close) {
   live excerpt = match @span {
     :bar => snapshot.this_bar()
     :round => snapshot.this_round()
-    :repeat => if @search is :found(repeat) { repeat.excerpt } else { panic("that choice is off") }
+    :repeat => if @search is :found(repeat) {
+      Excerpt { party: snapshot.party, bars: repeat.bars() }
+    } else {
+      panic("that choice is off")
+    }
   }
 
   // A full cake takes long enough to hold up the music, so a worker does this.

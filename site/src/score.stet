@@ -18,6 +18,17 @@ pub table Accent | gain: F64 | velocity: u8 {
 
 // The pinned cut is accented, and the bigger slices are hit a little harder than the rest.
 pub fn accent_of(layer: Layer, slice: Int) -> Accent {
+  spec slices = layer.serving.division.slices
+  require 0 <= slice < layer.serving.division.cuts.size
+  claim result.velocity
+    == if layer.tier.pin == layer.serving.division.cuts[slice] {
+      127
+    } else if slices.any(other => other > slices[slice]) {
+      79
+    } else {
+      102
+    }
+
   division = layer.serving.division
   is_big = division.slices[slice] * division.cuts.size >= division.steps
   if layer.tier.pin == division.cuts[slice] { :pinned } else if is_big { :plain } else { :light }
