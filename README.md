@@ -6,7 +6,7 @@ It's written in Stet, whose pages are experimental. It has only been tried in Ch
 
     stet run --watch    # serves it at http://127.0.0.1:8080 (needs Node 22.15 or later)
     stet prove          # proves the claims
-    stet test           # runs the tests, a few of which need Chromium; --scripts adds Web Audio's
+    stet test           # runs the tests, a few of which need Chromium; --scripts adds the built page's
     stet release        # writes the site to site/dist
 
 ## Using it
@@ -40,7 +40,7 @@ It's about the cake, round and bar that were showing when you opened it, and the
 | MIDI | A file of format 1, in 4/4 at the cake's tempo, with 960 ticks to a beat. |
 
 - After the tempo's track, MIDI has one for each unmuted tier, from the bottom up, named like "Chocolate Kick". They all end with the last bar.
-- A note runs from the tick nearest to its cut to the tick nearest to the next step, and ends before the next one starts. Its velocity is 127 on the pin, 79 for the smaller slices where there are two sizes, and otherwise 102.
+- A note runs from the tick nearest to its cut to the tick nearest to the next step, and where one ends as another starts, the end comes first. Its velocity is 127 on the pin, 79 for the smaller slices where there are two sizes, and otherwise 102.
 - Untuned sounds have General MIDI's keys on channel 10. Each tuned tier has a channel of its own, with Electric Bass (finger), Marimba or Glockenspiel, and the pitches that the page plays.
 - Muted tiers are in no file, and a silent cake gives a silent file of the right length. Files are named like cake-104bpm-8bars.wav, cake-104bpm-8bars-loop.wav and cake-104bpm-1bar.mid.
 
@@ -75,6 +75,12 @@ These are proved of the music, which is timed in ticks, a million to a bar. The 
 - A bar has one hit for each cut of an unmuted tier, and no others. It's on that tier's drum, as far through the bar as the cut is round the tier, and never silent.
 - However unevenly time passes, the knife has booked every hit that it has passed, once and for its own tick. That's for bars that don't change after it has begun to book them.
 
+These are proved of saving sound. Turning the bars into a file's bytes is only tested.
+
+- Repeating rounds that are offered come to 64 bars at most. Each is the round that the page plans after the one before. The round after the last has just the cuts of the first, in every bar of every unmuted tier, and no earlier one has. That they're the first to repeat from this round, that they go on repeating, and that the choice is off only for over 64 bars, are only tested.
+- In a tier's bar, each cut has one MIDI note, and there are no others. It runs from the tick nearest to the cut to the tick nearest to the next step, stays within the bar, and is over by the time the next one starts.
+- A cut's accent has the velocity that's given above. That each note gets its own cut's accent is only tested.
+
 These are checked as the page runs:
 
 - A cake has a tier, and no two of one flavor.
@@ -85,8 +91,10 @@ These are only tested:
 - When the music loops, the last bar's cuts and seats are handed on to the first.
 - A guest keeps their id, and a tier its batch, through edits of the whole cake, Undo and Redo, in this tab or another. A newcomer or a new tier never gets one that's been used. Batches are random, so for them that's only very unlikely.
 - The list keeps its order when the Guests control shortens it.
-- Each hit's note and accent.
-- The player sends each booked hit to the speaker on time and in order, even as the tempo changes, and the saved file has a hit at each cut.
+- Each hit's note and loudness.
+- The player sends each booked hit to the speaker on time and in order, even as the tempo changes.
+- A saved file has the bars that were showing, and each of their hits. MIDI is read back by a reader of its own, and compared with the page's hits and pitches. A loop has its length and its tail, and doesn't clip.
+- Saving leaves the cake and the music alone, and works by keyboard and on a phone.
 - However Hold is pressed, each bar that you hear is the whole of the bar that you see.
 - A drag of Guests keeps to its bar, and adding a bar doesn't change which is showing.
 - The drawings, the figures and the words agree with the plan.
@@ -95,7 +103,7 @@ These are only tested:
 - The controls, Undo, saving and links. A link or a saved cake without ids, batches or a record of typed names still opens.
 - Each drum's level and decay, and the pitch of a few of them.
 
-The page tests use a fake speaker. test/web_audio.mjs plays the built page through Chromium's Web Audio, and measures the timing, pitch and level of what comes out. It covers Pause, slow headphones, large buffers, a stall, an interruption, the fullest cake and a browser with no sound. Its clocks and its sound device are simulated, and nobody has yet judged the sounds by ear.
+The page tests use a fake speaker. test/web_audio.mjs plays the built page through Chromium's Web Audio, and measures the timing, pitch and level of what comes out. It covers Pause, slow headphones, large buffers, a stall, an interruption, the fullest cake and a browser with no sound. Its clocks and its sound device are simulated, and nobody has yet judged the sounds by ear. test/saving.mjs saves the largest files from the built page, with its real workers and with none. No MIDI file has yet been opened in other software.
 
 ## Choices that the brief left open
 
@@ -119,6 +127,9 @@ The page tests use a fake speaker. test/web_audio.mjs plays the built page throu
 - An untouched recipe or surprise isn't kept, nor one whose changes were all undone. A cake that came back from the list, or was saved before there was one, counts as changed.
 - An entry shows its tempo, its first four typed names, its tiers and how many guests each bar has. Choosing it is one step to undo, and leaves it on the list, unless it was tenth and yours is new to the list. Then it goes back on when it's replaced.
 - If the browser has no room for the list, the page says so, and doesn't save over your old cake until there is.
+- Save sound's seconds are the file's, so for Sound they include the tail. The dialog closes half a second after Save, and the file comes when it's made, which takes a few seconds for the largest. Each WAV file is scaled to the same peak.
+- A worker finds the repeating rounds and makes the file, so that the music isn't held up. If it can't be loaded, as when the connection has gone, the page does that itself, but only while the music is paused.
+- In MIDI, a tuned tier's channel is its place from the bottom of the cake. Two tiers with the same untuned sound share a key on channel 10, each in its own track.
 - A shortcut that's held down acts once, apart from those for the bars, Undo and Redo.
 
 ## The code
@@ -129,10 +140,11 @@ It's all in site/src.
 |-|-|
 | division, rotation, seating, serving, round | The rules above, and their claims |
 | guest, tier, party, recipes, link, earlier | What a person chooses, and how it's written down |
-| drum, synth, score, recording | Sound, as plain functions |
+| drum, synth, score | Sound, as plain functions |
+| excerpt, repeat, file_form, recording, midi | Which bars are saved, and the files that they become |
 | proofs/score, proofs/tier, proofs/earlier | The proofs that a whole performance books each hit once, that fewer steps keep the list in order, and that an earlier cake drops one place at most |
 | geometry, commentary | The sums and the words behind the views |
-| kitchen, playhead, player, speaker, sharing | The page's state, and its ways out to the browser |
+| kitchen, playhead, player, speaker, sharing, background | The page's state, and its ways out to the browser |
 | app, and the rest | The views, each with its own style sheet |
 
 The page uses Stet's look, icons, data_table, undo, tabs, menus, dialog, toasts, tooltips and shortcuts. It leaves out extra/sortable, since the order of guests and tiers hardly matters to the music, and extra/panes, since the cake fits itself to the window. It leaves out `sound` too: each hit is a ready-made buffer that Web Audio starts on time, so nothing has to run on the audio thread.
