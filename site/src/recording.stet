@@ -36,17 +36,20 @@ fn mix(excerpt: Excerpt, seconds: F64) -> List<F64> {
   track
 }
 
-fn normalized(track: [F64]) -> List<Int> {
+fn normalized(track: [F64]) -> List<i16> {
   // Starting above zero keeps a silent track from being divided by it.
   var peak = 0.001
   for sample in track { peak = max(peak, sample.abs()) }
   track.map(
-    sample => (sample / peak * peak_level).round().to_int() else panic("a sample isn't a number")
+    sample => i16(
+      (sample / peak * peak_level).round().to_int() else panic("a sample isn't a number")
+    )
   )
 }
 
-fn wav(samples: [Int]) -> List<u8> {
+fn wav(samples: [i16]) -> List<u8> {
   var file = List<u8>()
+  file.reserve(44 + samples.size * 2)
   file.extend("RIFF")
   file.put_le32(u32(36 + samples.size * 2))
   file.extend("WAVEfmt ")
