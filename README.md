@@ -15,10 +15,25 @@ It's written in Stet, whose pages are experimental. It has only been tried in Ch
 - Choose a tier, and set its **steps**, its **guests** and its **sound**.
 - In the **guest list**, tick the bars that each guest is here for. On the marimba, the glass and the bass, a guest's name picks their note.
 - The candle is the **pin**. Click any step on the cake to move it there, or its own step to take it out.
-- **Why these cuts?** shows every turn that was weighed, and how many old cuts each one keeps.
+- **Why these cuts?** shows every turn that was weighed, and how many old cuts each one keeps. Choose a wheel to make it your **favorite**.
 - **Earlier cakes** has the last ten cakes of yours that were replaced.
 - **Save sound** takes a bar, a round or the repeating rounds into other software, as a WAV file, a loop or MIDI.
 - Try the **recipes**, or copy a **link** to your cake. Press `?` for the keys.
+
+## Favorite turns
+
+Choose a wheel, by mouse, touch or keyboard, and its cuts become that tier's favorite for that number of guests. It gets a heart. Choosing another wheel replaces it, and choosing it again drops it. These always hold:
+
+- A cake with no favorites is cut, and sounds, as it did before there were any.
+- A favorite on one tier changes nothing on another.
+- A favorite never costs the pin or an old cut, since the brief puts those first.
+
+So wherever the tier has that many guests, in any bar or round, the favorite is played if it honors the pin, and no turn that honors the pin keeps more old cuts. It comes ahead of starting from the pin or the top, of moving cuts the shortest way, and of taking the first turn clockwise.
+
+- Any wheel can be chosen, even a faint one. Where the favorite can't be played, the bar is cut as if there were none, and the words say why. A tier whose guests never change keeps its cuts from round to round, so a favorite that's chosen in a later round waits for **Back to the start**.
+- Choosing or dropping one is a change like any other. It's one step to undo, the music goes on, and saved sound and MIDI have the page's cuts.
+- Favorites go with the cake through a reload, a link and Earlier cakes. Older links and saved cakes have none, and nor do recipes, surprises or new tiers.
+- Changing a tier's steps drops its favorites, and no other edit does. A favorite keeps its steps when the pin moves, though the wheels are laid out from the pin. Asking for fewer steps in vain drops none, and nor does dragging Steps away and back without letting go.
 
 ## Saving sound
 
