@@ -33,9 +33,8 @@ pub fn reason(layer: Layer) -> Text {
 pub fn distinct_turns(layer: Layer) -> List<Rotation> {
   if layer.serving.guests.is_empty() { return [] }
 
-  all = rotations(
-    layer.tier.steps, layer.serving.guests.size, layer.tier.pin, layer.serving.previous,
-  )
+  (tier, guests) = (layer.tier, layer.serving.guests.size)
+  all = rotations(tier.steps, guests, tier.pin, layer.serving.previous, tier.favorite(guests))
   first = all[0].division.pattern()
   repeat = all[1..].find_where(turn => turn.division.pattern() == first) else return all
   all[..=repeat]

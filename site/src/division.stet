@@ -117,6 +117,25 @@ pub spec fn cuts_after_turn(cuts: [Step], turn: Int, steps: Steps) -> [Int] {
   cuts.map(cut => (cut + turn) % steps)
 }
 
+// The same cuts can be listed from different first ones.
+pub fn Division.is_cut_like(self, other: Division) -> Bool {
+  claim result == has_same_steps(@cuts, other.cuts)
+
+  @cuts.all(cut => other.cuts.has(cut)) and other.cuts.all(cut => @cuts.has(cut))
+}
+
+pub spec fn has_same_steps(cuts: [Int], others: [Int]) -> Bool {
+  cuts.all(cut => others.has(cut)) and others.all(cut => cuts.has(cut))
+}
+
+// A pattern that repeats can be divided from several first cuts. This is the same for them all.
+pub fn Division.earliest_first_cut(self) -> Step {
+  require 1 <= @cuts.size <= @steps
+
+  @cuts.filter(cut => divide(@steps, @cuts.size, cut).is_cut_like(self)).min()
+    else panic("its own first cut gives it")
+}
+
 // The rhythm as drummers write it, such as "x..x..x.".
 pub fn Division.pattern(self) -> Text {
   List.filled_by(@steps, step => if @cuts.has(step) { "x" } else { "." }).join("")

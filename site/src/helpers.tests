@@ -1,6 +1,6 @@
 // Ways to work the page, to read it back and to draw a tier, for the tests.
 import test_tabs { BrowserTab, css }
-import ./division { Step, Steps }
+import ./division { Step, Steps, divide }
 import ./drum { Drum, Sound }
 import ./excerpt { Excerpt }
 import ./guest { Bars, Guest }
@@ -102,6 +102,7 @@ pub data DrawnTier {
   steps: Steps,
   pin: Step?,
   guests: List<Guest>,
+  favorites: List<(Step, Step)>,
 }
 
 pub fn DrawnTier.tier(self) -> Tier {
@@ -110,6 +111,10 @@ pub fn DrawnTier.tier(self) -> Tier {
   for guest in @guests {
     // Some of them leave again at once, which makes gaps in the ids.
     if tier.invite(guest) and guest.id < 0 { tier.uninvite(tier.guests.size - 1) }
+  }
+
+  for (guests, first) in @favorites {
+    tier.toggle_favorite(divide(@steps, guests % @steps + 1, first % @steps))
   }
 
   tier

@@ -35,6 +35,11 @@ test "a link that breaks the rules is refused" {
     (`"kick"`, `"kick","guest_ids":[[0,1],9223372036854775807]`),
     (`"kick"`, `"kick","typed_names":[2]`),
     (`"kick"`, `"kick","typed_names":[-1]`),
+    (`"kick"`, `"kick","favorites":[[0,0]]`),
+    (`"kick"`, `"kick","favorites":[[3,0]]`),
+    (`"kick"`, `"kick","favorites":[[1,2]]`),
+    (`"kick"`, `"kick","favorites":[[1,-1]]`),
+    (`"kick"`, `"kick","favorites":[[1,0],[1,1]]`),
   ]
   for (right, wrong) in faults {
     expect read(codec.base64_url(good.replace(right, wrong))) is none
@@ -51,4 +56,12 @@ test "in a link from before typed names were recorded, a stock spelling counts a
   var emptied = copy party.tiers[0]
   emptied.set_headcount(0, 0, 1, [])
   expect emptied.guests.map(guest => guest.name) == ["Grandma"]
+}
+
+test "a link's favorites are read, even for more guests than ever come" {
+  tier = `{"flavor":"lemon","steps":8,"guests":[],"drum":"kick","favorites":[[3,5],[8,0]]}`
+  party =
+    read(codec.base64_url(`{"tiers":[` + tier + `],"bars":1,"tempo":90}`)) else panic("refused")
+  expect [3, 4, 8].map(guests => party.tiers[0].favorite(guests)?.pattern() else "none")
+    == ["x..x.x..", "none", "xxxxxxxx"]
 }

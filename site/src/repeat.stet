@@ -2,7 +2,7 @@
 import ./division { Step, max_steps }
 import ./excerpt { Snapshot }
 import ./party { Party }
-import ./round { Cake, Layer, plan_round }
+import ./round { Cake, plan_round }
 
 pub const max_repeat_bars = 64
 
@@ -77,13 +77,8 @@ fn has_same_cuts(round: [Cake], other: [Cake]) -> Bool {
 
   round.size == other.size and every bar, cake in round {
     cake.layers.size == other[bar].layers.size and every level, layer in cake.layers {
-      layer.tier.is_muted or is_cut_alike(layer, other[bar].layers[level])
+      layer.tier.is_muted
+        or layer.serving.division.is_cut_like(other[bar].layers[level].serving.division)
     }
   }
-}
-
-// The same cuts can be listed from different first ones.
-fn is_cut_alike(layer: Layer, other: Layer) -> Bool {
-  (cuts, others) = (layer.serving.division.cuts, other.serving.division.cuts)
-  cuts.all(cut => others.has(cut)) and others.all(cut => cuts.has(cut))
 }

@@ -1,8 +1,8 @@
 // Which way round a new division goes, so that it disturbs the old cuts least.
-import ./division { Division, Step, Steps, cuts_after_turn, divide }
+import ./division { Division, Step, Steps, cuts_after_turn, divide, has_same_steps }
 
 // One way to place a division, and how well it does.
-pub data Rotation { division: Division, honors_pin: Bool, kept: Int }
+pub data Rotation { division: Division, honors_pin: Bool, kept: Int, is_favorite: Bool }
 
 // A pinned step has to be cut, unless there's nobody to cut the tier for.
 spec fn honors(cuts: [Int], pin: Step?) -> Bool {
@@ -42,13 +42,26 @@ spec fn moved_by(cuts: [Int], previous: [Step], steps: Steps) -> Int {
   previous.sum(old_cut => steps_to_nearest(cuts, old_cut, steps))
 }
 
-// Of the rotations that honor the pin and keep as many cuts, none moves the others less. Of those
-// that move them as little, none has its first cut sooner, going clockwise from the pin or the top.
-pub spec fn wins_ties(cuts: [Step], steps: Steps, pin: Step?, previous: [Step]) -> Bool {
+spec fn is_favored(cuts: [Int], favorite: Division?) -> Bool {
+  if favorite is some(division) { has_same_steps(cuts, division.cuts) } else { false }
+}
+
+// Of the rotations that honor the pin and keep as many cuts, the favorite comes first. After that,
+// none moves the others less. Of those that move them as little, none has its first cut sooner,
+// going clockwise from the pin or the top.
+pub spec fn wins_ties(
+  cuts: [Step],
+  steps: Steps,
+  pin: Step?,
+  previous: [Step],
+  favorite: Division?,
+) -> Bool {
   cuts.is_empty() or every turn in 0..steps {
     other = cuts_after_turn(cuts, turn, steps)
     if honors(other, pin) and kept_by(other, previous) == kept_by(cuts, previous) {
-      if moved_by(cuts, previous, steps) == moved_by(other, previous, steps) {
+      if is_favored(cuts, favorite) != is_favored(other, favorite) {
+        is_favored(cuts, favorite)
+      } else if moved_by(cuts, previous, steps) == moved_by(other, previous, steps) {
         clockwise(pin else 0, cuts[0], steps) <= clockwise(pin else 0, other[0], steps)
       } else {
         moved_by(cuts, previous, steps) < moved_by(other, previous, steps)
@@ -57,18 +70,26 @@ pub spec fn wins_ties(cuts: [Step], steps: Steps, pin: Step?, previous: [Step]) 
   }
 }
 
-fn judge(take division: Division, pin: Step?, previous: [Step]) -> Rotation {
+fn judge(take division: Division, pin: Step?, previous: [Step], favorite: Division?) -> Rotation {
   claim result.division == old division
   claim result.honors_pin == honors(result.division.cuts, pin)
   claim result.kept == kept_by(result.division.cuts, previous)
+  claim result.is_favorite == is_favored(result.division.cuts, favorite)
 
   honors_pin = division.cuts.is_empty() or division.cuts.has(pin else division.cuts[0])
   kept = previous.count(old_cut => division.cuts.has(old_cut))
-  Rotation { division, honors_pin, kept }
+  is_favorite = favorite is some(it) and division.is_cut_like(it)
+  Rotation { division, honors_pin, kept, is_favorite }
 }
 
 // Every rotation of the even division, starting with the one whose first cut is on the pin.
-pub fn rotations(steps: Steps, guests: Int, pin: Step?, previous: [Step]) -> List<Rotation> {
+pub fn rotations(
+  steps: Steps,
+  guests: Int,
+  pin: Step?,
+  previous: [Step],
+  favorite: Division?,
+) -> List<Rotation> {
   require 0 <= guests <= steps, (pin else 0) < steps
   claim result.size == steps and result[0].honors_pin
   claim every turn, candidate in result {
@@ -77,23 +98,32 @@ pub fn rotations(steps: Steps, guests: Int, pin: Step?, previous: [Step]) -> Lis
       and cuts == cuts_after_turn(divide(steps, guests, pin else 0).cuts, turn, steps)
       and candidate.honors_pin == honors(cuts, pin)
       and candidate.kept == kept_by(cuts, previous)
+      and candidate.is_favorite == is_favored(cuts, favorite)
   }
 
   home = divide(steps, guests, pin else 0)
-  List.filled_by(steps, turn => judge(home.rotated(turn), pin, previous))
+  List.filled_by(steps, turn => judge(home.rotated(turn), pin, previous, favorite))
 }
 
-// Cuts a tier for the next bar. If several rotations keep as many cuts, it takes the one that moves
-// the others least, and then the first.
-pub fn recut(steps: Steps, guests: Int, pin: Step?, previous: [Step]) -> Division {
+// Cuts a tier for the next bar. If several rotations keep as many cuts, it takes the favorite,
+// or else the one that moves the others least, and then the first.
+pub fn recut(
+  steps: Steps,
+  guests: Int,
+  pin: Step?,
+  previous: [Step],
+  favorite: Division? = none,
+) -> Division {
   require 0 <= guests <= steps, (pin else 0) < steps
   proved require every cut in previous { cut < steps }
   claim result.steps == steps and result.cuts.size == guests
   claim is_best_turn(result.cuts, steps, pin, previous)
-  claim wins_ties(result.cuts, steps, pin, previous)
-  claim if previous.is_empty() and guests > 0 { result.cuts[0] == (pin else 0) }
+  claim wins_ties(result.cuts, steps, pin, previous, favorite)
+  claim if previous.is_empty() and guests > 0 and not is_favored(result.cuts, favorite) {
+    result.cuts[0] == (pin else 0)
+  }
 
-  candidates = rotations(steps, guests, pin, previous)
+  candidates = rotations(steps, guests, pin, previous, favorite)
   var best = 0
   for turn, candidate in candidates {
     invariant 0 <= best < steps and candidates[best].honors_pin
@@ -105,11 +135,15 @@ pub fn recut(steps: Steps, guests: Int, pin: Step?, previous: [Step]) -> Divisio
       if candidates[rival].honors_pin and candidates[rival].kept == candidates[best].kept {
         least = moved_by(candidates[best].division.cuts, previous, steps)
         moved = moved_by(candidates[rival].division.cuts, previous, steps)
-        least < moved or (least == moved and best <= rival)
+        if candidates[rival].is_favorite != candidates[best].is_favorite {
+          candidates[best].is_favorite
+        } else {
+          least < moved or (least == moved and best <= rival)
+        }
       }
     }
 
-    if candidate.honors_pin and is_gentler(candidate, candidates[best], previous) { best = turn }
+    if candidate.honors_pin and is_better(candidate, candidates[best], previous) { best = turn }
   }
 
   // Turning the winner any further just gives one of the other candidates.
@@ -146,8 +180,9 @@ pub proof fn one_turn_keeps_all(now: Division, before: Division, pin: Step?) {
   }
 }
 
-fn is_gentler(one: Rotation, other: Rotation, previous: [Step]) -> Bool {
+fn is_better(one: Rotation, other: Rotation, previous: [Step]) -> Bool {
   if one.kept != other.kept { return one.kept > other.kept }
+  if one.is_favorite != other.is_favorite { return one.is_favorite }
   movement(one.division, previous) < movement(other.division, previous)
 }
 

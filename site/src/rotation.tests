@@ -68,8 +68,8 @@ fn walk_to_cut(pattern: Str, from: Int) -> Int {
 }
 
 // The README's whole rule, in the drummer's notation too.
-fn winner(steps: Int, guests: Int, pin: Step?, before: [Step]) -> Text {
-  var ranked = List<(Int, Int, Int, Text)>()
+fn winner(steps: Int, guests: Int, pin: Step?, before: [Step], favorite: Str = "") -> Text {
+  var ranked = List<(Int, Bool, Int, Int, Text)>()
   for turn in 0..steps {
     marks = List.filled_by(steps, at => {
       if ((at - (pin else 0) - turn) * guests).floor_mod(steps) < guests { "x" } else { "." }
@@ -78,10 +78,10 @@ fn winner(steps: Int, guests: Int, pin: Step?, before: [Step]) -> Text {
     pattern = marks.join("")
     if pin is some(step) and pattern[step] != 'x' { continue }
     walks = before.map(cut => walk_to_cut(pattern, cut))
-    ranked.push((walks.count(walk => walk > 0), walks.sum(), turn, pattern))
+    ranked.push((walks.count(walk => walk > 0), pattern != favorite, walks.sum(), turn, pattern))
   }
 
-  ranked.sorted()[0].3
+  ranked.sorted()[0].4
 }
 
 test "ties go to the least moved, and then to the first clockwise, on every small tier" {
@@ -95,4 +95,38 @@ test "ties go to the least moved, and then to the first clockwise, on every smal
       }
     }
   }
+}
+
+test "a favorite comes ahead of the pin's own turn, the least moved and the first clockwise" {
+  expect recut(8, 3, 0, [], favorite: divide(8, 3, 5)).pattern() == "x..x.x.."
+  expect recut(8, 3, none, [], favorite: divide(8, 3, 1)).pattern() == ".x..x..x"
+  expect recut(12, 2, none, [0, 1, 2], favorite: divide(12, 2, 0)).pattern() == "x.....x....."
+  expect recut(8, 5, 0, [0, 3, 6], favorite: divide(8, 5, 6)).pattern() == "x.xx.xx."
+}
+
+test "a favorite costs neither the pin nor an old cut" {
+  expect recut(8, 3, 0, [], favorite: divide(8, 3, 1)).pattern() == "x..x..x."
+  expect recut(8, 3, 0, [0, 3, 6], favorite: divide(8, 3, 5)).pattern() == "x..x..x."
+}
+
+test "a favorite wins just the ties, on every small tier" {
+  set_time_limit(120s)
+  steps: Steps = each(2..=8)
+  pin: Step? = each(none, some(0), some(steps - 1))
+  for from in 0..=steps {
+    for first in 0..steps {
+      before = divide(steps, from, first).cuts
+      for guests in 1..=steps {
+        for turn in 0..steps {
+          favorite = divide(steps, guests, turn)
+          expect recut(steps, guests, pin, before, favorite: favorite).pattern()
+            == winner(steps, guests, pin, before, favorite: favorite.pattern())
+        }
+      }
+    }
+  }
+}
+
+test "a favorite that would have been played anyway changes nothing, not even the first cut" {
+  expect recut(16, 4, 6, [], favorite: divide(16, 4, 2)) == recut(16, 4, 6, [])
 }

@@ -1,5 +1,6 @@
+import ./division { divide }
 import ./guest { Guest }
-import ./helpers { DrawnTier }
+import ./helpers { DrawnTier, claves }
 
 // Three guests on eight steps, who are joined by two more in the second bar.
 fn growing_party() -> Party {
@@ -60,4 +61,16 @@ test "a pinned step is cut in every bar that has a guest, round after round" (dr
     expect cuts.size == tier.headcount(bar % 4)
     if tier.pin is some(pin) { expect cuts.is_empty() or cuts.has(pin) }
   }
+}
+
+test "a favorite is played wherever its tier has that many guests, and the later bars follow" {
+  var party = claves(4, [(8, none, [2, 0, 2, 4]), (8, none, [2, 0, 2, 4])])
+  plain = plan_round(party, Cake {})
+  party.change_tier(0, tier => tier.toggle_favorite(divide(8, 2, 3)))
+  first = plan_round(party, Cake {})
+  for round in [first, plan_round(party, first[3])] {
+    expect patterns(round) == ["...x...x", "........", "...x...x", ".x.x.x.x"]
+  }
+
+  expect first.map(cake => cake.layers[1]) == plain.map(cake => cake.layers[1])
 }

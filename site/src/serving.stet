@@ -53,7 +53,13 @@ pub spec fn is_served_well(serving: Serving, tier: Tier, bar: Bar, previous: [St
     and serving.guests == tier.guests.filter(guest => guest.is_here[bar])
     and serving.previous == previous
     and is_best_turn(serving.division.cuts, tier.steps, tier.pin, previous)
-    and wins_ties(serving.division.cuts, tier.steps, tier.pin, previous)
+    and wins_ties(
+      serving.division.cuts,
+      tier.steps,
+      tier.pin,
+      previous,
+      tier.favorite(serving.guests.size),
+    )
     and holds_steady(serving, tier.pin)
 }
 
@@ -97,7 +103,8 @@ fn serve(tier: Tier, bar: Bar, before: Serving?) -> Serving {
 
   guests = tier.guests.filter(guest => guest.is_here[bar])
   previous: List<Step> = if before is some(it) { it.division.cuts } else { [] }
-  division = recut(tier.steps, guests.size, tier.pin, previous)
+  division =
+    recut(tier.steps, guests.size, tier.pin, previous, favorite: tier.favorite(guests.size))
   proof if before is some(last) { one_turn_keeps_all(division, last.division, tier.pin) }
   seats = hand_out(division.cuts, guests.map(guest => before?.seat_of(guest)), tier.steps)
   Serving { division, previous, guests, seats }

@@ -1,7 +1,7 @@
 // One tier of the cake, and its guest list.
 import fnv
 import json { Json }
-import ./division { Step, Steps, min_steps }
+import ./division { Division, Step, Steps, divide, max_steps, min_steps }
 import ./drum { Drum }
 import ./guest { Bar, Bars, Guest, Name, fresh_name, has_distinct_ids, max_bars }
 
@@ -17,6 +17,11 @@ pub table Flavor | label: Str {
 
 pub Flavor is Json
 
+// For each number of guests, the first cut of the favorite turn, if there is one.
+type Favorites = [Step?; max_steps + 1]
+
+const no_favorites: Favorites = [none; max_steps + 1]
+
 // A flavor can be used again, so `batch` tells this tier from the others that have had it.
 pub type Tier {
   pub readonly flavor: Flavor,
@@ -27,6 +32,7 @@ pub type Tier {
   pub drum: Drum,
   pub is_muted: Bool = false,
   pub readonly next_guest_id: Int = 0,
+  pub readonly favorites: Favorites = no_favorites,
 }
   // There's a step for everyone, even if they all come at once.
   claim @guests.size <= @steps
@@ -34,10 +40,15 @@ pub type Tier {
   // No two guests have the same id, and nobody has the next one yet.
   claim has_distinct_ids(@guests)
   claim every guest in @guests { guest.id < @next_guest_id }
+  // Each favorite is a way to cut this tier.
+  claim every guests, first in @favorites {
+    if first is some(step) { 1 <= guests <= @steps and step < @steps }
+  }
 
 // A tier as it's saved, or put in a link. `guest_ids` has each guest's id, and then the next one.
 // Without it, they're numbered by place. Without `batch`, it's known by what's written.
-// `typed_names` has the places of the guests whose names were typed.
+// `typed_names` has the places of the guests whose names were typed. `favorites` has each one's
+// number of guests, and its first cut.
 pub data WrittenTier {
   flavor: Flavor,
   steps: Steps,
@@ -48,6 +59,7 @@ pub data WrittenTier {
   batch: Int? = none,
   guest_ids: (List<Int>, Int)? = none,
   typed_names: List<Int>? = none,
+  favorites: List<(Int, Step)>? = none,
 }
 
 pub WrittenTier is Json
@@ -56,6 +68,11 @@ pub Tier is StandIn {
   fn stand_in(self) -> WrittenTier {
     ids = (@guests.map(guest => guest.id), @next_guest_id)
     typed = List.filled_by(@guests.size, place => place).filter(place => @guests[place].is_typed)
+    var favorites = List<(Int, Step)>()
+    for headcount, first in @favorites {
+      if first is some(step) { favorites.push((headcount, step)) }
+    }
+
     WrittenTier {
       flavor: @flavor,
       steps: @steps,
@@ -66,11 +83,13 @@ pub Tier is StandIn {
       batch: @batch,
       guest_ids: if ids == ids_by_place(@guests) { none } else { ids },
       typed_names: if typed.is_empty() { none } else { typed },
+      favorites: if favorites.is_empty() { none } else { favorites },
     }
   }
 
   fn from_stand_in(take written: WrittenTier) -> Tier? {
     batch = written.batch else Int(fnv.hash_32(json.encode(written)))
+    favorites = try read_favorites(written.favorites else [], written.steps)
     WrittenTier { flavor, steps, pin, guests, drum, is_muted, guest_ids, typed_names, .. } =
       take written
     typed = typed_names else []
@@ -87,8 +106,18 @@ pub Tier is StandIn {
     })
 
     if not has_distinct_ids(numbered) or ids.any(id => id >= next_guest_id) { return none }
-    Tier { flavor, batch, steps, pin, guests: numbered, drum, is_muted, next_guest_id }
+    Tier { flavor, batch, steps, pin, guests: numbered, drum, is_muted, next_guest_id, favorites }
   }
+}
+
+fn read_favorites(written: [(Int, Step)], steps: Steps) -> Favorites? {
+  var favorites = no_favorites
+  for (guests, first) in written {
+    if not (1 <= guests <= steps) or first >= steps or favorites[guests] is not none { return none }
+    favorites[guests] = first
+  }
+
+  favorites
 }
 
 fn ids_by_place(guests: [Guest]) -> (List<Int>, Int) {
@@ -333,6 +362,22 @@ pub fn Tier.set_pin(edit self, pin: Step?) {
   @pin = pin
 }
 
+// The cuts that are preferred for this many guests.
+pub fn Tier.favorite(self, guests: Int) -> Division? {
+  require 0 <= guests <= @steps
+
+  divide(@steps, guests, try @favorites[guests])
+}
+
+// Makes these cuts the favorite for their number of guests, or drops them if they already are.
+pub fn Tier.toggle_favorite(edit self, division: Division) {
+  require division.steps == @steps, 1 <= division.cuts.size <= @steps
+
+  guests = division.cuts.size
+  is_favorite = @favorite(guests) is some(favorite) and favorite.is_cut_like(division)
+  @favorites[guests] = if is_favorite { none } else { division.earliest_first_cut() }
+}
+
 // The tier can't have fewer steps than guests who come.
 pub fn Tier.fewest_steps(self, bars: Bars) -> Int {
   max(min_steps, @guests.count(guest => guest.bars_left(0, bars) > 0))
@@ -352,7 +397,8 @@ spec fn is_nearest_step(step: Int, steps: Int, was: Int, old_steps: Int) -> Bool
 }
 
 // Comes as near to `wanted` as the guests allow. Those who never come give up as many places as
-// they have to, and the pin goes to the step that's nearest to where it was on the circle.
+// they have to, and the pin goes to the step that's nearest to where it was on the circle. The
+// favorites mean nothing on other steps.
 pub fn Tier.set_steps(edit self, wanted: Steps, bars: Bars) {
   claim @steps == max(wanted, (old @guests).count(guest => guest.bars_left(0, bars) > 0))
   claim every guest in old @guests {
@@ -389,5 +435,6 @@ pub fn Tier.set_steps(edit self, wanted: Steps, bars: Bars) {
   }
 
   if @pin is some(pin) { @pin = (2 * pin * steps + @steps) / (2 * @steps) % steps }
+  if steps != @steps { @favorites = no_favorites }
   @steps = steps
 }
