@@ -81,6 +81,10 @@ pub view Help() {
         "Its step is cut in every bar that has a guest. Click a step on the cake to move the candle there, or click its own step to take it out."
       </p>
       <p>
+        <b>"Choose a favorite turn. "</b>
+        "Under “Why these cuts?”, choose a wheel to give it a heart, and again to take that away. It's played wherever the tier has that many guests, unless it misses the pin, or would keep fewer old cuts."
+      </p>
+      <p>
         <b>"Names are notes. "</b>
         "On the marimba, the glass and the bass, each guest's name picks the note that they play. Invite your friends, and hear their tune."
       </p>

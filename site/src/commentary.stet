@@ -16,8 +16,20 @@ pub fn slice_sizes(division: Division) -> Text {
 }
 
 pub fn reason(layer: Layer) -> Text {
-  (kept, before) = (layer.serving.kept(), layer.serving.previous.size)
   if layer.serving.guests.is_empty() { return "" }
+  favorite = distinct_turns(layer).first_where(turn => turn.is_favorite) else return usual_reason(layer)
+  if favorite.division.is_cut_like(layer.serving.division) {
+    why = if layer.serving.previous.is_empty() { "There are no old cuts to keep." } else { usual_reason(layer) }
+    return "{why} These cuts are your favorite."
+  }
+
+  if not favorite.honors_pin { return "{usual_reason(layer)} Your favorite misses the pin." }
+  fewer = if favorite.kept == 0 { "none" } else { "only {favorite.kept}" }
+  "{usual_reason(layer)} Your favorite would keep {fewer}."
+}
+
+fn usual_reason(layer: Layer) -> Text {
+  (kept, before) = (layer.serving.kept(), layer.serving.previous.size)
   if before == 0 {
     start = if layer.tier.pin is none { "top" } else { "pin" }
     return "There are no old cuts to keep, so it starts from the {start}."

@@ -1,9 +1,10 @@
 // Ways to work the page, to read it back and to draw a tier, for the tests.
-import test_tabs { BrowserTab, css }
+import test_tabs { BrowserTab, css, role, wait }
 import ./division { Step, Steps, divide }
 import ./drum { Drum, Sound }
 import ./excerpt { Excerpt }
 import ./guest { Bars, Guest }
+import ./midi_reader { MidiFile, read_midi }
 import ./party { Party }
 import ./round { Cake, plan_round }
 import ./speaker { Speaker }
@@ -78,6 +79,29 @@ pub fn choose_earlier(tab: BrowserTab, title: Str) {
   tab.click("Earlier cakes")
   tab.click(css(".earlier-cake b", text: title))
 }
+
+// Makes these choices in the open dialog, and returns the file's name and bytes.
+pub fn finish_saving(tab: BrowserTab, choices: [Str]) -> (Text, List<u8>) {
+  before = tab.downloads().size
+  for choice in choices { tab.click(choice) }
+  tab.click("Save")
+  wait(600ms)
+  expect tab.downloads().size == before + 1 and tab.count(role(:dialog)) == 0
+  file = tab.downloads()[before]
+  (file.name, file.body)
+}
+
+pub fn open_dialog(tab: BrowserTab) {
+  tab.click("Save sound")
+  wait(100ms)
+}
+
+pub fn save(tab: BrowserTab, choices: [Str]) -> (Text, List<u8>) {
+  open_dialog(tab)
+  finish_saving(tab, choices)
+}
+
+pub fn save_midi(tab: BrowserTab, span: Str) -> MidiFile { read_midi(save(tab, [span, "MIDI"]).1) }
 
 pub fn first_round(party: Party) -> Excerpt { Excerpt { party, bars: plan_round(party, Cake {}) } }
 

@@ -2,33 +2,13 @@ import json
 import test_tabs { BrowserTab, css, open_blank_tab, open_tab, role, wait }
 import ./drum { Sound }
 import ./helpers {
-  QuietSpeaker, choose_recipe, claves, earlier_cakes, invite, link_to_this_cake, steps_of,
+  QuietSpeaker, choose_recipe, claves, earlier_cakes, finish_saving, invite, link_to_this_cake,
+  open_dialog, save, save_midi, steps_of,
 }
-import ./midi_reader { MidiFile, read_midi }
+import ./midi_reader { read_midi }
 import ./speaker { Speaker }
 
 with test_tabs, Speaker = QuietSpeaker {}
-
-// Makes these choices in the open dialog, and returns the file's name and bytes.
-fn finish_saving(tab: BrowserTab, choices: [Str]) -> (Text, List<u8>) {
-  before = tab.downloads().size
-  for choice in choices { tab.click(choice) }
-  tab.click("Save")
-  wait(600ms)
-  expect tab.downloads().size == before + 1 and tab.count(role(:dialog)) == 0
-  file = tab.downloads()[before]
-  (file.name, file.body)
-}
-
-fn open_dialog(tab: BrowserTab) {
-  tab.click("Save sound")
-  wait(100ms)
-}
-
-fn save(tab: BrowserTab, choices: [Str]) -> (Text, List<u8>) {
-  open_dialog(tab)
-  finish_saving(tab, choices)
-}
 
 fn length(tab: BrowserTab) -> Text { tab.texts(css(".length")).join("") }
 
@@ -94,8 +74,6 @@ test "Enter only opens it, however long that's held down" {
   wait(100ms)
   expect tab.count(role(:dialog)) == 1 and tab.downloads().is_empty()
 }
-
-fn save_midi(tab: BrowserTab, span: Str) -> MidiFile { read_midi(save(tab, [span, "MIDI"]).1) }
 
 test "this round is as the page has it, even after an edit in a later round, and Hold is ignored" {
   set_time_limit(120s)

@@ -3,7 +3,12 @@
 .reason { min-height: 2lh; margin: 0; font-size: 0.875rem; line-height: 1.35; }
 
 .turns { display: grid; grid-template-columns: repeat(16, minmax(0, 1fr)); gap: 2px; }
-.turn, .turn-gap { width: 100%; height: auto; aspect-ratio: 1; overflow: visible; }
+.turn, .turn-gap { width: 100%; height: auto; aspect-ratio: 1; }
+.turn { position: relative; display: block; min-height: 0; padding: 0; border-radius: 50%; background: none; }
+.wheel { display: block; width: 100%; height: auto; overflow: visible; }
+
+.heart { position: absolute; top: -16%; right: -10%; z-index: 1; width: 52%; pointer-events: none; }
+.heart :global(svg) { display: block; width: 100%; height: auto; fill: var(--primary); stroke: var(--paper); stroke-width: 4; paint-order: stroke; }
 
 @container (max-width: 23.5rem) {
   .turns { grid-template-columns: repeat(8, minmax(0, 1fr)); }
@@ -19,5 +24,9 @@ text { fill: var(--foreground); font: 700 14px var(--font-sans); text-anchor: mi
 .chosen circle { fill: var(--icing); stroke: var(--accent-ink); stroke-width: 4; paint-order: stroke; }
 .chosen line { stroke: var(--lettering); }
 .chosen text { fill: var(--lettering); }
-.ruled-out { opacity: 0.38; }
+.ruled-out .wheel { opacity: 0.38; }
 .ruled-out circle { fill: none; stroke: var(--foreground); stroke-width: 0.7; stroke-dasharray: 2 2; }
+
+@media (hover: hover) {
+  .turn:hover .wheel { scale: 1.12; }
+}

@@ -1,4 +1,6 @@
-// Shows every way that the chosen tier could have been turned, and why one of them was.
+// Shows every way that the chosen tier could have been turned, and why one of them was. A
+// person can choose one as their favorite.
+import icons { Icon }
 import ./commentary { distinct_turns, reason, slice_sizes, tradition }
 import ./division { Step }
 import ./geometry { angle_of, point }
@@ -20,11 +22,12 @@ pub view TurnsView() {
     </h2>
     <p class="reason">"{slice_sizes(@division)} {reason(@layer)}"</p>
     <small class="muted">
-      "Each wheel is a turn, with the old cuts it keeps. Faint ones miss the pin."
+      "Each wheel is a turn, with the old cuts it keeps. Choose one as your favorite. Faint ones miss the pin."
     </small>
 
     // There's a place for every step, so that what's below doesn't jump about from bar to bar.
-    <div class="turns">
+    // A wheel that has the focus may go with its bar, and then the group takes the focus.
+    <div class="turns" role="group" aria-label="Turns" tabindex="-1">
       for place in 0..@division.steps {
         if @turns.get(place) is some(turn) {
           <Turn
@@ -49,23 +52,29 @@ view Turn(turn: Rotation, previous: List<Step>, is_chosen: Bool) {
     ", but misses the pin"
   }
 
-  summary = "This turn keeps {turn.kept.with_noun("old cut", "old cuts")}{verdict}"
+  favor = if turn.is_favorite { ". It's your favorite." } else { "" }
+  summary = "This turn keeps {turn.kept.with_noun("old cut", "old cuts")}{verdict}{favor}"
+  cut_steps = turn.division.cuts.sorted().map(cut => "{cut + 1}").join(", ")
 
-  <svg
-    class="turn"
+  <button
+    class="plain turn"
     class.chosen={is_chosen}
     class.ruled-out={not turn.honors_pin}
-    viewBox="-20 -20 40 40"
-    role="img"
     aria-label={summary}
+    aria-description="Steps that are cut: {cut_steps}"
+    aria-pressed={turn.is_favorite}
     data-tip={summary}
+    on.click={kitchen.change_tier(tier => tier.toggle_favorite(turn.division))}
   >
-    <circle r="18.5"/>
-    for cut in turn.division.cuts {
-      angle = angle_of(cut, turn.division.steps)
-      (from, to) = (point(11.0, angle), point(18.5, angle))
-      <line class.kept={previous.has(cut)} x1={from.x} y1={from.y} x2={to.x} y2={to.y}/>
-    }
-    <text>"{turn.kept}"</text>
-  </svg>
+    <svg class="wheel" viewBox="-20 -20 40 40" aria-hidden="true">
+      <circle r="18.5"/>
+      for cut in turn.division.cuts {
+        angle = angle_of(cut, turn.division.steps)
+        (from, to) = (point(11.0, angle), point(18.5, angle))
+        <line class.kept={previous.has(cut)} x1={from.x} y1={from.y} x2={to.x} y2={to.y}/>
+      }
+      <text>"{turn.kept}"</text>
+    </svg>
+    if turn.is_favorite { <span class="heart"><Icon name={icons.heart}/></span> }
+  </button>
 }

@@ -1,8 +1,11 @@
-import test_tabs { BrowserTab, css, open_tab, wait }
-import ./helpers { QuietSpeaker }
+import test_tabs { BrowserTab, css, open_tab, role, wait }
+import ./helpers {
+  QuietSpeaker, choose_earlier, choose_recipe, link_to_this_cake, open_dialog, save_midi, steps_of,
+}
 import ./speaker { Speaker }
+import ./tier { Flavor }
 
-with test_tabs
+with test_tabs, Speaker = QuietSpeaker {}
 
 fn reason_on(tab: BrowserTab) -> Text { tab.texts(css(".reason")).join("") }
 
@@ -33,7 +36,7 @@ test "a pattern that repeats is only weighed once each way" {
   expect tab.count(css(".turn.chosen .kept")) == 2 and tab.count(css(".tradition")) == 0
 }
 
-test "it says when the pin costs a cut" with Speaker = QuietSpeaker {} {
+test "it says when the pin costs a cut" {
   tab = open_tab("/")
   tab.set_frame_rate(4)
   tab.click("2/8 Lemon Clap")
@@ -53,4 +56,204 @@ test "a tier with no guests has no turns to compare" {
   expect tab.count(css(".turn")) == 16
   tab.type("Guests in bar 1", "0")
   expect reason_on(tab) == "With no guests, this tier stays whole." and tab.count(css(".turn")) == 0
+}
+
+// Wheels are counted from 1.
+fn wheel(nth: Int) -> Text { ".turn:nth-child({nth})" }
+
+fn choose_wheel(tab: BrowserTab, nth: Int) { tab.click(css(wheel(nth))) }
+
+fn hearts(tab: BrowserTab) -> List<Int> {
+  List
+    .filled_by(tab.count(css(".turn")), place => place + 1)
+    .filter(nth => tab.count(css("{wheel(nth)} .heart")) == 1)
+}
+
+// A tier's cuts, as the cake shows them.
+fn pattern(tab: BrowserTab, flavor: Flavor) -> Text {
+  (steps, cuts) = (tab.count(css(".tier.{flavor.name} .step")), steps_of(tab, flavor, ".cut"))
+  List.filled_by(steps, step => if cuts.has(step) { "x" } else { "." }).join("")
+}
+
+// It leaves the last bar showing.
+fn patterns(tab: BrowserTab, flavor: Flavor) -> List<Text> {
+  var found = List<Text>()
+  for bar in 1..=8 {
+    tab.click("Bar {bar}")
+    found.push(pattern(tab, flavor))
+  }
+
+  found
+}
+
+fn play_into_round_2(tab: BrowserTab) {
+  tab.set_frame_rate(2)
+  for target in ["Bar 8", "Play"] { tab.click(target) }
+  wait(3s)
+  tab.click("Pause")
+  expect tab.texts(css(".position")) == ["Bar 1 of 8 Round 2"]
+}
+
+fn open_havana(tier: Str) -> BrowserTab {
+  tab = open_tab("/")
+  choose_recipe(tab, "Havana")
+  tab.click(tier)
+  tab
+}
+
+const usual_clave = "x...x..x..x..x.."
+const bossa_nova = "x..x..x...x..x.."
+
+test "Havana's clave plays the bossa nova in every bar and round, and the other tiers don't change" {
+  set_time_limit(120s)
+  tab = open_havana("5/16 Strawberry Clave")
+  others = [Flavor.lemon, Flavor.chocolate, Flavor.pistachio]
+  before = others.map(flavor => patterns(tab, flavor))
+  tab.click("Bar 1")
+  expect pattern(tab, :strawberry) == usual_clave
+  choose_wheel(tab, 7)
+  expect save_midi(tab, "This bar")
+      .track("Strawberry Clave").notes
+      .map(it => (it.start, it.velocity))
+    == [(0, 127), (720, 79), (1440, 102), (2400, 79), (3120, 79)]
+  expect patterns(tab, :strawberry).all(it => it == bossa_nova)
+  expect others.map(flavor => patterns(tab, flavor)) == before
+  play_into_round_2(tab)
+  expect patterns(tab, :strawberry).all(it => it == bossa_nova)
+}
+
+test "by keyboard, another wheel replaces the favorite, the same one drops it, and each is undone" {
+  tab = open_havana("5/16 Strawberry Clave")
+  choose_wheel(tab, 7)
+  key = each("enter", "space")
+  for _ in 7..13 { tab.press("tab") }
+  tab.press(key)
+  expect pattern(tab, :strawberry) == "x..x..x..x..x..." and hearts(tab) == [13]
+  tab.press(key)
+  expect pattern(tab, :strawberry) == usual_clave and hearts(tab) == [] and tab.is_visible("Play")
+  for _ in 0..2 { tab.click("Undo") }
+  expect pattern(tab, :strawberry) == bossa_nova and hearts(tab) == [7]
+}
+
+test "the bars after a favorite follow from it, into the next round" {
+  tab = open_tab("/")
+  tab.click("3/8 Chocolate Kick")
+  before = patterns(tab, :chocolate)
+  tab.click("Bar 7")
+  choose_wheel(tab, 7)
+  expect before[7] == "x.x..x.."
+  expect patterns(tab, :chocolate) == before[..6] + ["x.xx.xx.", "x..x..x."]
+  expect save_midi(tab, "The repeating rounds").track("Chocolate Kick").starts()[..3]
+    == [0, 1440, 2880]
+  play_into_round_2(tab)
+  expect pattern(tab, :chocolate) == "x..x..x."
+}
+
+test "a favorite on Havana's conga makes round 1 repeat alone" {
+  tab = open_havana("3/16 Chocolate Conga")
+  expect patterns(tab, :chocolate)[2..4] == ["x..x..x..x..x...", "x..x..x..x..x..."]
+  tab.click("Bar 3")
+  choose_wheel(tab, 10)
+  expect patterns(tab, :chocolate)[2..5]
+    == ["...x..x..x..x..x", "...x..x..x..x..x", ".x.x..x.x.x.x..x"]
+  open_dialog(tab)
+  expect tab.is_visible("Round 1 alone")
+}
+
+test "a favorite lasts through the next round, a reload, a link and Earlier cakes" {
+  set_time_limit(120s)
+  favorite = "..x...x...x...x."
+  tab = open_tab("/")
+  tab.click("4/16 Pistachio Hi-hat")
+  choose_wheel(tab, 3)
+  expect patterns(tab, :pistachio)[..2] == [favorite, "x..x..x.x..x..x."]
+  play_into_round_2(tab)
+  expect pattern(tab, :pistachio) == favorite
+  tab.reload()
+  expect pattern(tab, :pistachio) == favorite
+  expect pattern(open_tab(link_to_this_cake(tab), browser: "friend"), :pistachio) == favorite
+  tab.click("Surprise me")
+  choose_earlier(tab, "104 bpm")
+  tab.click("4/16 Pistachio Hi-hat")
+  expect pattern(tab, :pistachio) == favorite and hearts(tab) == [3]
+
+  // The recipe that it came from has none.
+  choose_recipe(tab, "Birthday")
+  tab.click("4/16 Pistachio Hi-hat")
+  expect pattern(tab, :pistachio) == "x...x...x...x..." and hearts(tab) == []
+}
+
+// The bass's cuts in each bar, and the hearts of its first and last bars.
+fn bass(tab: BrowserTab) -> (List<Text>, List<Int>) {
+  tab.click("Bar 1")
+  first = hearts(tab)
+  cuts = patterns(tab, :pistachio)
+  (cuts, first + hearts(tab))
+}
+
+test "a tier has a favorite for each number of guests, until its steps change" {
+  tab = open_havana("3/8 Pistachio Bass")
+  choose_wheel(tab, 6)
+  tab.click("Bar 5")
+  choose_wheel(tab, 7)
+  favored = bass(tab)
+  expect favored == (List.filled(4, "x..x.x..") + List.filled(4, "x.xx.xx."), [6, 7])
+  for target in ["One step more", "One step fewer"] { tab.click(target) }
+  expect bass(tab) == (List.filled(4, "x..x..x.") + List.filled(4, "xx.x.xx."), [])
+  for _ in 0..2 { tab.click("Undo") }
+  expect bass(tab) == favored
+}
+
+test "the words and the wheel's name say when the cuts are my favorite" {
+  tab = open_tab("/")
+  tab.click("3/8 Chocolate Kick")
+  expect tab.has_text(css(".why"), "Choose one as your favorite.")
+  choose_wheel(tab, 6)
+  sizes = "2 slices of 3 steps, and 1 of 2."
+  expect reason_on(tab) == "{sizes} There are no old cuts to keep. These cuts are your favorite."
+  expect tab.name_of(css(wheel(6)))
+    == "This turn keeps 0 old cuts, and is chosen. It's your favorite."
+  expect tab.attribute(css(".turn[aria-pressed=true]"), "aria-description")
+    == "Steps that are cut: 1, 4, 6"
+  tab.click("Bar 2")
+  expect reason_on(tab) == "{sizes} This turn keeps every old cut. These cuts are your favorite."
+  tab.press("?")
+  expect tab.has_text(role(:dialog), "Choose a favorite turn.")
+}
+
+test "a favorite that misses the pin waits, and keeps its steps when the pin moves" {
+  tab = open_tab("/")
+  tab.click("3/8 Chocolate Kick")
+  choose_wheel(tab, 2)
+  expect pattern(tab, :chocolate) == "x..x..x." and hearts(tab) == [2]
+  expect reason_on(tab).ends_with("so it starts from the pin. Your favorite misses the pin.")
+  expect tab.name_of(css(wheel(2)))
+    == "This turn keeps 0 old cuts, but misses the pin. It's your favorite."
+  tab.type("Pin", "Step 5")
+  expect pattern(tab, :chocolate) == ".x..x..x" and hearts(tab) == [6]
+}
+
+test "a favorite that would cost an old cut waits, and the words say so" {
+  tab = open_havana("5/16 Strawberry Clave")
+  play_into_round_2(tab)
+  choose_wheel(tab, 7)
+  expect pattern(tab, :strawberry) == usual_clave and hearts(tab) == [7]
+  expect reason_on(tab).ends_with("keeps every old cut. Your favorite would keep only 3.")
+  tab.type("Pin", "No pin")
+  choose_wheel(tab, 2)
+  expect reason_on(tab).ends_with("keeps every old cut. Your favorite would keep none.")
+  tab.click("Back to the start")
+  expect pattern(tab, :strawberry) == ".x...x..x..x..x."
+}
+
+test "a favorite outlasts other edits, and a time when no bar has that many guests" {
+  tab = open_havana("5/16 Strawberry Clave")
+  choose_wheel(tab, 7)
+  tab.type("Guests in bar 1", "0")
+  tab.type("Sound", "Cowbell")
+  for target in ["Mute", "Add a bar", "Remove the last bar"] { tab.click(target) }
+  tab.reload()
+  tab.click("0/16 Strawberry Cowbell")
+  tab.type("Guests in bar 1", "5")
+  expect pattern(tab, :strawberry) == bossa_nova and hearts(tab) == [7]
 }
