@@ -63,6 +63,9 @@ body { background: var(--paper); }
 .panel h2 { display: flex; flex-wrap: wrap; align-items: baseline; gap: 0 0.6rem; margin: 0; font: italic 700 1.25rem var(--font-heading); }
 .panel h2 small { font: 0.8125rem var(--font-sans); letter-spacing: 0; color: var(--muted-foreground); }
 
+/* A wheel's tooltip lies over the next row of wheels. */
+.app:has(.turns:hover) .tip { pointer-events: none; }
+
 /* A wide window has the cake on the left, and the controls scroll by themselves on the right. */
 @media (min-width: 60rem) and (min-height: 34rem) {
   .app { display: grid; grid-template-rows: auto minmax(0, 1fr); height: 100dvh; }

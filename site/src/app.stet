@@ -33,6 +33,6 @@ view Page() {
       <TierPanel/>
     </main>
     <toasts.ToastList/>
-    <tooltips.Tooltips/>
+    <tooltips.Tooltips popup_class="tip"/>
   </div>
 }

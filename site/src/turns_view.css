@@ -10,10 +10,19 @@
 .heart { position: absolute; top: -16%; right: -10%; z-index: 1; width: 52%; pointer-events: none; }
 .heart :global(svg) { display: block; width: 100%; height: auto; fill: var(--primary); stroke: var(--paper); stroke-width: 4; paint-order: stroke; }
 
+/* There's room for the longest reason, so that choosing a wheel doesn't move it. */
+@container (max-width: 31rem) {
+  .reason { min-height: 3lh; }
+  @media (pointer: coarse) { .turns { grid-template-columns: repeat(8, minmax(0, 1fr)); } }
+}
+
 @container (max-width: 23.5rem) {
   .turns { grid-template-columns: repeat(8, minmax(0, 1fr)); }
-  .reason { min-height: 3lh; }
   h2 { min-height: 2.7rem; align-content: start; }
+}
+
+@container (max-width: 20.5rem) {
+  .reason { min-height: 4lh; }
 }
 
 circle { fill: color-mix(in oklab, var(--icing) 30%, var(--paper)); }

@@ -2,7 +2,7 @@
 // person can choose one as their favorite.
 import icons { Icon }
 import ./commentary { distinct_turns, reason, slice_sizes, tradition }
-import ./division { Step }
+import ./division { Division, Step }
 import ./geometry { angle_of, point }
 import ./kitchen
 import ./playhead
@@ -44,6 +44,15 @@ pub view TurnsView() {
 }
 
 view Turn(turn: Rotation, previous: List<Step>, is_chosen: Bool) {
+  // The cuts that this wheel had when a press began, since the bar may go by before it ends.
+  var pressed: Division? = none
+
+  fn choose() {
+    division = @pressed.take() else turn.division
+    if division.steps != kitchen.tier.steps { return }
+    kitchen.change_tier(tier => tier.toggle_favorite(division))
+  }
+
   verdict = if is_chosen {
     ", and is chosen"
   } else if turn.honors_pin {
@@ -64,7 +73,11 @@ view Turn(turn: Rotation, previous: List<Step>, is_chosen: Bool) {
     aria-description="Steps that are cut: {cut_steps}"
     aria-pressed={turn.is_favorite}
     data-tip={summary}
-    on.click={kitchen.change_tier(tier => tier.toggle_favorite(turn.division))}
+    on.pointerdown={@pressed = turn.division}
+    on.keydown={if event.key is " " | "Enter" and not event.repeat { @pressed = turn.division }}
+    on.pointercancel={@pressed = none}
+    on.blur={@pressed = none}
+    on.click={choose()}
   >
     <svg class="wheel" viewBox="-20 -20 40 40" aria-hidden="true">
       <circle r="18.5"/>

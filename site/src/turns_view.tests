@@ -1,6 +1,8 @@
-import test_tabs { BrowserTab, css, open_tab, role, wait }
+import json
+import test_tabs { BrowserTab, css, open_blank_tab, open_tab, role, wait }
 import ./helpers {
-  QuietSpeaker, choose_earlier, choose_recipe, link_to_this_cake, open_dialog, save_midi, steps_of,
+  QuietSpeaker, choose_earlier, choose_recipe, claves, link_to_this_cake, open_dialog, save_midi,
+  steps_of,
 }
 import ./speaker { Speaker }
 import ./tier { Flavor }
@@ -256,4 +258,105 @@ test "a favorite outlasts other edits, and a time when no bar has that many gues
   tab.click("0/16 Strawberry Cowbell")
   tab.type("Guests in bar 1", "5")
   expect pattern(tab, :strawberry) == bossa_nova and hearts(tab) == [7]
+}
+
+test "a press chooses the wheel that it began on, though the bar goes by meanwhile" {
+  set_time_limit(120s)
+  tab = open_havana("3/8 Pistachio Bass")
+  tab.set_frame_rate(2)
+  for target in ["Bar 4", "Play"] { tab.click(target) }
+  by_key = each(false, true)
+  if by_key {
+    tab.focus(css(wheel(6)))
+    tab.key_down("space")
+  } else {
+    tab.point_at(css(wheel(6)), 12.0, 12.0)
+    tab.pointer_down()
+  }
+
+  wait(3s)
+  if by_key { tab.key_up("space") } else { tab.pointer_up() }
+  expect tab.texts(css(".position")) == ["Bar 5 of 8 Round 1"] and hearts(tab) == []
+  tab.click("Pause")
+  tab.click("Bar 4")
+  expect pattern(tab, :pistachio) == "x..x.x.." and hearts(tab) == [6]
+}
+
+test "a press chooses nothing if another tab changes the steps meanwhile" {
+  tab = open_tab("/")
+  tab.focus(css(wheel(4)))
+  tab.key_down("space")
+  open_tab("/").click("One step more")
+  wait(1s)
+  tab.key_up("space")
+  expect tab.value("Steps") == "17" and hearts(tab) == [] and tab.is_disabled("Undo")
+}
+
+test "a key that's held down chooses once" {
+  tab = open_tab("/")
+  tab.focus(css(wheel(4)))
+  key = each("enter", "space")
+  tab.key_down(key)
+  for _ in 0..3 { tab.key_repeat(key) }
+  tab.key_up(key)
+  expect hearts(tab) == [4]
+  tab.click("Undo")
+  expect tab.is_disabled("Undo")
+}
+
+test "the focus stays with the wheels when its own goes with its bar" {
+  tab = open_tab("/")
+  tab.click("4/16 Pistachio Hi-hat")
+  tab.press_in(css(wheel(4)), "]")
+  expect tab.is_focused(css(wheel(4)))
+  tab.press("]")
+  expect tab.count(css(".turn")) == 2 and tab.is_focused(role(:group, "Turns"))
+}
+
+test "the wheels fit a finger, and stay under it however long the words get" {
+  set_time_limit(120s)
+  tab = open_blank_tab()
+  tab.add_touch_screen()
+  tab.store(:local, "party", json.encode(claves(2, [(32, 0, [13, 21])])))
+  tab.resize(each(320, 360, 430, 600, 960, 1280), 900)
+  tab.visit("/")
+  tab.tap("Bar 2")
+  for nth in [1, 2, 3, 4, 20] {
+    tab.focus(css(wheel(nth)))
+    box = tab.bounding_box(css(wheel(nth)))
+    tab.tap(css(wheel(nth)))
+    expect hearts(tab) == [nth] and tab.bounding_box(css(wheel(nth))) == box and box.width >= 24.0
+  }
+
+  expect not tab.overflows_horizontally(css("html"))
+}
+
+test "a wheel's tooltip doesn't keep the pointer from the wheel below" {
+  set_time_limit(120s)
+  tab = open_tab("/")
+  tab.type("Steps", "32")
+  tab.point_at(css(wheel(8)), 12.0, 12.0)
+  wait(1s)
+  expect tab.count(role(:tooltip)) == 1
+  tab.point_at(css(wheel(24)), 12.0, 12.0)
+  wait(1s)
+  tab.pointer_down()
+  tab.pointer_up()
+  expect hearts(tab) == [24]
+}
+
+test "the music goes on through a choice, and is soon heard with the favorite's cuts" {
+  tab = open_blank_tab()
+  tab.store(:local, "party", json.encode(claves(2, [(8, 0, [3])])))
+  tab.visit("/")
+  tab.set_frame_rate(2)
+  tab.click("Play")
+  wait(1s)
+  choose_wheel(tab, 6)
+  wait(3s)
+
+  // A step lasts a quarter of a second, and the choice came between the second cut and the third.
+  calls = Speaker.play.calls
+  heard = calls.map(call => ((call.args.at - calls[0].args.at) * 4.0).round().to_int() else -1)
+  expect heard[..6] == [0, 3, 5, 8, 11, 13] and Speaker.hush.calls.is_empty()
 }
