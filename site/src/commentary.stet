@@ -17,9 +17,15 @@ pub fn slice_sizes(division: Division) -> Text {
 
 pub fn reason(layer: Layer) -> Text {
   if layer.serving.guests.is_empty() { return "" }
-  favorite = distinct_turns(layer).first_where(turn => turn.is_favorite) else return usual_reason(layer)
+  favorite =
+    distinct_turns(layer).first_where(turn => turn.is_favorite) else return usual_reason(layer)
   if favorite.division.is_cut_like(layer.serving.division) {
-    why = if layer.serving.previous.is_empty() { "There are no old cuts to keep." } else { usual_reason(layer) }
+    why = if layer.serving.previous.is_empty() {
+      "There are no old cuts to keep."
+    } else {
+      usual_reason(layer)
+    }
+
     return "{why} These cuts are your favorite."
   }
 

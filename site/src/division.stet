@@ -131,6 +131,7 @@ pub spec fn has_same_steps(cuts: [Int], others: [Int]) -> Bool {
 // A pattern that repeats can be divided from several first cuts. This is the same for them all.
 pub fn Division.earliest_first_cut(self) -> Step {
   require 1 <= @cuts.size <= @steps
+  claim result < @steps and has_same_steps(divide(@steps, @cuts.size, result).cuts, @cuts)
 
   @cuts.filter(cut => divide(@steps, @cuts.size, cut).is_cut_like(self)).min()
     else panic("its own first cut gives it")

@@ -180,6 +180,28 @@ pub proof fn one_turn_keeps_all(now: Division, before: Division, pin: Step?) {
   }
 }
 
+// The favorite is passed over only if it misses the pin, or would lose more of the old cuts.
+pub spec fn heeds(cuts: [Step], favorite: Division?, pin: Step?, previous: [Step]) -> Bool {
+  wish = favorite else return true
+  has_same_steps(cuts, wish.cuts)
+    or not honors(wish.cuts, pin)
+    or kept_by(wish.cuts, previous) < kept_by(cuts, previous)
+}
+
+// The favorite is one of the rotations that were weighed.
+pub proof fn favorite_is_heeded(now: Division, favorite: Division, pin: Step?, previous: [Step]) {
+  require now.steps == favorite.steps, now.cuts.size == favorite.cuts.size
+  require is_best_turn(now.cuts, now.steps, pin, previous)
+  require wins_ties(now.cuts, now.steps, pin, previous, favorite)
+  claim heeds(now.cuts, favorite, pin, previous)
+
+  if not now.cuts.is_empty() {
+    turn = clockwise(now.cuts[0], favorite.cuts[0], now.steps)
+    prove every i, cut in now.cuts { (cut + turn) % now.steps == favorite.cuts[i] }
+    prove cuts_after_turn(now.cuts, turn, now.steps) == favorite.cuts
+  }
+}
+
 fn is_better(one: Rotation, other: Rotation, previous: [Step]) -> Bool {
   if one.kept != other.kept { return one.kept > other.kept }
   if one.is_favorite != other.is_favorite { return one.is_favorite }

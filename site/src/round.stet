@@ -36,6 +36,13 @@ pub fn plan_round(party: Party, before: Cake) -> List<Cake> {
     }
   }
 
+  // Each tier is served just as it would be alone.
+  claim every level, tier in party.tiers {
+    if serve_bars(tier, party.bars, leftover(before, tier)) returns alone {
+      every bar, cake in result { cake.layers[level].serving == alone[bar] }
+    }
+  }
+
   by_tier = party.tiers.map(tier => serve_bars(tier, party.bars, leftover(before, tier)))
   List.filled_by(party.bars, bar => Cake {
     layers: List.filled_by(party.tiers.size, level => Layer {
@@ -43,6 +50,17 @@ pub fn plan_round(party: Party, before: Cake) -> List<Cake> {
       serving: by_tier[level][bar],
     }),
   })
+}
+
+// What's chosen for one tier, such as a favorite, changes no cut or seat on another.
+pub proof fn tiers_are_independent(party: Party, other: Party, level: Int, before: Cake) {
+  require 0 <= level < party.tiers.size, level < other.tiers.size, party.bars == other.bars
+  require identical(party.tiers[level], other.tiers[level])
+  claim if plan_round(party, before) returns round {
+    if plan_round(other, before) returns other_round {
+      every bar in 0..party.bars { round[bar].layers[level] == other_round[bar].layers[level] }
+    }
+  }
 }
 
 // A tier only has its own old cuts, and they mean nothing once its steps have been changed.

@@ -1,7 +1,7 @@
 // What becomes of a tier in each bar, as its guests come and go.
 import ./division { Division, Step }
 import ./guest { Bar, Bars, Guest, has_distinct_ids }
-import ./rotation { is_best_turn, one_turn_keeps_all, recut, wins_ties }
+import ./rotation { favorite_is_heeded, heeds, is_best_turn, one_turn_keeps_all, recut, wins_ties }
 import ./seating { hand_out, is_seat_kept, took_nearest }
 import ./tier { Tier }
 
@@ -60,6 +60,7 @@ pub spec fn is_served_well(serving: Serving, tier: Tier, bar: Bar, previous: [St
       previous,
       tier.favorite(serving.guests.size),
     )
+    and heeds(serving.division.cuts, tier.favorite(serving.guests.size), tier.pin, previous)
     and holds_steady(serving, tier.pin)
 }
 
@@ -103,8 +104,9 @@ fn serve(tier: Tier, bar: Bar, before: Serving?) -> Serving {
 
   guests = tier.guests.filter(guest => guest.is_here[bar])
   previous: List<Step> = if before is some(it) { it.division.cuts } else { [] }
-  division =
-    recut(tier.steps, guests.size, tier.pin, previous, favorite: tier.favorite(guests.size))
+  favorite = tier.favorite(guests.size)
+  division = recut(tier.steps, guests.size, tier.pin, previous, favorite: favorite)
+  proof if favorite is some(it) { favorite_is_heeded(division, it, tier.pin, previous) }
   proof if before is some(last) { one_turn_keeps_all(division, last.division, tier.pin) }
   seats = hand_out(division.cuts, guests.map(guest => before?.seat_of(guest)), tier.steps)
   Serving { division, previous, guests, seats }

@@ -1,7 +1,7 @@
 // One tier of the cake, and its guest list.
 import fnv
 import json { Json }
-import ./division { Division, Step, Steps, divide, max_steps, min_steps }
+import ./division { Division, Step, Steps, divide, has_same_steps, max_steps, min_steps }
 import ./drum { Drum }
 import ./guest { Bar, Bars, Guest, Name, fresh_name, has_distinct_ids, max_bars }
 
@@ -127,6 +127,7 @@ fn ids_by_place(guests: [Guest]) -> (List<Int>, Int) {
 pub fn Tier.new(flavor: Flavor, drum: Drum, steps: Steps, pin: Step?) -> Tier {
   require (pin else 0) < steps
   claim result.flavor == flavor
+  claim every first in result.favorites { first is none }
 
   Tier { flavor, steps, pin, guests: [], drum }
 }
@@ -141,6 +142,7 @@ pub fn Tier.rebaked(self, batch: Int) -> Tier {
   claim result.batch == batch
   claim (result.flavor, result.steps, result.pin, result.drum, result.is_muted)
     == (@flavor, @steps, @pin, @drum, @is_muted)
+  claim result.favorites == @favorites
   claim result.guests.size == @guests.size
     and every place, guest in result.guests { guest == Guest { ..@guests[place], id: guest.id } }
 
@@ -176,6 +178,7 @@ pub fn Tier.is_full(self) -> Bool { @guests.size == @steps }
 pub spec fn Tier.differs_only_in_guests(self, before: Tier) -> Bool {
   (@flavor, @batch, @steps, @pin, @drum, @is_muted)
       == (before.flavor, before.batch, before.steps, before.pin, before.drum, before.is_muted)
+    and @favorites == before.favorites
     and @next_guest_id >= before.next_guest_id
 }
 
@@ -365,6 +368,8 @@ pub fn Tier.set_pin(edit self, pin: Step?) {
 // The cuts that are preferred for this many guests.
 pub fn Tier.favorite(self, guests: Int) -> Division? {
   require 0 <= guests <= @steps
+  claim (result is none) == (@favorites[guests] is none)
+  claim if result is some(division) { division.steps == @steps and division.cuts.size == guests }
 
   divide(@steps, guests, try @favorites[guests])
 }
@@ -372,6 +377,20 @@ pub fn Tier.favorite(self, guests: Int) -> Division? {
 // Makes these cuts the favorite for their number of guests, or drops them if they already are.
 pub fn Tier.toggle_favorite(edit self, division: Division) {
   require division.steps == @steps, 1 <= division.cuts.size <= @steps
+  spec was_favorite =
+    (old self).favorite(division.cuts.size) is some(was) and has_same_steps(was.cuts, division.cuts)
+  claim if @favorite(division.cuts.size) is some(now) {
+    not was_favorite and has_same_steps(now.cuts, division.cuts)
+  } else {
+    was_favorite
+  }
+
+  // The favorites for other numbers of guests, and the rest of the tier, are as they were.
+  claim every other, first in old @favorites {
+    other == division.cuts.size or @favorites[other] == first
+  }
+
+  claim identical(self, Tier { ..old self, favorites: @favorites })
 
   guests = division.cuts.size
   is_favorite = @favorite(guests) is some(favorite) and favorite.is_cut_like(division)
@@ -420,6 +439,12 @@ pub fn Tier.set_steps(edit self, wanted: Steps, bars: Bars) {
   claim (@pin is none) == (old @pin is none)
   claim if old @pin == 0 { @pin == 0 }
   claim is_nearest_step(@pin else 0, @steps, old @pin else 0, old @steps)
+
+  claim if @steps == old @steps {
+    @favorites == old @favorites
+  } else {
+    every first in @favorites { first is none }
+  }
 
   claim (@flavor, @batch, @drum, @is_muted, @next_guest_id)
     == old (@flavor, @batch, @drum, @is_muted, @next_guest_id)
