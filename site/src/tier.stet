@@ -451,6 +451,7 @@ pub fn Tier.set_steps(edit self, wanted: Steps, bars: Bars) {
 
   steps = max(wanted, @fewest_steps(bars))
   while @guests.size > steps {
+    // Those who are left are in their old order, which is what `removal_keeps_order` carries on.
     invariant @guests == (old @guests).filter(guest => @guests.has(guest))
 
     place = @least_missed(bars)
