@@ -48,6 +48,20 @@ test("the largest files are made while the page is free to go on playing", async
   }
 })
 
+test("the worker follows the favorites, on a cake that has nearly all it can", async () => {
+  const favorites = Array.from({ length: 32 }, (_, place) => [place + 1, 0])
+  const tiers = [largest.tiers[0], ...full.map(it => ({ ...it, favorites }))]
+  const file = await perform({ ...largest, tiers }, async () => {
+    await studio.click("3") // This is the third bar, which has four guests.
+    await studio.click("Play")
+    document.querySelector(".turn").click()
+    return saver.save("The repeating rounds", "MIDI")
+  })
+
+  // The bottom tier now ends every round on the same cuts.
+  assert.equal(file.name, "cake-50bpm-16bars.mid")
+})
+
 test("with no worker, a file is still made, unless that would hold up the music", async () => {
   const party = { tiers: [tier("lemon", 16, [1, 3, 4])], bars: 3, tempo: 120 }
   const noWorker = `window.Worker = class extends Worker {
