@@ -31,6 +31,7 @@ Choose a wheel, by mouse, touch or keyboard, and its cuts become that tier's fav
 So wherever the tier has that many guests, in any bar or round, the favorite is played if it honors the pin, and no turn that honors the pin keeps more old cuts. It comes ahead of starting from the pin or the top, of moving cuts the shortest way, and of taking the first turn clockwise.
 
 - Any wheel can be chosen, even a faint one. Where the favorite can't be played, the bar is cut as if there were none, and the words say why. A tier whose guests never change keeps its cuts from round to round, so a favorite that's chosen in a later round waits for **Back to the start**.
+- A press chooses the cuts that its wheel had when the press began, even if the bar goes by before it ends. If that wheel has gone by then, it chooses nothing.
 - Choosing or dropping one is a change like any other. It's one step to undo, the music goes on, and saved sound and MIDI have the page's cuts.
 - Favorites go with the cake through a reload, a link and Earlier cakes. Older links and saved cakes have none, and nor do recipes, surprises or new tiers.
 - Changing a tier's steps drops its favorites, and no other edit does. A favorite keeps its steps when the pin moves, though the wheels are laid out from the pin. Asking for fewer steps in vain drops none, and nor does dragging Steps away and back without letting go.
@@ -67,7 +68,9 @@ These are proved, for every tier in every bar that the page plans:
 - The cuts fall as evenly as whole steps allow: any run of neighboring slices is less than a step from its exact share. So ten steps are cut 3, 2, 3, 2, and never 3, 3, 2, 2.
 - There are as many cuts as guests in that bar, no two are on the same step, and each guest has exactly one.
 - A pinned step is cut, if the tier has a guest.
-- No rotation that honors the pin keeps more of the previous bar's cuts than the chosen one. Of those that keep as many, none moves the others less, and of those that still tie, it's the first clockwise from the pin.
+- No rotation that honors the pin keeps more of the previous bar's cuts than the chosen one. Of those that keep as many, the favorite comes first. After that, none moves the others less, and of those that still tie, it's the first clockwise from the pin.
+- The tier's favorite for that many guests is played, unless it misses the pin or would keep fewer old cuts.
+- A tier's cuts and seats in a round follow from that tier and its own old cuts alone, so a favorite on another can't change them.
 - If a bar has as many guests as the one before, no cut moves, unless the pin has been put on an uncut step.
 - A guest whose cut is kept stays in that seat, and one whose cut has gone takes the nearest that's free. That holds from each bar to the next, and from the last bar that's handed on to the first of the next round, whatever the list has become. Guests are known by an id, which no two on a list share.
 - A tier's old cuts at the top of a round come only from a tier with the same flavor, batch and steps. A batch is a number that tells a tier from the others that have had its flavor.
@@ -79,7 +82,9 @@ These are proved of the edits. That each control makes the right edit, to the ri
 - A tier can be added whenever a flavor is spare. Adding a bar only copies the last bar's boxes to it. Removing a bar, or adding or removing a tier, changes no guest on the tiers that stay.
 - The Guests control reaches the number that's asked for, or as near as the steps allow. Everyone who stays on the list keeps their id, their name and their earlier bars, and only those who come or go are changed. Someone leaves the list only if they have a stock name, and came for no earlier bar. A name that's recorded as typed never does, however it's spelled. Renaming records that. That inviting by name does, and that the record is saved, is only tested.
 - Changing a tier's steps never drops a guest who comes for any of the bars. It drops no more of the others than it has to, takes stock names before typed ones, and leaves the rest as they were. A pinned downbeat stays put, and any other pin goes to a nearest step.
-- A cake from a link, a recipe or Earlier cakes keeps its tempo, its bars and its tiers when it's given a new batch, and each tier keeps its steps, pin, sound, guests and typed names. Reading the link is only tested.
+- Choosing some cuts makes just those the favorite for their number of guests, or drops them if they already were. The tier's other favorites, and the rest of it, stay as they were.
+- Changing a tier's steps drops all of its favorites. Steps that stay the same drop none, and nor does any edit of the guests, the pin or the bars.
+- A cake from a link, a recipe or Earlier cakes keeps its tempo, its bars and its tiers when it's given a new batch, and each tier keeps its steps, pin, sound, guests, typed names and favorites. Reading the link is only tested.
 
 This is proved of Earlier cakes. Knowing when to keep a cake, and saving the list, are only tested.
 
@@ -112,10 +117,11 @@ These are only tested:
 - Saving leaves the cake and the music alone, and works by keyboard and on a phone.
 - However Hold is pressed, each bar that you hear is the whole of the bar that you see.
 - A drag of Guests keeps to its bar, and adding a bar doesn't change which is showing.
-- The drawings, the figures and the words agree with the plan.
+- The drawings, the figures and the words agree with the plan, and the heart is on the favorite's wheel.
+- A wheel can be chosen by mouse, touch or keyboard, while the music goes on. Favorites are saved and put in links, and recipes, surprises and new tiers have none.
 - Your cake is replaced only by a change, whatever the links, tabs and Undo do.
 - A cake that you've changed is kept whenever it's replaced, in any tab. A damaged entry costs none of the others.
-- The controls, Undo, saving and links. A link or a saved cake without ids, batches or a record of typed names still opens.
+- The controls, Undo, saving and links. A link or a saved cake without ids, batches, favorites or a record of typed names still opens.
 - Each drum's level and decay, and the pitch of a few of them.
 
 The page tests use a fake speaker. test/web_audio.mjs plays the built page through Chromium's Web Audio, and measures the timing, pitch and level of what comes out. It covers Pause, slow headphones, large buffers, a stall, an interruption, the fullest cake and a browser with no sound. Its clocks and its sound device are simulated, and nobody has yet judged the sounds by ear. test/saving.mjs saves the largest files from the built page, with its real workers and with none. No MIDI file has yet been opened in other software.
@@ -124,11 +130,11 @@ The page tests use a fake speaker. test/web_audio.mjs plays the built page throu
 
 - A cake has 1 to 5 tiers of 2 to 32 steps, and plays 1 to 16 bars. Every tier goes round once a bar, so different steps make a polyrhythm.
 - The pin starts on the downbeat, but it can go on any step, or be left out. When the steps change, it goes to the nearest one.
-- "Previous cuts" are those of the bar before in the plan, even while a bar is held, so that a link sounds like what you heard. That holds across the loop, so a later round may lie differently from the first. **Back to the start** returns to the first round, whose first bar starts from the pin. So does a bar that follows an empty one.
+- "Previous cuts" are those of the bar before in the plan, even while a bar is held, so that a link sounds like what you heard. That holds across the loop, so a later round may lie differently from the first. **Back to the start** returns to the first round, whose first bar starts from the pin, unless a favorite can be played. So does a bar that follows an empty one.
 - Guests who share a name are different people, and a guest who's renamed is the same one. Someone who's newly invited had no seat, whatever their name.
 - A tier that's added, or that comes from a recipe, a link or Earlier cakes, is a new one, and has no old cuts.
 - Undo brings back a removed guest or tier with their cuts and seats. If the music has looped since the removal, they weren't in the bar before, so they start afresh.
-- If rotations tie, the one that moves the other cuts least wins, and then the first one clockwise. How far they move is the sum of each old cut's steps to the nearest new one, by the shorter way round.
+- If rotations tie, the favorite wins, then the one that moves the other cuts least, and then the first one clockwise. How far they move is the sum of each old cut's steps to the nearest new one, by the shorter way round.
 - Guests whose cuts have gone choose new ones in the order of the list, and before any newcomer.
 - The Guests control adds or removes people from the bar that's showing to the end. A drag stays with the bar where it began, and the control shows that bar until it's let go. Someone who then never comes leaves the list, if the page gave them their name. If fewer steps need the places of those who never come, the last on the list goes first.
 - A name that you've typed, by inviting or renaming, is a typed name however it's spelled, for the Guests control and for fewer steps. That survives Undo, a reload and a link. In older links and saved cakes, a stock spelling counts as stock.
@@ -162,4 +168,4 @@ It's all in site/src.
 | kitchen, playhead, player, speaker, sharing, background | The page's state, and its ways out to the browser |
 | app, and the rest | The views, each with its own style sheet |
 
-The page uses Stet's look, icons, data_table, undo, tabs, menus, dialog, toasts, tooltips and shortcuts. It leaves out extra/sortable, since the order of guests and tiers hardly matters to the music, and extra/panes, since the cake fits itself to the window. It leaves out `sound` too: each hit is a ready-made buffer that Web Audio starts on time, so nothing has to run on the audio thread.
+The page uses Stet's look, icons, data_table, undo, tabs, menus, dialog, toasts, tooltips and shortcuts. It leaves out extra/sortable, since the order of guests and tiers hardly matters to the music, and extra/panes, since the cake fits itself to the window. The wheels are plain buttons that Tab goes through, as the bars are, so they don't use list_keys. It leaves out `sound` too: each hit is a ready-made buffer that Web Audio starts on time, so nothing has to run on the audio thread.
