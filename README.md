@@ -62,44 +62,46 @@ It's about the cake, round and bar that were showing when you opened it, and the
 
 ## The rules
 
-These are proved, for every tier in every bar that the page plans:
+These are proved, for every tier in every bar that the page plans. A bar's old cuts are those of the bar before it in the plan, which may not be what you last heard if you've edited, held a bar or jumped to one. That the last bar is the one handed on when the music loops is only tested.
 
 - The slices differ by at most one step, are the real gaps between the cuts, and add up to the whole circle. A tier with no guests stays whole.
 - The cuts fall as evenly as whole steps allow: any run of neighboring slices is less than a step from its exact share. So ten steps are cut 3, 2, 3, 2, and never 3, 3, 2, 2.
 - There are as many cuts as guests in that bar, no two are on the same step, and each guest has exactly one.
 - A pinned step is cut, if the tier has a guest.
-- No rotation that honors the pin keeps more of the previous bar's cuts than the chosen one. Of those that keep as many, the favorite comes first. After that, none moves the others less, and of those that still tie, it's the first clockwise from the pin.
+- No turn that honors the pin keeps more old cuts than the chosen one. A tie goes to the favorite, then to the turn that moves the other cuts least, and then to the first clockwise from the pin, or from the top if there's no pin.
 - The tier's favorite for that many guests is played, unless it misses the pin or would keep fewer old cuts.
-- A tier's cuts and seats in a round follow from that tier and its own old cuts alone, so a favorite on another can't change them.
+- A tier's cuts and seats in a round follow from that tier and its own old cuts and seats alone, so a favorite on another can't change them.
 - If a bar has as many guests as the one before, no cut moves, unless the pin has been put on an uncut step.
-- A guest whose cut is kept stays in that seat, and one whose cut has gone takes the nearest that's free. That holds from each bar to the next, and from the last bar that's handed on to the first of the next round, whatever the list has become. Guests are known by an id, which no two on a list share.
-- A tier's old cuts at the top of a round come only from a tier with the same flavor, batch and steps. A batch is a number that tells a tier from the others that have had its flavor.
+- A guest whose cut is kept stays in that seat, and one whose cut has gone takes the nearest that's free. That holds into the next round too, whatever the list has become. Guests are known by an id, which no two on a list share.
+- A tier starts a round with old cuts only if they're its own, and its steps haven't changed. A tier is known by its flavor and its batch, a number that tells it from others that have had that flavor.
 
 These are proved of the edits. That each control makes the right edit, to the right tier, is only tested.
 
 - A tier never has more guests than steps.
 - Inviting, removing, renaming or ticking a guest leaves the others, their ids and their order as they were.
 - A tier can be added whenever a flavor is spare. Adding a bar only copies the last bar's boxes to it. Removing a bar, or adding or removing a tier, changes no guest on the tiers that stay.
-- The Guests control reaches the number that's asked for, or as near as the steps allow. Everyone who stays on the list keeps their id, their name and their earlier bars, and only those who come or go are changed. Someone leaves the list only if they have a stock name, and came for no earlier bar. A name that's recorded as typed never does, however it's spelled. Renaming records that. That inviting by name does, and that the record is saved, is only tested.
-- Changing a tier's steps never drops a guest who comes for any of the bars. It drops no more of the others than it has to, takes stock names before typed ones, and leaves the rest as they were. A pinned downbeat stays put, and any other pin goes to a nearest step.
-- Choosing some cuts makes just those the favorite for their number of guests, or drops them if they already were. The tier's other favorites, and the rest of it, stay as they were.
+- The Guests control gives its bar the number that's asked for, or as near as the steps allow. It changes only those who come or go, and never their id, their name or their earlier bars.
+- That control takes someone off the list only if they came for no earlier bar, and have one of the page's stock names. It never takes a name that's marked as typed, and renaming marks it. That inviting by name marks it too, and that the mark is saved, are only tested.
+- Changing a tier's steps never drops a guest who comes for any of the bars. It drops no more of the others than it has to, takes stock names before typed ones, and leaves the rest as they were.
+- When the steps change, a pinned downbeat stays put, and any other pin goes to a nearest step.
+- Choosing some cuts sets the favorite for their number of guests, or drops it if they already were the favorite. The rest of the tier stays as it was, with its other favorites. That the new favorite has just those cuts is checked each time you choose.
 - Changing a tier's steps drops all of its favorites. Steps that stay the same drop none, and nor does any edit of the guests, the pin or the bars.
-- A cake from a link, a recipe or Earlier cakes keeps its tempo, its bars and its tiers when it's given a new batch, and each tier keeps its steps, pin, sound, guests, typed names and favorites. Reading the link is only tested.
+- A cake that you open from a link, a recipe or Earlier cakes keeps its tempo, bars and tiers, and each tier's steps, pin, sound, guests, typed names and favorites. Writing a link or a saved cake, and reading it back, are only tested.
 
 This is proved of Earlier cakes. Knowing when to keep a cake, and saving the list, are only tested.
 
 - Keeping a cake puts it on top of a list of at most ten, above the others in their order, and takes out any that's just like it. No cake drops more than one place at a time, so it's there until ten newer ones have been kept.
 
-These are proved of the music, which is timed in ticks, a million to a bar. The proofs stop short of the player, which gives the knife its bars and turns ticks into seconds.
+These are proved of the music's hits, which the knife books a little before they're heard. What you hear is only tested: giving the knife the right bars, timing its hits in seconds, and making their sound.
 
-- A bar has one hit for each cut of an unmuted tier, and no others. It's on that tier's drum, as far through the bar as the cut is round the tier, and never silent.
-- However unevenly time passes, the knife has booked every hit that it has passed, once and for its own tick. That's for bars that don't change after it has begun to book them.
+- A bar has one hit for each cut of an unmuted tier, and no others. It's on that tier's drum, as far through the bar as the cut is round the tier, and at half volume or more.
+- However unevenly time passes, the knife has booked every hit that it has passed, once and for its own place in the bar. That's for bars that don't change after it has begun to book them.
 
-These are proved of saving sound. Turning the bars into a file's bytes is only tested.
+These are proved of saving sound. That a file gets the bars that you chose, and turning them into its bytes, are only tested.
 
-- Repeating rounds that are offered come to 64 bars at most. Each is the round that the page plans after the one before. The round after the last has just the cuts of the first, in every bar of every unmuted tier, and no earlier one has. That they're the first to repeat from this round, that they go on repeating, and that the choice is off only for over 64 bars, are only tested.
+- Repeating rounds that are offered come to 64 bars at most. Each is the round that the page plans after the one before. The round after the last has just the cuts of the first, in every bar of every unmuted tier, and none between them has. That they're the first to repeat from this round, that they go on repeating, and that the choice is off only for over 64 bars, are only tested.
 - In a tier's bar, each cut has one MIDI note, and there are no others. It runs from the tick nearest to the cut to the tick nearest to the next step, stays within the bar, and is over by the time the next one starts.
-- A cut's accent has the velocity that's given above. That each note gets its own cut's accent is only tested.
+- A cut's velocity is 127, 102 or 79, by the rule in Saving sound. That each note gets its own cut's velocity, and the right pitch, is only tested.
 
 These are checked as the page runs:
 
