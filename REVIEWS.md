@@ -1,5 +1,44 @@
 # Reviews
 
+## 2027-01-09, a second look (ba59ac9)
+
+Three more bugs, in typing names, in scrolling by touch, and in high contrast. I found no wrong cut and no wrong file. The code hasn't changed since the review below, so its bugs still stand. Each case starts from a first visit, and was seen in the built page in Chromium.
+
+### Bugs, worst first
+
+1. **Ctrl+Z in a text box renames the wrong guest, even on another cake.**
+   - Input: click at the end of Ada's name, press Backspace three times, and type "Mum". Remove Mum with her ×. Click in "A friend's name", and press Ctrl+Z twice.
+   - Right answer: Mum comes back, as Help lists that key for Undo, or else nothing happens. Nobody has touched Bo, and README.md says that renaming or removing a guest leaves the others as they were.
+   - What it did: Bo became "BoAda", and was saved so. After just one Ctrl+Z, Ctrl+Shift+Z makes him "BoMumMum".
+   - It can cost the steps that Redo holds. Rename Ada as above, press "One guest more" and "Add a bar", and press the Undo button three times. Click Ada's name, and press Ctrl+Z. Nothing looks different, but Redo is off, and the three steps are gone for good.
+   - It can replace your cake. Rename Ada as above, and with the cursor still there, open in that tab a friend's link whose bottom tier is strawberry, with Zoe first. README.md says that Undo returns to yours. Ctrl+Z saved the friend's cake over it, and moved yours to Earlier cakes. A second press made Zoe "ZoeAda".
+
+2. **On a phone, scrolling the page from a slider changes the cake.**
+   - Input: on a touch screen of 390 by 844, tap the marimba's fourth wheel, and go back to the top. Put a finger near the right end of the Steps slider, away from its knob, and swipe straight up to scroll.
+   - Right answer: the page scrolls, and the cake stays as it was. The finger never moved along the slider, which lies at the foot of the first screen, where a swipe begins.
+   - What it did: the page scrolled, the steps went from 16 to 30, and the favorite was dropped. A swipe from the left end of Guests took Ada, Bo, Cleo, Dev and Eli off the list, and one from Tempo set 164 bpm. On a friend's link, the swipe saved their altered cake over yours. Undo is the way back until a reload, after which the favorite was nowhere, not even in Earlier cakes.
+   - Touch was emulated, and a bare slider does the same in Chromium, so try a real phone too.
+
+3. **With a high-contrast theme, the guest list shows no ticks.**
+   - Input: open the page with forced colors on, as Windows' contrast themes have them. I emulated that, both light and dark.
+   - Right answer: a ticked box looks different from a clear one. Ada comes for all eight bars, and Hana only for 6 and 7.
+   - What it did: all 72 boxes were the same empty outline, so the list didn't show who comes when. The cake, the wheels and Hold could still be read.
+
+### For the owner to decide
+
+- **Should the repeating rounds repeat the tune, and not just the cuts?** In Birthday, clear Ada's box for bar 6. Save sound offers "Round 2 alone", but in the page's round 3, 33 of the marimba's 54 notes have another pitch. So the loop isn't the tune that the page goes on to play. README.md promises only the cuts, and the dialog doesn't mention it. By the model, 12 of the marimba's 72 boxes do this, and no untouched recipe does.
+- **Should a look at the tenth of Earlier cakes be able to lose it?** With ten on the list and a changed cake showing, choose the tenth, press Undo, and reload. That cake is gone, since choosing it took it off the list and Undo keeps nothing. README.md says both, but also that "it goes back on when it's replaced".
+- **Should Save give up on a connection that stalls?** When the worker's script was asked for and never came, there was no file and no message after 20 seconds, only a busy button. A connection that fails outright is handled as README.md says.
+- **Should a double click remove two?** On a guest's × it removed Ada and Bo, and on "Remove this tier" the marimba and the hi-hat. Save guards against a double click, and these don't.
+
+### What I tried, and found right
+
+- 192 random cakes, opened by link, with favorites, muted tiers, empty bars and odd names, and 44 of them saved from a later round. Their 192 MIDI files matched a separate model in every note's start, end, pitch, velocity and channel, as did the numbers of the repeating rounds. Their 192 WAV files, of bars, rounds and loops, matched it to within one unit in every sample. The model took each drum's samples from the page's playback, and broke ties between seats as the code does.
+- Sound in real time. One passage of each recipe, and five tiers of one drum, never clipped. Going through the sounds at 180 bpm made no hit late, even with the processor slowed four times, and nor did throwing the tempo between 50 and 180. Nothing was judged by ear.
+- Saving with the server gone and then back, a second save straight after the fullest cake's, and repeating rounds of over 64 bars.
+- Typing a name while the music plays, by an input method, and with emoji, quotes and line separators, through Earlier cakes and a reload.
+- Shortcuts with nothing focused, after a button is disabled, and in Help. Removing 15 bars while one is held, and undoing that. Dragging Steps away and back by touch. The site served from a subfolder. No screen reader was tried.
+
 ## 2027-01-09, after favorite turns (5e5f1a0)
 
 Three small bugs, all of them when a bar goes by under the mouse. I found no wrong cut and no wrong file. Each case starts from a first visit, and was seen in the built page in Chromium 156.
