@@ -1,5 +1,5 @@
 import test_tabs { BrowserTab, css, open_tab, role }
-import ./helpers { QuietSpeaker }
+import ./helpers { QuietSpeaker, earlier_cakes, friends_link, names }
 import ./speaker { Speaker }
 
 with test_tabs, Speaker = QuietSpeaker {}
@@ -82,4 +82,57 @@ test "every shortcut acts once for a press, unless it steps through the bars or 
 
 test "a key that steps through the bars goes on while it's held" {
   expect effect_of("]", 2).0 == ["Bar 4 of 8 Round 1"]
+}
+
+// The simulated browser has no Undo of its own to get in the way, and measuring needs Chromium.
+fn open_in_chromium() -> BrowserTab {
+  tab = open_tab("/")
+  expect tab.bounding_box("Undo").width > 0.0
+  tab
+}
+
+fn rename_ada(tab: BrowserTab) {
+  tab.click("Name of guest 1")
+  for key in ["end", "backspace", "backspace", "backspace", "M", "u", "m"] { tab.press(key) }
+}
+
+test "in an empty box for a friend's name, the keys bring back a guest, and then her old name" {
+  set_time_limit(120s)
+  tab = open_in_chromium()
+  rename_ada(tab)
+  for target in ["Remove Mum", "New guest's name"] { tab.click(target) }
+  tab.press("ctrl+z")
+  expect names(tab)[..3] == ["Mum", "Bo", "Cleo"]
+  tab.press("ctrl+z")
+  expect names(tab)[..3] == ["Ada", "Bo", "Cleo"] and tab.is_disabled("Undo")
+  tab.press("ctrl+shift+z")
+  expect names(tab)[..3] == ["Mum", "Bo", "Cleo"]
+  tab.reload()
+  expect names(tab)[..3] == ["Mum", "Bo", "Cleo"]
+}
+
+test "with nothing to undo, the key in a guest's name leaves Redo its steps" {
+  set_time_limit(120s)
+  tab = open_in_chromium()
+  rename_ada(tab)
+  for target in ["One guest more", "Add a bar", "Undo", "Undo", "Undo", "Name of guest 1"] {
+    tab.click(target)
+  }
+
+  before = tab.screen()
+  tab.press("ctrl+z")
+  expect tab.screen() == before and tab.is_enabled("Redo")
+  for _ in 0..3 { tab.click("Redo") }
+  expect names(tab)[0] == "Mum" and tab.value("Guests in bar 1") == "6"
+  expect tab.count(css(".bar")) == 9
+}
+
+test "in a name on a friend's cake, the key returns to my cake" {
+  set_time_limit(120s)
+  tab = open_in_chromium()
+  rename_ada(tab)
+  tab.visit(friends_link())
+  expect names(tab) == ["Zoe", "Yan"] and tab.is_focused("Name of guest 1")
+  tab.press("ctrl+z")
+  expect tab.is_visible("104 bpm") and names(tab)[0] == "Mum" and earlier_cakes(tab) == []
 }

@@ -1,4 +1,5 @@
 // Ways to work the page, to read it back and to draw a tier, for the tests.
+import codec
 import test_tabs { BrowserTab, css, role, wait }
 import ./division { Step, Steps, divide }
 import ./drum { Drum, Sound }
@@ -44,6 +45,11 @@ pub fn guests_by_bar(tab: BrowserTab, flavor: Flavor) -> List<Int> {
   )
 }
 
+// The names on the guest list, from the top.
+pub fn names(tab: BrowserTab) -> List<Text> {
+  List.filled_by(tab.count(css(".name")), place => tab.value("Name of guest {place + 1}"))
+}
+
 pub fn invite(tab: BrowserTab, name: Str) {
   tab.type("New guest's name", name)
   tab.press("enter")
@@ -65,6 +71,12 @@ pub fn link_to_this_cake(tab: BrowserTab) -> Text {
   tab.click("Copy link")
   (_, fragment) = (tab.copied() else "").cut('#')
   "/#{fragment else ""}"
+}
+
+// A cake of four bars at 90 bpm, with Zoe and Yan on its one tier.
+pub fn friends_link() -> Text {
+  tier = `{"flavor":"strawberry","steps":8,"guests":[["Zoe",15],["Yan",15]],"drum":"marimba"}`
+  "/#{codec.base64_url(`{"tiers":[` + tier + `],"bars":4,"tempo":90}`)}"
 }
 
 // The title of each entry in Earlier cakes, from the top.
