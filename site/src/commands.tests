@@ -1,5 +1,6 @@
+import random
 import test_tabs { BrowserTab, css, open_tab, role }
-import ./helpers { QuietSpeaker, earlier_cakes, friends_link, names }
+import ./helpers { QuietSpeaker, earlier_cakes, friends_link, invite, names }
 import ./speaker { Speaker }
 
 with test_tabs, Speaker = QuietSpeaker {}
@@ -135,4 +136,71 @@ test "in a name on a friend's cake, the key returns to my cake" {
   expect names(tab) == ["Zoe", "Yan"] and tab.is_focused("Name of guest 1")
   tab.press("ctrl+z")
   expect tab.is_visible("104 bpm") and names(tab)[0] == "Mum" and earlier_cakes(tab) == []
+}
+
+type Place = guests_name | empty_box | box_with_text | button | menu | dialog
+
+// Puts the focus there, presses the key, and comes away again.
+fn press_at(tab: BrowserTab, place: Place, guest: Int, key: Str) {
+  match place {
+    :guests_name => tab.focus("Name of guest {guest + 1}")
+    :empty_box => tab.focus("New guest's name")
+    :box_with_text => tab.type("New guest's name", "Kim")
+    :button => tab.focus("Play")
+    :menu => tab.click("Recipes")
+    :dialog => tab.click("How it works")
+  }
+
+  // With text in the box, a second press goes on to whatever the browser remembers before that.
+  tab.press(key)
+  if place == :box_with_text and tab.value("New guest's name") != "" { tab.press(key) }
+  if place is :menu | :dialog { tab.press("escape") }
+  if place == :box_with_text { tab.type("New guest's name", "") }
+  expect tab.value("New guest's name") == ""
+}
+
+// `steps` has the guest list as each step left it, and `at` is the one that should be showing.
+test "Undo and Redo only move through the lists that there have been, by any key and from anywhere" {
+  set_time_limit(120s)
+  var rng = random.new(each(0..3))
+  tab = open_in_chromium()
+  tab.visit(friends_link())
+  var steps: List<List<Text>> = [names(tab)], at = 0
+  for turn in 0..30 {
+    var list = copy steps[at]
+    guest = rng.below(list.size)
+    if turn < 3 or rng.below(3) == 0 {
+      if turn >= 3 and list.size > 1 and rng.below(2) == 0 {
+        tab.click("Remove {list.remove(guest)}")
+      } else if list.size < 4 and rng.below(2) == 0 {
+        list.push("Pal {turn}")
+        invite(tab, "Pal {turn}")
+      } else {
+        list[guest] = "Guest {turn}"
+        tab.type("Name of guest {guest + 1}", list[guest])
+        tab.focus("Play")
+      }
+
+      steps.truncate(at + 1)
+      steps.push(list)
+      at += 1
+    } else {
+      place = Place.all[rng.below(Place.all.size)]
+
+      // The step before the first is the cake that the link replaced. Ctrl+Y is the browser's Redo.
+      key = ["ctrl+y", "ctrl+shift+z", "ctrl+z", "ctrl+z"][rng.below(if at > 0 { 4 } else { 2 })]
+      press_at(tab, place, guest, key)
+      if place is :guests_name | :empty_box | :button {
+        if key == "ctrl+z" { at -= 1 }
+        if key == "ctrl+shift+z" { at = min(at + 1, steps.size - 1) }
+      }
+    }
+
+    expect (names(tab), tab.is_enabled("Redo")) == (steps[at], at + 1 < steps.size)
+  }
+
+  for later in steps[at + 1..] {
+    tab.click("Redo")
+    expect names(tab) == later
+  }
 }
