@@ -2,6 +2,7 @@ import site
 import widgets/toasts
 import widgets/tooltips
 import ./bar_strip { BarStrip }
+import ./browser_undo
 import ./cake_view { CakeView, Legend }
 import ./commands
 import ./knife_view { KnifeView }
@@ -16,7 +17,11 @@ with Speaker = WebAudio {}
 const config = site.Config { base: "./" }
 
 view Page() {
-  <div class="app" on.keydown={commands.press(event)}>
+  <div
+    class="app"
+    on.keydown={commands.press(event)}
+    on.beforeinput={browser_undo.keep_to_draft(event.handle)}
+  >
     <header class="masthead">
       <hgroup>
         <h1>"Cake Cutting Rhythm Wheels"</h1>

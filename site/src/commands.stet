@@ -3,6 +3,7 @@ import browser
 import icons { Icon }
 import widgets/dialog
 import widgets/shortcuts { Command }
+import ./browser_undo
 import ./kitchen
 import ./player
 import ./playhead
@@ -32,9 +33,17 @@ fn is_for_control(key: KeyEvent) -> Bool {
     or (key.key == " " and focused.matches("button, [type=checkbox]"))
 }
 
+// A text box would keep the keys for Undo and Redo, but they're the cake's unless it has a draft.
+fn is_for_history(key: KeyEvent) -> Bool {
+  keys = shortcuts.keys_of(key)
+  commands.any(command => command.id is :undo | :redo and command.keys == keys)
+    and browser_undo.focused_draft() is none
+}
+
 pub fn press(key: KeyEvent) {
   if is_for_control(key) { return }
-  action_id = @listener.press(key, commands) else return
+  in_text_field = key.in_text_field and not is_for_history(key)
+  action_id = @listener.press(KeyEvent { ..key, in_text_field }, commands) else return
 
   // A key that's held down only goes on if it steps through something.
   if key.repeat and action_id is not :previous_bar | :next_bar | :undo | :redo { return }

@@ -199,8 +199,33 @@ test "Undo and Redo only move through the lists that there have been, by any key
     expect (names(tab), tab.is_enabled("Redo")) == (steps[at], at + 1 < steps.size)
   }
 
-  for later in steps[at + 1..] {
+  // No step was lost or altered on the way.
+  for _ in 0..at { tab.click("Undo") }
+  for later in steps[1..] {
     tab.click("Redo")
     expect names(tab) == later
   }
+}
+
+test "while there's a friend's name in the box, the key undoes that and no more" {
+  set_time_limit(120s)
+  tab = open_in_chromium()
+  rename_ada(tab)
+  tab.type("New guest's name", "Kim")
+  tab.press("ctrl+z")
+  expect tab.value("New guest's name") == "" and names(tab)[0] == "Mum"
+  tab.press("ctrl+z")
+  expect names(tab)[0] == "Ada"
+}
+
+test "the keys go on working when they take away the name that has the cursor" {
+  set_time_limit(120s)
+  tab = open_in_chromium()
+  rename_ada(tab)
+  invite(tab, "Kim")
+  tab.type("Name of guest 10", "Kit")
+  for _ in 0..3 { tab.press("ctrl+z") }
+  expect names(tab).size == 9 and names(tab)[0] == "Ada"
+  for _ in 0..3 { tab.press("ctrl+shift+z") }
+  expect names(tab)[0] == "Mum" and names(tab)[9..] == ["Kit"]
 }

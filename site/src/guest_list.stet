@@ -2,6 +2,7 @@
 import fields
 import icons { Icon }
 import extra/data_table { Column }
+import ./browser_undo
 import ./division { max_steps }
 import ./guest { Bar, Guest, Name, fresh_name, max_name_bytes }
 import ./kitchen
@@ -62,16 +63,21 @@ pub view GuestList() {
 }
 
 view NameField(row: Row) {
+  fn rename(name: Str) {
+    kitchen.adjust_tier(
+      :name(row.place),
+      tier => tier.rename(row.place, name.first_bytes(max_name_bytes)),
+    )
+  }
+
+  // The browser doesn't always ask before its Undo, as when an extension calls for it.
   <input
     class="name"
     aria-label="Name of guest {row.place + 1}"
     placeholder="Someone"
     maxlength="16"
     value={row.name}
-    on.input={kitchen.adjust_tier(
-      :name(row.place),
-      tier => tier.rename(row.place, value.first_bytes(max_name_bytes)),
-    )}
+    on.input={if not browser_undo.is_behind(event.handle) { rename(value) }}
     on.blur={kitchen.end_gesture()}
   />
 }
@@ -107,6 +113,7 @@ view Invitation() {
     <input
       aria-label="New guest's name"
       placeholder="A friend's name"
+      data-draft=""
       maxlength="16"
       value={edit @typed}
     />
