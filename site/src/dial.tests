@@ -1,3 +1,4 @@
+import random
 import test_tabs { BrowserTab, css, open_blank_tab }
 import ./helpers { earlier_cakes, friends_link, names }
 
@@ -74,4 +75,51 @@ test "a swipe leaves a friend's link as it was, but a tap or a drag sets a slide
   expect tab.value("Steps") == "32"
   tab.tap("Undo")
   expect tab.value("Steps") == "16" and tab.texts(css("output")) == ["16", "6"]
+}
+
+// All that a swipe has to leave alone. The screen has the knobs, and whether Undo and Redo are on.
+fn state_of(tab: BrowserTab) -> (Text, Text?, Text?) {
+  (tab.screen(), tab.stored(:local, "party"), tab.stored(:local, "earlier"))
+}
+
+// One control of every other kind that changes a cake.
+const others: List<Text> = [
+  "One step more",
+  "Add a bar",
+  "Mute",
+  "Pin",
+  "Name of guest 1",
+  "Yan in bar 2",
+  "Remove Yan",
+]
+
+// The browser is the judge of what's a scroll. A path may wander or slant before it makes up its
+// mind, and may turn afterward.
+test "a finger that scrolls changes nothing, wherever it lands and whichever way it goes" {
+  set_time_limit(120s)
+  var rng = random.new(each(0..3))
+  tab = open_on_phone()
+  tab.tap("One guest more")
+  tab.visit(friends_link())
+  for target in ["Mute", "Undo"] { tab.tap(target) }
+  sliders = ["Tempo", "Steps", "Guests in bar 1"]
+  expect tab.count(css("[type=range]")) == sliders.size
+  var scrolls = 0
+  for turn in 0..12 {
+    target = if turn % 4 == 3 { others[rng.below(others.size)] } else { sliders[turn % 4] }
+    side = if rng.below(2) == 0 { 1.0 } else { -1.0 }
+    slant = [0.0, 0.5, 0.9, 1.0, 1.1][rng.below(5)] * side
+    drift = [(0.0, 0.0), (0.0, 0.0), (11.0 * side, 0.0), (4.0 * side, 6.0)][rng.below(4)]
+    path = [drift, (drift.0 + 40.0 * slant, -40.0), (-30.0 * side, -80.0)]
+    scroll_back(tab)
+    before = state_of(tab)
+    has_scrolled = stroke(tab, target, 0.1 + 0.8 * rng.float(), path)
+    if rng.below(4) == 0 { tab.cancel_touch() } else { tab.finger_up() }
+    if has_scrolled {
+      expect state_of(tab) == before
+      scrolls += 1
+    }
+  }
+
+  expect scrolls >= 6
 }
