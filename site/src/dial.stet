@@ -1,8 +1,8 @@
 // A number to set with a slider, or one at a time with the buttons beside it.
 import icons { Icon }
+import ./slider { Slider }
 
-// `on.grab` comes when a pointer takes hold of the slider, `on.slide` for each value on the way,
-// and `on.release` when the choice has been made.
+// The handlers are a Slider's.
 pub view Dial(
   id: HtmlName,
   label: Str,
@@ -30,18 +30,14 @@ pub view Dial(
     >
       <Icon name={icons.minus}/>
     </button>
-    <input
+    <Slider
       id={id}
-      type="range"
       min={least}
       max={most}
-      value={number}
-      on.pointerdown={if event.button == 0 { on.grab() }}
-      on.input={on.slide(value)}
-      on.change={on.release()}
-      on.pointerup={on.release()}
-      on.pointercancel={on.release()}
-      on.blur={on.release()}
+      number={number}
+      on.grab={on.grab()}
+      on.slide={on.slide(value)}
+      on.release={on.release()}
     />
     <button
       class="icon small"

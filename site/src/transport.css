@@ -4,5 +4,5 @@
 .position small { color: var(--muted-foreground); }
 
 .tempo { display: flex; flex: 1 1 10rem; align-items: center; justify-content: end; gap: 0.5rem; }
-.tempo input { flex: 1; width: 0; max-width: 16rem; }
+.tempo :global(input) { flex: 1; width: 0; max-width: 16rem; }
 .tempo span { min-width: 3.8rem; font-size: 0.875rem; font-variant-numeric: tabular-nums; text-align: end; }

@@ -4,6 +4,7 @@ import ./kitchen
 import ./party { Tempo, max_tempo, min_tempo }
 import ./player
 import ./playhead
+import ./slider { Slider }
 
 pub view Transport() {
   fn set_tempo(wanted: Int) {
@@ -41,16 +42,13 @@ pub view Transport() {
       </small>
     </p>
     <div class="tempo">
-      <input
-        type="range"
+      <Slider
         aria-label="Tempo"
         min={min_tempo}
         max={max_tempo}
-        value={Int(kitchen.party.tempo)}
-        on.input={set_tempo(value)}
-        on.change={kitchen.end_gesture()}
-        on.pointerup={kitchen.end_gesture()}
-        on.blur={kitchen.end_gesture()}
+        number={kitchen.party.tempo}
+        on.slide={set_tempo(value)}
+        on.release={kitchen.end_gesture()}
       />
       <span>"{kitchen.party.tempo} bpm"</span>
     </div>

@@ -22,7 +22,8 @@ fn stroke(tab: BrowserTab, target: Str, share: F64, path: [(F64, F64)]) -> Bool 
   // A point is measured from the control, which moves as the page scrolls.
   top = page_top(tab)
   for (right, down) in path {
-    tab.finger_move(target, x + right, y + down + top - page_top(tab))
+    on_screen = (box.x + x + right).clamp(1.0, 389.0) - box.x
+    tab.finger_move(target, on_screen, y + down + top - page_top(tab))
   }
 
   page_top(tab) != top
