@@ -124,3 +124,17 @@ test "a finger that scrolls changes nothing, wherever it lands and whichever way
 
   expect scrolls >= 6
 }
+
+// A test's swipe never leaves the page gliding, so this sends the events that a flick does.
+test "a finger that only stops the page from gliding sets nothing, and the next tap does" {
+  set_time_limit(120s)
+  tab = open_on_phone()
+  tab.fire_event(css("main"), "scroll")
+  tab.finger_down("Tempo", 1.0, 10.0)
+  tab.fire_event(css("main"), "scrollend")
+  tab.finger_up()
+  expect tab.value("Tempo") == "104" and tab.is_disabled("Undo")
+  tab.finger_down("Tempo", 1.0, 10.0)
+  tab.finger_up()
+  expect tab.is_visible("50 bpm")
+}
