@@ -1,11 +1,12 @@
 // A slider that a finger can scroll the page from. The browser moves a knob to wherever a finger
 // lands, before it knows what the finger will do, so that value has to wait.
+import browser
 
 // A finger that's dragging the knob counts as a mouse.
 type Finger = absent | undecided(Landing) | scrolling
 
-// Where a finger came down, and which way it has gone since.
-data Landing { x: F64, y: F64, is_sideways: Bool = false }
+// Where a finger came down, whether the page was moving then, and which way it has gone since.
+data Landing { x: F64, y: F64, was_gliding: Bool, is_sideways: Bool = false }
 
 // `on.grab` comes when a pointer takes hold of the slider, `on.slide` for each value on the way,
 // and `on.release` when the choice has been made.
@@ -16,13 +17,21 @@ pub view Slider(number: Int, on.grab, on.slide: Int, on.release, ...input) {
   var waiting: Int? = none
   live knob: Int = @waiting else number
 
+  // Whether the page, or a part of it, has scrolled and not yet come to rest.
+  var is_gliding = false
+
+  fn watch_scrolling() {
+    document.on_scroll(_ => @is_gliding = true, capture: true)
+    document.on_scrollend(_ => @is_gliding = false, capture: true)
+  }
+
   fn start_as(next: Finger) {
     @finger = next
     @waiting = none
   }
 
   fn press(pointer: PointerEvent) {
-    landing = Landing { x: pointer.client_x, y: pointer.client_y }
+    landing = Landing { x: pointer.client_x, y: pointer.client_y, was_gliding: @is_gliding }
     start_as(if pointer.touch or pointer.pen { :undecided(landing) } else { :absent })
     if pointer.button == 0 { on.grab() }
   }
@@ -41,7 +50,8 @@ pub view Slider(number: Int, on.grab, on.slide: Int, on.release, ...input) {
   }
 
   fn lift() {
-    if @waiting is some(tapped) { on.slide(tapped) }
+    has_stopped_flick = @finger is :undecided(landing) and landing.was_gliding and not @is_gliding
+    if @waiting is some(tapped) and not has_stopped_flick { on.slide(tapped) }
     start_as(:absent)
     on.release()
   }
@@ -57,6 +67,7 @@ pub view Slider(number: Int, on.grab, on.slide: Int, on.release, ...input) {
     <input
       type="range"
       value={@knob}
+      on.mount={watch_scrolling()}
       on.pointerdown={press(event)}
       on.input={move_knob(value)}
       on.pointerup={lift()}
