@@ -57,24 +57,39 @@ export async function startChromium(site) {
   })
   const send = connect(child.stdio[3], child.stdio[4])
 
+  // Opens the page in a new tab, with the script `setup` before its own.
+  async function open(setup) {
+    const { targetId } = await send("Target.createTarget", { url: "about:blank" })
+    const { sessionId } = await send("Target.attachToTarget", { targetId, flatten: true })
+    const call = (method, params) => send(method, params, sessionId)
+    await call("Page.enable")
+    await call("Page.addScriptToEvaluateOnNewDocument", { source: setup })
+    await call("Page.navigate", { url: `http://127.0.0.1:${server.address().port}/index.html` })
+
+    return {
+      call,
+      close: () => send("Target.closeTarget", { targetId }),
+
+      // Runs the function `steps` in the page, and returns its result.
+      async run(steps, ...args) {
+        const { result, exceptionDetails } = await call("Runtime.evaluate", {
+          expression: `(${steps})(...${JSON.stringify(args)})`,
+          awaitPromise: true,
+          returnByValue: true,
+        })
+        if (exceptionDetails) throw new Error(exceptionDetails.exception.description)
+        return result.value
+      },
+    }
+  }
+
   return {
-    // Opens the page in a new tab, with the script `setup` before its own. Then it runs the
-    // function `steps` in there, and returns its result.
+    open,
+
+    // Runs the function `steps` in a tab of its own.
     async run(setup, steps) {
-      const { targetId } = await send("Target.createTarget", { url: "about:blank" })
-      const { sessionId } = await send("Target.attachToTarget", { targetId, flatten: true })
-      const tab = (method, params) => send(method, params, sessionId)
-      await tab("Page.enable")
-      await tab("Page.addScriptToEvaluateOnNewDocument", { source: setup })
-      await tab("Page.navigate", { url: `http://127.0.0.1:${server.address().port}/index.html` })
-      const { result, exceptionDetails } = await tab("Runtime.evaluate", {
-        expression: `(${steps})()`,
-        awaitPromise: true,
-        returnByValue: true,
-      })
-      await send("Target.closeTarget", { targetId })
-      if (exceptionDetails) throw new Error(exceptionDetails.exception.description)
-      return result.value
+      const tab = await open(setup)
+      return tab.run(steps).finally(tab.close)
     },
 
     async close() {
