@@ -40,5 +40,11 @@
 .attendance.now:checked { background: radial-gradient(circle, var(--paper) 3px, transparent 3.6px) light-dark(var(--accent-ink), #fff3e6); }
 .attendance:hover { border-color: var(--accent-ink); }
 
+/* A high-contrast theme takes away any background that isn't one of its own colors. */
+@media (forced-colors: active) {
+  .attendance:checked { border-color: Canvas; background: CanvasText; }
+  .attendance.now:checked { background: Highlight; }
+}
+
 .invitation { display: grid; grid-template-columns: minmax(0, 1fr) auto; gap: 0.4rem 0.5rem; max-width: none; }
 .invitation small { grid-column: 1 / -1; }
