@@ -1,6 +1,6 @@
 import random
 import test_tabs { BrowserTab, becomes_true, css, open_blank_tab, open_tab, role, wait }
-import ./helpers { QuietSpeaker, angles, drag_guests_to, guests_by_bar }
+import ./helpers { QuietSpeaker, angles, choose_recipe, drag_guests_to, guests_by_bar }
 import ./speaker { Speaker }
 
 with test_tabs, Speaker = QuietSpeaker {}
@@ -66,6 +66,23 @@ test "a step on the cake pins its own tier, and a second click takes the pin out
   expect tab.value("Pin") == "-1" and tab.count(css(".cake .candle")) == 2
   tab.type("Pin", "Step 3")
   expect angles(tab, ".tier.chocolate .cut") == [0.0, 90.0, 225.0]
+}
+
+test "a click on a step moves the pin, though the bar goes by during it" {
+  set_time_limit(120s)
+  tab = open_tab("/")
+  tab.set_frame_rate(2)
+  choose_recipe(tab, "Havana")
+  for target in ["3/8 Pistachio Bass", "Bar 4", "Play"] { tab.click(target) }
+  second_step = css(".tier.pistachio :nth-child(2 of .step)")
+  box = tab.bounding_box(second_step)
+  tab.point_at(second_step, box.width / 2.0, box.height / 2.0)
+  tab.pointer_down()
+  expect tab.is_visible("Bar 4 of 8") and becomes_true(3s, () => tab.is_visible("Bar 5 of 8"))
+  tab.pointer_up()
+  expect tab.value("Pin") == "1"
+  tab.click("Undo")
+  expect tab.value("Pin") == "0"
 }
 
 test "a cake has from one tier to five" {
