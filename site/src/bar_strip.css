@@ -26,6 +26,7 @@
 .bar:hover { background: var(--muted); }
 .bar[aria-pressed="true"] { background: var(--primary); color: var(--primary-foreground); }
 
-svg { width: 100%; height: auto; }
+/* A click would be lost if it began on a cut that goes with its round. */
+svg { width: 100%; height: auto; pointer-events: none; }
 circle { fill: var(--icing); }
 line { stroke: var(--lettering); stroke-width: 11; }

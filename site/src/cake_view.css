@@ -13,7 +13,7 @@
   stroke-linecap: round;
 }
 
-.gloss { fill: none; stroke: rgb(255 255 255 / 0.13); pointer-events: none; }
+.gloss { fill: none; stroke: rgb(255 255 255 / 0.13); }
 .sponge { fill: var(--sponge); }
 .sponge.whole, .slice path { fill: var(--icing); }
 .silent { filter: saturate(0.25); }
@@ -22,7 +22,7 @@
 .slice, .slice path, .flash { transition: translate 0.45s, fill 0.45s, opacity 0.45s; }
 .struck, .struck path { transition-duration: 0.03s; }
 .slice.struck path { fill: color-mix(in oklab, var(--icing), white 38%); }
-.flash { fill: #fff; opacity: 0; pointer-events: none; }
+.flash { fill: #fff; opacity: 0; }
 .flash.struck { opacity: 0.85; }
 
 @media (prefers-reduced-motion: no-preference) {
@@ -43,6 +43,9 @@
 .new .crumb { stroke: #ffb52e; stroke-width: 7; }
 .lost .crumb { display: none; }
 .lost .groove { stroke: var(--lettering); stroke-dasharray: 3 5; opacity: 0.45; }
+
+/* A click is lost if what was pressed goes with its bar, so only the parts that stay take one. */
+.tier :not(g, .shadow, .beads, .sponge, .target) { pointer-events: none; }
 
 .tier { cursor: pointer; }
 .chosen .beads { stroke: var(--accent-ink); }

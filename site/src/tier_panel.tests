@@ -85,6 +85,19 @@ test "a click on a step moves the pin, though the bar goes by during it" {
   expect tab.value("Pin") == "0"
 }
 
+test "a click on a slice chooses its tier, though the slice goes meanwhile" {
+  set_time_limit(120s)
+  tab = open_tab("/")
+  tab.click("Bar 4")
+
+  // This is in Xia's slice of the chocolate tier, which bar 5 cuts afresh.
+  tab.point_at(css(".cake"), -20.0, 110.0)
+  tab.pointer_down()
+  tab.press("]")
+  tab.pointer_up()
+  expect tab.value("Sound") == "kick" and tab.is_visible("Bar 5 of 8") and tab.is_disabled("Undo")
+}
+
 test "a cake has from one tier to five" {
   tab = open_tab("/")
   tab.click("Add a tier")

@@ -7,6 +7,9 @@
 .turn { position: relative; display: block; min-height: 0; padding: 0; border-radius: 50%; background: none; }
 .wheel { display: block; width: 100%; height: auto; overflow: visible; }
 
+/* A click would be lost if it began on a mark that goes with its bar. */
+.wheel > * { pointer-events: none; }
+
 .heart { position: absolute; top: -16%; right: -10%; z-index: 1; width: 52%; pointer-events: none; }
 .heart :global(svg) { display: block; width: 100%; height: auto; fill: var(--primary); stroke: var(--paper); stroke-width: 4; paint-order: stroke; }
 
