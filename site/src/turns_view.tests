@@ -1,5 +1,5 @@
 import json
-import test_tabs { BrowserTab, css, open_blank_tab, open_tab, role, wait }
+import test_tabs { BrowserTab, becomes_true, css, open_blank_tab, open_tab, role, wait }
 import ./helpers {
   QuietSpeaker, choose_earlier, choose_recipe, claves, link_to_this_cake, open_dialog, save_midi,
   steps_of,
@@ -343,6 +343,24 @@ test "a wheel's tooltip doesn't keep the pointer from the wheel below" {
   tab.pointer_down()
   tab.pointer_up()
   expect hearts(tab) == [24]
+}
+
+test "a wheel's tooltip doesn't go on describing an earlier bar" {
+  set_time_limit(120s)
+  tab = open_havana("3/8 Pistachio Bass")
+  tab.set_frame_rate(2)
+  choose_wheel(tab, 6)
+  for target in ["Bar 4", "Play"] { tab.click(target) }
+  tab.hover(css(wheel(6)))
+  wait(1s)
+  expect tab.texts(role(:tooltip))
+    == ["This turn keeps 3 old cuts, and is chosen. It's your favorite."]
+  for bar in 5..=8 {
+    expect becomes_true(3s, () => tab.is_visible("Bar {bar} of 8"))
+    wait(1s)
+    kept = if bar == 5 { "1 old cut" } else { "2 old cuts" }
+    expect tab.texts(role(:tooltip)).all(it => it == "This turn keeps {kept}, but misses the pin")
+  }
 }
 
 test "the music goes on through a choice, and is soon heard with the favorite's cuts" {
