@@ -1,6 +1,5 @@
 import site
 import widgets/toasts
-import widgets/tooltips
 import ./bar_strip { BarStrip }
 import ./browser_undo
 import ./cake_view { CakeView, Legend }
@@ -9,6 +8,7 @@ import ./knife_view { KnifeView }
 import ./playhead
 import ./speaker { Speaker, WebAudio }
 import ./tier_panel { TierPanel }
+import ./tips { Tips }
 import ./toolbar { Toolbar }
 import ./transport { Transport }
 
@@ -38,6 +38,6 @@ view Page() {
       <TierPanel/>
     </main>
     <toasts.ToastList/>
-    <tooltips.Tooltips popup_class="tip"/>
+    <Tips/>
   </div>
 }

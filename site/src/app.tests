@@ -54,7 +54,7 @@ test "a tooltip stays while it's true and no longer, whatever changes"
     (css(".turn:nth-child(2)"), true),
     (css(".tier.strawberry :nth-child(1 of .step)"), false),
     (css(".bar:nth-child(1)"), false),
-    ("Mute", false),
+    (role(:button, "Mute"), false),
   )
 
   cause = each("music", "another tab", "link")
