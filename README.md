@@ -20,6 +20,20 @@ It's written in Stet, whose pages are experimental. It has only been tried in Ch
 - **Save sound** takes a bar, a round or the repeating rounds into other software, as a WAV file, a loop or MIDI.
 - Try the **recipes**, or copy a **link** to your cake. Press `?` for the keys.
 
+## Undo, fingers and the mouse
+
+These always hold:
+
+- No Undo or Redo gives a guest a name that they never had, or costs a step that Redo holds.
+- Scrolling the page never changes a cake. A swipe leaves a friend's link, Earlier cakes, Undo and Redo as they were too.
+
+In a guest's name, or an empty "A friend's name", the keys for Undo and Redo do just what those buttons do. In "A friend's name" while it has text, they're the browser's own, and change nothing but that text. They stop at a rename that you made in between. Anywhere else the browser's own Undo and Redo, by a menu or another key, do nothing.
+
+- A tap on a slider sets it when the finger lifts, and a drag along it sets it on the way. A drag at a steep slant waits for the lift too. A touch that only stops the page from gliding sets nothing.
+- A click counts even if the bar goes by during it.
+- A tooltip goes away when its words stop being true. It's back the next time that the pointer or the focus comes there.
+- With a high-contrast theme, a ticked box in the guest list is filled, and a clear one is an outline.
+
 ## Favorite turns
 
 Choose a wheel, by mouse, touch or keyboard, and its cuts become that tier's favorite for that number of guests. It gets a heart. Choosing another wheel replaces it, and choosing it again drops it. These always hold:
@@ -31,6 +45,7 @@ Choose a wheel, by mouse, touch or keyboard, and its cuts become that tier's fav
 So wherever the tier has that many guests, in any bar or round, the favorite is played if it honors the pin, and no turn that honors the pin keeps more old cuts. It comes ahead of starting from the pin or the top, of moving cuts the shortest way, and of taking the first turn clockwise.
 
 - Any wheel can be chosen, even a faint one. Where the favorite can't be played, the bar is cut as if there were none, and the words say why. A tier whose guests never change keeps its cuts from round to round, so a favorite that's chosen in a later round waits for **Back to the start**.
+- A favorite that's dropped in a later round may go on sounding until **Back to the start**, since its cuts are by then the old ones.
 - A press chooses the cuts that its wheel had when the press began, even if the bar goes by before it ends. If that wheel has gone by then, it chooses nothing.
 - Choosing or dropping one is a change like any other. It's one step to undo, the music goes on, and saved sound and MIDI have the page's cuts.
 - Favorites go with the cake through a reload, a link and Earlier cakes. Older links and saved cakes have none, and nor do recipes, surprises or new tiers.
@@ -48,6 +63,8 @@ It's about the cake, round and bar that were showing when you opened it, and the
 |-|-|
 | This bar, This round | Just what the page has, even after edits in a later round. Hold makes no difference. |
 | The repeating rounds | The page goes on from this round, with no edits or Hold, until a round has the same cuts as an earlier one, in every bar of every unmuted tier. You get the rounds from that earlier one up to the repeat, with their own notes. If they come to over 64 bars, this choice is off. |
+
+The repeating rounds repeat the cuts, but the page may go on to seat the guests differently, and so play another tune.
 
 | Which form | What you get |
 |-|-|
@@ -124,9 +141,15 @@ These are only tested:
 - Your cake is replaced only by a change, whatever the links, tabs and Undo do.
 - A cake that you've changed is kept whenever it's replaced, in any tab. A damaged entry costs none of the others.
 - The controls, Undo, saving and links. A link or a saved cake without ids, batches, favorites or a record of typed names still opens.
+- Undo and Redo only move through the guest lists that there have been, by any key and from anywhere on the page.
+- A finger that scrolls changes nothing, wherever it lands, and a tap or a drag still sets a slider.
+- No click is lost when a bar or a round goes by, and a tooltip stays only while it's true.
+- With forced colors, whatever can be on or off shows which it is.
 - Each drum's level and decay, and the pitch of a few of them.
 
 The page tests use a fake speaker. test/web_audio.mjs plays the built page through Chromium's Web Audio, and measures the timing, pitch and level of what comes out. It covers Pause, slow headphones, large buffers, a stall, an interruption, the fullest cake and a browser with no sound. Its clocks and its sound device are simulated, and nobody has yet judged the sounds by ear. test/saving.mjs saves the largest files from the built page, with its real workers and with none. No MIDI file has yet been opened in other software.
+
+test/high_contrast.mjs takes pictures of the built page with forced colors, test/presses.mjs looks for anywhere on it that would lose a click, and test/browser_undo.mjs runs the browser's Undo behind its back. Touch and forced colors are emulated, and neither has been tried on a real device.
 
 ## Choices that the brief left open
 
@@ -148,7 +171,7 @@ The page tests use a fake speaker. test/web_audio.mjs plays the built page throu
 - A friend's link doesn't replace your cake until you change something, and then Undo brings yours back. Until then, Back or Undo returns to yours.
 - When a recipe, a surprise, an earlier cake or a change to a friend's cake replaces yours, it's kept in Earlier cakes, without asking. Redo of such a step keeps it too, and Undo keeps nothing. The list has the newest ten, newest first, and a cake that's there already moves to the top. It outlasts a reload, and is the same in every tab.
 - An untouched recipe or surprise isn't kept, nor one whose changes were all undone. A cake that came back from the list, or was saved before there was one, counts as changed.
-- An entry shows its tempo, its first four typed names, its tiers and how many guests each bar has. Choosing it is one step to undo, and leaves it on the list, unless it was tenth and yours is new to the list. Then it goes back on when it's replaced.
+- An entry shows its tempo, its first four typed names, its tiers and how many guests each bar has. Choosing it is one step to undo, and leaves it on the list, unless it was tenth and yours is new to the list. Then it goes back on when another cake replaces it. The tenth earlier cake, once chosen, doesn't go back on the list by Undo.
 - If the browser has no room for the list, the page says so, and doesn't save over your old cake until there is.
 - Save sound's seconds are the file's, so for Sound they include the tail. The dialog closes half a second after Save, and the file comes when it's made, which takes a few seconds for the largest. Each WAV file is scaled to the same peak.
 - A worker finds the repeating rounds and makes the file, so that the music isn't held up. If it can't be loaded, as when the connection has gone, the page does that itself, but only while the music is paused.
@@ -168,6 +191,7 @@ It's all in site/src.
 | proofs/score, proofs/tier, proofs/earlier | The proofs that a whole performance books each hit once, that fewer steps keep the list in order, and that an earlier cake drops one place at most |
 | geometry, commentary | The sums and the words behind the views |
 | kitchen, playhead, player, speaker, sharing, background | The page's state, and its ways out to the browser |
+| browser_undo, slider, tips | What keeps the browser's Undo, a scrolling finger and the tooltips to the rules above |
 | app, and the rest | The views, each with its own style sheet |
 
 The page uses Stet's look, icons, data_table, undo, tabs, menus, dialog, toasts, tooltips and shortcuts. It leaves out extra/sortable, since the order of guests and tiers hardly matters to the music, and extra/panes, since the cake fits itself to the window. The wheels are plain buttons that Tab goes through, as the bars are, so they don't use list_keys. It leaves out `sound` too: each hit is a ready-made buffer that Web Audio starts on time, so nothing has to run on the audio thread.

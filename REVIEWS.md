@@ -1,5 +1,7 @@
 # Reviews
 
+The six bugs below have since been fixed. The owner has answered the nine questions: the page stays as it is for each.
+
 ## 2027-01-09, a second look (ba59ac9)
 
 Three more bugs, in typing names, in scrolling by touch, and in high contrast. I found no wrong cut and no wrong file. The code hasn't changed since the review below, so its bugs still stand. Each case starts from a first visit, and was seen in the built page in Chromium.
