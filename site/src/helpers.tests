@@ -1,6 +1,6 @@
 // Ways to work the page, to read it back and to draw a tier, for the tests.
 import codec
-import test_tabs { BrowserTab, css, role, wait }
+import test_tabs { BrowserTab, becomes_true, css, role, wait }
 import ./division { Step, Steps, divide }
 import ./drum { Drum, Sound }
 import ./excerpt { Excerpt }
@@ -37,6 +37,13 @@ fn angles_as_drawn(tab: BrowserTab, selector: Str) -> List<F64> {
   found
 }
 
+// Who's on each cut, clockwise, with steps counted from 1.
+pub fn seats(tab: BrowserTab, flavor: Flavor = :lemon) -> Text {
+  names = tab.texts(css(".tier.{flavor.name} .slice"))
+  cuts = steps_of(tab, flavor, ".cut")
+  cuts.sorted().map(cut => "{cut + 1} {names[cuts.find(cut) else panic("no cut")]}").join(", ")
+}
+
 // How many guests a tier has in each bar, as the small cakes show it.
 pub fn guests_by_bar(tab: BrowserTab, flavor: Flavor) -> List<Int> {
   List.filled_by(
@@ -65,6 +72,19 @@ pub fn drag_guests_to(tab: BrowserTab, guests: Int) {
 pub fn choose_recipe(tab: BrowserTab, recipe: Str) {
   tab.click("Recipes")
   tab.click(recipe)
+}
+
+// Plays the last bar, and pauses at the top of the next round.
+pub fn loop_round(tab: BrowserTab) {
+  bars = tab.count(css(".bar"))
+  round =
+    tab.texts(css(".position small"))[0].replace("Round ", "").to_int() else panic("it's held")
+  tab.set_frame_rate(2)
+  tab.click("Bar {bars}")
+  tab.click("Play")
+  expect becomes_true(5s, () => tab.has_text(css(".position"), "Bar 1 of"))
+  tab.click("Pause")
+  expect tab.texts(css(".position")) == ["Bar 1 of {bars} Round {round + 1}"]
 }
 
 pub fn link_to_this_cake(tab: BrowserTab) -> Text {

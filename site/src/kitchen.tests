@@ -2,7 +2,7 @@ import codec
 import json
 import random
 import test_tabs { BrowserTab, css, open_blank_tab, open_tab }
-import ./helpers { choose_earlier, choose_recipe, earlier_cakes }
+import ./helpers { choose_earlier, choose_recipe, earlier_cakes, link_to_this_cake }
 
 with test_tabs
 
@@ -74,9 +74,7 @@ fn link_to_six_guests() -> Text {
   friend = open_tab("/", browser: "friend")
   friend.click("One guest more")
   friend.type("Name of guest 1", "Zoë 🎂")
-  friend.click("Copy link")
-  (_, fragment) = (friend.copied() else "").cut('#')
-  "/#{fragment else ""}"
+  link_to_this_cake(friend)
 }
 
 test "a friend's link opens their cake, and leaves mine saved" {
@@ -104,10 +102,9 @@ test "a link that was cut short says so" {
 fn link_to_tempo(tempo: Int) -> Text {
   friend = open_tab("/", browser: "friend")
   friend.type("Tempo", "{tempo}")
-  friend.click("Copy link")
-  (_, fragment) = (friend.copied() else "").cut('#')
+  address = link_to_this_cake(friend)
   friend.close()
-  "/#{fragment else ""}"
+  address
 }
 
 test "a tab with a damaged link doesn't erase what another tab has done" {

@@ -3,7 +3,9 @@ import json
 import random
 import test_tabs { BrowserTab, becomes_true, css, open_blank_tab, open_tab }
 import ./division { Step, Steps }
-import ./helpers { QuietSpeaker, choose_recipe, drag_guests_to, link_to_this_cake, steps_of }
+import ./helpers {
+  QuietSpeaker, choose_recipe, drag_guests_to, link_to_this_cake, loop_round, seats, steps_of,
+}
 import ./party { Party }
 import ./rotation { recut }
 import ./seating { hand_out }
@@ -31,22 +33,6 @@ fn open_saved(cake: Str) -> BrowserTab {
   tab.store(:local, "party", cake)
   tab.visit("/")
   tab
-}
-
-// Plays the last bar, and pauses at the top of the next round.
-fn loop_round(tab: BrowserTab) {
-  tab.set_frame_rate(2)
-  tab.click("Bar {tab.count(css(".bar"))}")
-  tab.click("Play")
-  expect becomes_true(5s, () => tab.has_text(css(".position"), "Bar 1 of"))
-  tab.click("Pause")
-}
-
-// Who's on each cut, clockwise, with steps counted from 1.
-fn seats(tab: BrowserTab, flavor: Flavor = :lemon) -> Text {
-  names = tab.texts(css(".tier.{flavor.name} .slice"))
-  cuts = steps_of(tab, flavor, ".cut")
-  cuts.sorted().map(cut => "{cut + 1} {names[cuts.find(cut) else panic("no cut")]}").join(", ")
 }
 
 test "removing a guest after a loop leaves the others on the cuts that are kept" {

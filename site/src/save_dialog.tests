@@ -3,7 +3,7 @@ import test_tabs { BrowserTab, css, open_blank_tab, open_tab, role, wait }
 import ./drum { Sound }
 import ./helpers {
   QuietSpeaker, choose_recipe, claves, earlier_cakes, finish_saving, invite, link_to_this_cake,
-  open_dialog, save, save_midi, steps_of,
+  loop_round, open_dialog, save, save_midi, steps_of,
 }
 import ./midi_reader { read_midi }
 import ./speaker { Speaker }
@@ -78,12 +78,8 @@ test "Enter only opens it, however long that's held down" {
 test "this round is as the page has it, even after an edit in a later round, and Hold is ignored" {
   set_time_limit(120s)
   tab = open_tab("/")
-  tab.set_frame_rate(2)
   tab.click("3/8 Chocolate Kick")
-  tab.click("Bar 8")
-  tab.click("Play")
-  wait(3s)
-  tab.click("Pause")
+  loop_round(tab)
   tab.click("Bar 8")
   tab.click("One guest more")
   tab.click("Hold this bar")

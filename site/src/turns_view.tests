@@ -1,8 +1,8 @@
 import json
 import test_tabs { BrowserTab, becomes_true, css, open_blank_tab, open_tab, role, wait }
 import ./helpers {
-  QuietSpeaker, choose_earlier, choose_recipe, claves, link_to_this_cake, open_dialog, save_midi,
-  steps_of,
+  QuietSpeaker, choose_earlier, choose_recipe, claves, link_to_this_cake, loop_round, open_dialog,
+  save_midi, steps_of,
 }
 import ./speaker { Speaker }
 import ./tier { Flavor }
@@ -40,12 +40,8 @@ test "a pattern that repeats is only weighed once each way" {
 
 test "it says when the pin costs a cut" {
   tab = open_tab("/")
-  tab.set_frame_rate(4)
   tab.click("2/8 Lemon Clap")
-  tab.click("Bar 8")
-  tab.click("Play")
-  wait(3s)
-  tab.click("Pause")
+  loop_round(tab)
 
   // The last round left cuts at steps 3 and 7.
   tab.type("Pin", "Downbeat")
@@ -88,14 +84,6 @@ fn patterns(tab: BrowserTab, flavor: Flavor) -> List<Text> {
   found
 }
 
-fn play_into_round_2(tab: BrowserTab) {
-  tab.set_frame_rate(2)
-  for target in ["Bar 8", "Play"] { tab.click(target) }
-  wait(3s)
-  tab.click("Pause")
-  expect tab.texts(css(".position")) == ["Bar 1 of 8 Round 2"]
-}
-
 fn open_havana(tier: Str) -> BrowserTab {
   tab = open_tab("/")
   choose_recipe(tab, "Havana")
@@ -120,7 +108,7 @@ test "Havana's clave plays the bossa nova in every bar and round, and the other 
     == [(0, 127), (720, 79), (1440, 102), (2400, 79), (3120, 79)]
   expect patterns(tab, :strawberry).all(it => it == bossa_nova)
   expect others.map(flavor => patterns(tab, flavor)) == before
-  play_into_round_2(tab)
+  loop_round(tab)
   expect patterns(tab, :strawberry).all(it => it == bossa_nova)
 }
 
@@ -147,7 +135,7 @@ test "the bars after a favorite follow from it, into the next round" {
   expect patterns(tab, :chocolate) == before[..6] + ["x.xx.xx.", "x..x..x."]
   expect save_midi(tab, "The repeating rounds").track("Chocolate Kick").starts()[..3]
     == [0, 1440, 2880]
-  play_into_round_2(tab)
+  loop_round(tab)
   expect pattern(tab, :chocolate) == "x..x..x."
 }
 
@@ -169,7 +157,7 @@ test "a favorite lasts through the next round, a reload, a link and Earlier cake
   tab.click("4/16 Pistachio Hi-hat")
   choose_wheel(tab, 3)
   expect patterns(tab, :pistachio)[..2] == [favorite, "x..x..x.x..x..x."]
-  play_into_round_2(tab)
+  loop_round(tab)
   expect pattern(tab, :pistachio) == favorite
   tab.reload()
   expect pattern(tab, :pistachio) == favorite
@@ -237,7 +225,7 @@ test "a favorite that misses the pin waits, and keeps its steps when the pin mov
 
 test "a favorite that would cost an old cut waits, and the words say so" {
   tab = open_havana("5/16 Strawberry Clave")
-  play_into_round_2(tab)
+  loop_round(tab)
   choose_wheel(tab, 7)
   expect pattern(tab, :strawberry) == usual_clave and hearts(tab) == [7]
   expect reason_on(tab).ends_with("keeps every old cut. Your favorite would keep only 3.")
