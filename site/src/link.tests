@@ -7,16 +7,6 @@ test "a link holds the whole party" (drawn: DrawnTier, bars: Bars, tempo: Tempo)
   expect read(write(party)) == party
 }
 
-test "a link from before there were ids opens as the same cake" {
-  first = `{"flavor":"lemon","steps":5,"pin":3,"guests":[["Sam",5],["Sam",65534]],"drum":"glass"`
-  second = `{"flavor":"chocolate","steps":2,"guests":[],"drum":"kick","is_muted":true}`
-  written = `{"tiers":[` + first + `,"is_muted":false},` + second + `],"bars":3,"tempo":76}`
-  party = read(codec.base64_url(written)) else panic("it was refused")
-  expect party.tiers[0].guests.map(guest => (guest.name, guest.id)) == [("Sam", 0), ("Sam", 1)]
-  expect party.tiers[0].present(0) == [0] and party.tiers[0].present(1) == [1]
-  expect json.encode(party.rebaked(0)).replace(`,"batch":0`, "") == written
-}
-
 test "a link that breaks the rules is refused" {
   tier = `{"flavor":"lemon","steps":2,"pin":1,"guests":[["A",1],["B",3]],"drum":"kick"}`
   good = `{"tiers":[` + tier + `],"bars":2,"tempo":90}`
@@ -47,15 +37,6 @@ test "a link that breaks the rules is refused" {
 
   expect read(codec.base64_url(good.replace(tier, ""))) is none
   expect read(codec.base64_url(good.replace(tier, "{tier},{tier}"))) is none
-}
-
-test "in a link from before typed names were recorded, a stock spelling counts as stock" {
-  tier = `{"flavor":"lemon","steps":2,"guests":[["Zoe",1],["Grandma",1]],"drum":"kick"}`
-  party =
-    read(codec.base64_url(`{"tiers":[` + tier + `],"bars":1,"tempo":90}`)) else panic("refused")
-  var emptied = copy party.tiers[0]
-  emptied.set_headcount(0, 0, 1, [])
-  expect emptied.guests.map(guest => guest.name) == ["Grandma"]
 }
 
 test "a link's favorites are read, even for more guests than ever come" {

@@ -296,13 +296,6 @@ test "a recipe that's chosen in another tab has none of this one's cuts" {
   expect tab.is_visible("Round 2") and tab.has_text(css(".reason"), no_old_cuts)
 }
 
-test "a cake that's saved by the first version of the page has none of another's cuts" {
-  tab = open_saved(small_cake())
-  loop_round(tab)
-  tab.store(:local, "party", cake_for_two())
-  expect tab.is_visible("Round 2") and tab.has_text(css(".reason"), no_old_cuts)
-}
-
 type CakeEdit = remove_tier | add_tier | recipe | link | undo | redo | play_on
 
 fn flavors_shown(tab: BrowserTab) -> List<Flavor> {

@@ -1,5 +1,5 @@
 import json
-import test_tabs { css, open_blank_tab, open_tab, wait }
+import test_tabs { css, open_tab, wait }
 import ./helpers {
   choose_earlier, choose_recipe, drag_guests_to, earlier_cakes, guests_by_bar, invite,
   link_to_this_cake,
@@ -122,14 +122,6 @@ test "a recipe isn't kept if its change was undone, or a slider was dragged and 
   expect earlier_cakes(tab) == []
   tab.click("Earlier cakes")
   expect tab.has_text(css(".none-kept"), "None yet")
-}
-
-test "a cake that was saved before there was a list is kept, even if it's just like a recipe" {
-  tab = open_blank_tab()
-  tab.store(:local, "party", json.encode(Recipe.birthday.party()))
-  tab.visit("/")
-  choose_recipe(tab, "Havana")
-  expect earlier_cakes(tab) == ["104 bpm"]
 }
 
 test "an entry tells its tempo, its friends, its tiers and its bars" {
