@@ -1,15 +1,74 @@
-// Ways to work the page, to read it back and to draw a tier, for the tests.
-import codec
-import test_tabs { BrowserTab, becomes_true, css, role, wait }
+// Ways to make a cake, to work the page and to read it back, for the tests.
+import json
+import test_tabs { BrowserTab, becomes_true, css, open_blank_tab, role, wait }
 import ./division { Step, Steps, divide }
 import ./drum { Drum, Sound }
 import ./excerpt { Excerpt }
-import ./guest { Bars, Guest }
+import ./guest { Bars, Guest, Name, max_bars }
+import ./link
 import ./midi_reader { MidiFile, read_midi }
-import ./party { Party }
+import ./party { Party, Tempo }
 import ./round { Cake, plan_round }
 import ./speaker { Speaker }
 import ./tier { Flavor, Tier }
+
+// Each guest has a name, and one bit for each bar that they come for. The lowest is the first
+// bar's.
+pub fn tier_with(
+  guests: [(Name, Int)],
+  steps: Steps = 8,
+  pin: Step? = 0,
+  flavor: Flavor = :lemon,
+  drum: Drum = :kick,
+) -> Tier {
+  var tier = Tier(flavor, drum, steps, pin)
+  for (name, bits) in guests {
+    var guest = Guest { name }
+    for bar in 0..max_bars { guest.is_here[bar] = ((bits >> bar) & 1) == 1 }
+    expect tier.invite(guest)
+  }
+
+  tier
+}
+
+// This is much quicker to draw than the first screen's.
+pub fn plain_cake(tempo: Tempo) -> Party {
+  Party { tiers: [tier_with([], steps: 2, pin: none)], bars: 1, tempo }
+}
+
+// A cake whose tiers all play the clave, with their steps, pins and guests in each bar.
+pub fn claves(bars: Bars, parts: [(Steps, Step?, List<Int>)]) -> Party {
+  tiers = List.filled_by(parts.size, level => {
+    (steps, pin, headcounts) = parts[level]
+    var tier = Tier(Flavor.all[level], :clave, steps, pin)
+    tier.invite_enough_for(headcounts, [])
+    tier
+  })
+
+  Party { tiers, bars, tempo: 120 }
+}
+
+// Puts a cake in the browser's storage, as the person's own.
+pub fn store_cake(tab: BrowserTab, cake: Party) { tab.store(:local, "party", json.encode(cake)) }
+
+pub fn stored_cake(tab: BrowserTab) -> Party {
+  json.decode<Party>(tab.stored(:local, "party") else "")
+}
+
+pub fn open_saved(cake: Party) -> BrowserTab {
+  tab = open_blank_tab()
+  store_cake(tab, cake)
+  tab.visit("/")
+  tab
+}
+
+pub fn link_to(cake: Party) -> Text { "/#{link.write(cake)}" }
+
+pub fn friends_link() -> Text {
+  tier =
+    tier_with([("Zoe", 0b1111), ("Yan", 0b1111)], pin: none, flavor: :strawberry, drum: :marimba)
+  link_to(Party { tiers: [tier], bars: 4, tempo: 90 })
+}
 
 // The angles of the matching lines on the cake, in degrees, in clockwise order.
 pub fn angles(tab: BrowserTab, selector: Str) -> List<F64> {
@@ -93,12 +152,6 @@ pub fn link_to_this_cake(tab: BrowserTab) -> Text {
   "/#{fragment else ""}"
 }
 
-// A cake of four bars at 90 bpm, with Zoe and Yan on its one tier.
-pub fn friends_link() -> Text {
-  tier = `{"flavor":"strawberry","steps":8,"guests":[["Zoe",15],["Yan",15]],"drum":"marimba"}`
-  "/#{codec.base64_url(`{"tiers":[` + tier + `],"bars":4,"tempo":90}`)}"
-}
-
 // The title of each entry in Earlier cakes, from the top.
 pub fn earlier_cakes(tab: BrowserTab) -> List<Text> {
   tab.click("Earlier cakes")
@@ -136,18 +189,6 @@ pub fn save(tab: BrowserTab, choices: [Str]) -> (Text, List<u8>) {
 pub fn save_midi(tab: BrowserTab, span: Str) -> MidiFile { read_midi(save(tab, [span, "MIDI"]).1) }
 
 pub fn first_round(party: Party) -> Excerpt { Excerpt { party, bars: plan_round(party, Cake {}) } }
-
-// A cake whose tiers all play the clave, with their steps, pins and guests in each bar.
-pub fn claves(bars: Bars, parts: [(Steps, Step?, List<Int>)]) -> Party {
-  tiers = List.filled_by(parts.size, level => {
-    (steps, pin, headcounts) = parts[level]
-    var tier = Tier(Flavor.all[level], :clave, steps, pin)
-    tier.invite_enough_for(headcounts, [])
-    tier
-  })
-
-  Party { tiers, bars, tempo: 120 }
-}
 
 // A Tier that's generated whole seldom has more than a few guests, since their ids have to differ.
 pub data DrawnTier {

@@ -1,8 +1,9 @@
-import codec
-import json
 import random
 import test_tabs { BrowserTab, css, open_blank_tab, open_tab }
-import ./helpers { choose_earlier, choose_recipe, earlier_cakes, link_to_this_cake }
+import ./helpers {
+  choose_earlier, choose_recipe, earlier_cakes, link_to, link_to_this_cake, open_saved, plain_cake,
+  stored_cake,
+}
 
 with test_tabs
 
@@ -142,25 +143,16 @@ test "Back from a friend's link shows my cake" {
 
 type Move = change | open_link | open_damaged_link | back | undo | redo | reload
 
-// This is much quicker to draw than the first screen's.
-fn plain_cake(tempo: Int) -> Text {
-  `{"tiers":[{"flavor":"lemon","steps":2,"guests":[],"drum":"kick"}],"bars":1,"tempo":` + "{tempo}}"
-}
-
 fn tempo_shown(tab: BrowserTab) -> Int { tab.value("Tempo").to_int() else panic("no tempo") }
 
-fn party_saved(tab: BrowserTab) -> Party { json.decode<Party>(tab.stored(:local, "party") else "") }
-
-fn tempo_saved(tab: BrowserTab) -> Int { party_saved(tab).tempo }
+fn tempo_saved(tab: BrowserTab) -> Int { stored_cake(tab).tempo }
 
 // A cake is known by its tempo. Friends' cakes are slow, and each change gives a new, faster one.
 test "only a change replaces my cake, and Undo brings it back, whatever the links and the tabs" {
   set_time_limit(120s)
   var rng = random.new(each(0..8))
-  links = Map.of([60, 61], tempo => (tempo, "/#{codec.base64_url(plain_cake(tempo))}"))
-  tabs = [open_blank_tab(), open_blank_tab()]
-  tabs[0].store(:local, "party", plain_cake(70))
-  for tab in tabs { tab.visit("/") }
+  links = Map.of([60, 61], tempo => (tempo, link_to(plain_cake(tempo))))
+  tabs = [open_saved(plain_cake(70)), open_tab("/")]
   for turn in 1..=40 {
     which = rng.below(2)
     (tab, other) = (tabs[which], tabs[1 - which])
@@ -210,19 +202,17 @@ type Errand = recipe | surprise | earlier | open_link | undo | redo | reload
 test "Earlier cakes has the last ten changed cakes that were replaced, however that came about" {
   set_time_limit(120s)
   var rng = random.new(each(0..3))
-  tabs = [open_blank_tab(), open_blank_tab()]
-  tabs[0].store(:local, "party", plain_cake(130))
-  for tab in tabs { tab.visit("/") }
+  tabs = [open_saved(plain_cake(130)), open_tab("/")]
   var kept = List<Int>()
   for turn in 1..=50 {
     tab = tabs[rng.below(2)]
     if rng.below(3) > 0 {
-      mine = party_saved(tab)
+      mine = stored_cake(tab)
       tab.type("Tempo", "{130 + turn}")
       note_if_replaced(edit kept, mine, tab)
     }
 
-    var before = party_saved(tab)
+    var before = stored_cake(tab)
     errand = Errand.all[rng.below(Errand.all.size)]
     match errand {
       :recipe => choose_recipe(tab, "One by one")
@@ -232,14 +222,14 @@ test "Earlier cakes has the last ten changed cakes that were replaced, however t
         choose_earlier(tab, "{tempo} bpm")
         expect tempo_shown(tab) == tempo
       }
-      :open_link => tab.visit("/#{codec.base64_url(plain_cake(60))}")
+      :open_link => tab.visit(link_to(plain_cake(60)))
       :undo | :redo => {
         // Undo takes a step back, and replaces nothing. Redo may replace a cake over again.
         for _ in 0..=rng.below(3) {
           if tab.is_enabled("Undo") { tab.click("Undo") }
         }
 
-        before = party_saved(tab)
+        before = stored_cake(tab)
         if errand == :redo and tab.is_enabled("Redo") { tab.click("Redo") }
       }
       :reload => tab.reload()
@@ -253,7 +243,7 @@ test "Earlier cakes has the last ten changed cakes that were replaced, however t
 
 // A change of tempo leaves the batch as it was, and a new cake has another.
 fn note_if_replaced(edit kept: List<Int>, mine: Party, tab: BrowserTab) {
-  if mine.tempo < 130 or party_saved(tab).tiers[0].batch == mine.tiers[0].batch { return }
+  if mine.tempo < 130 or stored_cake(tab).tiers[0].batch == mine.tiers[0].batch { return }
   kept.retain(tempo => tempo != mine.tempo)
   kept.insert(0, mine.tempo)
   kept.truncate(10)

@@ -1,7 +1,10 @@
 import random
-import test_tabs { BrowserTab, css, open_blank_tab, open_tab, role, wait }
+import test_tabs { BrowserTab, css, open_tab, role, wait }
 import ./drum { Drum }
-import ./helpers { QuietSpeaker, angles }
+import ./guest { Name }
+import ./helpers { QuietSpeaker, angles, open_saved, tier_with }
+import ./party { Party }
+import ./tier { Flavor }
 
 with test_tabs, Speaker = QuietSpeaker {}
 
@@ -177,14 +180,14 @@ test "a jump in tempo doesn't send new hits in among those that are booked" {
   expect heard(:marimba)[..8] == [0, 150, 300, 450, 600, 663, 713, 763]
 }
 
+// Guests who all come for the same bars, which have one bit each.
+fn crowd(guests: Int, bars: Int) -> List<(Name, Int)> { List.filled(guests, ("Ada", bars)) }
+
 test "however the tempo changes, each hit comes one step after the one before" {
   (slow, fast) = each((50, 180), (60, 75), (100, 150), (119, 120))
   var rng = random.new(slow)
-  tab = open_blank_tab()
-  guests = List.filled(16, `["Ada",1]`).join(",")
-  tier = `{"flavor":"lemon","steps":16,"drum":"kick","guests":[` + guests + `]}`
-  tab.store(:local, "party", `{"bars":1,"tempo":` + "{slow}" + `,"tiers":[` + tier + `]}`)
-  tab.visit("/")
+  tier = tier_with(crowd(16, 0b1), steps: 16, pin: none)
+  tab = open_saved(Party { tiers: [tier], bars: 1, tempo: slow })
   tab.set_frame_rate(4)
   tab.click("Play")
   for turn in 0..12 {
@@ -205,21 +208,9 @@ test "however the tempo changes, each hit comes one step after the one before" {
   expect gaps[gaps.size - 1] <= shortest + 1
 }
 
-// A tier, as it's saved, whose guests all come for the same bars. Those have one bit each.
-fn tier_of(flavor: Str, drum: Drum, steps: Int, guests: Int, bars: Int) -> Text {
-  list = List.filled(guests, "[\"Ada\",{bars}]").join(",")
-  json_start = "\{\"flavor\":\"{flavor}\",\"drum\":\"{drum.name}\",\"steps\":{steps}"
-  json_start + `,"pin":0,"guests":[` + list + `]}`
-}
-
-fn open_cake_at_120(bars: Int, tiers: [Text]) -> BrowserTab {
-  tab = open_blank_tab()
-  tab.store(
-    :local,
-    "party",
-    `{"tempo":120,"bars":` + "{bars}" + `,"tiers":[` + tiers.join(",") + `]}`,
-  )
-  tab.visit("/")
+// Two bars of two seconds. The kick is on every beat of those that have a bit in `bars`.
+fn open_kicks(bars: Int) -> BrowserTab {
+  tab = open_saved(Party { tiers: [tier_with(crowd(4, bars))], bars: 2, tempo: 120 })
   tab.set_frame_rate(4)
   tab
 }
@@ -231,7 +222,7 @@ fn play_for(tab: BrowserTab, time: Duration) {
 }
 
 test "a Hold that comes once the next bar is being booked holds that bar" {
-  tab = open_cake_at_120(2, [tier_of("lemon", :kick, 8, 4, 0b01)])
+  tab = open_kicks(0b01)
   play_for(tab, 1900ms)
   tab.click("Hold this bar")
   expect tab.attribute("Hold this bar", "aria-pressed") == "true"
@@ -241,7 +232,7 @@ test "a Hold that comes once the next bar is being booked holds that bar" {
 }
 
 test "a Hold that comes in time holds this bar, downbeat and all" {
-  tab = open_cake_at_120(2, [tier_of("lemon", :kick, 8, 4, 0b01)])
+  tab = open_kicks(0b01)
   play_for(tab, 1000ms)
   tab.click("Hold this bar")
   wait(4.6s)
@@ -250,7 +241,7 @@ test "a Hold that comes in time holds this bar, downbeat and all" {
 }
 
 test "a bar that's let go once its repeat is being booked goes round once more" {
-  tab = open_cake_at_120(2, [tier_of("lemon", :kick, 8, 4, 0b10)])
+  tab = open_kicks(0b10)
   tab.click("Hold this bar")
   top = now() + lead_in
   play_for(tab, 1900ms)
@@ -270,11 +261,13 @@ test "each bar that's heard is the whole of the bar that shows, whenever the way
   set_time_limit(120s)
   var rng = random.new(each(0..4))
   drums = [Drum.kick, Drum.snare, Drum.hat]
-  flavors = ["lemon", "chocolate", "strawberry"]
-  tab = open_cake_at_120(
+  flavors = [Flavor.lemon, Flavor.chocolate, Flavor.strawberry]
+  tiers = List.filled_by(
     3,
-    List.filled_by(3, bar => tier_of(flavors[bar], drums[bar], 16, 16, 1 << bar)),
+    bar => tier_with(crowd(16, 1 << bar), steps: 16, flavor: flavors[bar], drum: drums[bar]),
   )
+  tab = open_saved(Party { tiers, bars: 3, tempo: 120 })
+  tab.set_frame_rate(4)
   play_for(tab, 100ms)
   var seen = List<Drum>()
   for _ in 0..16 {
@@ -301,7 +294,7 @@ test "each bar that's heard is the whole of the bar that shows, whenever the way
 }
 
 test "a bar that's added once the next round is being booked waits for that round" {
-  tab = open_cake_at_120(2, [tier_of("lemon", :kick, 8, 4, 0b01)])
+  tab = open_kicks(0b01)
   play_for(tab, 3900ms)
   tab.click("Add a bar")
   wait(1.8s)
@@ -310,7 +303,7 @@ test "a bar that's added once the next round is being booked waits for that roun
 }
 
 test "a late Hold counts in this bar after all, once Pause has silenced what was booked" {
-  tab = open_cake_at_120(2, [tier_of("lemon", :kick, 8, 4, 0b01)])
+  tab = open_kicks(0b01)
   play_for(tab, 1900ms)
   tab.click("Hold this bar")
   tab.click("Pause")
@@ -319,7 +312,7 @@ test "a late Hold counts in this bar after all, once Pause has silenced what was
 }
 
 test "the next round follows, if the bar that was being booked is removed" {
-  tab = open_cake_at_120(2, [tier_of("lemon", :kick, 8, 4, 0b11)])
+  tab = open_kicks(0b11)
   play_for(tab, 1900ms)
   tab.click("Remove the last bar")
   wait(1.8s)

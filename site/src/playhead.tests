@@ -1,10 +1,11 @@
 // What's handed on when the music loops, as the page shows it.
-import json
 import random
-import test_tabs { BrowserTab, becomes_true, css, open_blank_tab, open_tab }
+import test_tabs { BrowserTab, becomes_true, css, open_tab }
 import ./division { Step, Steps }
+import ./guest { Name }
 import ./helpers {
-  QuietSpeaker, choose_recipe, drag_guests_to, link_to_this_cake, loop_round, seats, steps_of,
+  QuietSpeaker, choose_recipe, drag_guests_to, link_to_this_cake, loop_round, open_saved, seats,
+  steps_of, stored_cake, tier_with,
 }
 import ./party { Party }
 import ./rotation { recut }
@@ -14,25 +15,13 @@ import ./tier { Flavor, Tier }
 
 with test_tabs, Speaker = QuietSpeaker {}
 
-// A cake of three bars, as the first version of the page wrote it. Each guest has a name, and one
-// bit for each bar.
-fn cake_of(steps: Int, guests: [(Str, Int)]) -> Text {
-  list = guests.map(((name, bars)) => "[\"{name}\",{bars}]").join(",")
-  tier =
-    `{"flavor":"lemon","steps":` + "{steps}" + `,"pin":0,"guests":[` + list + `],"drum":"kick"}`
-  `{"tiers":[` + tier + `],"bars":3,"tempo":180}`
+fn three_bars(steps: Steps, guests: [(Name, Int)]) -> Party {
+  Party { tiers: [tier_with(guests, steps: steps)], bars: 3, tempo: 180 }
 }
 
 // Zed is here for the second bar only.
-fn small_cake() -> Text {
-  cake_of(8, [("Zed", 0b010), ("Ada", 0b111), ("Bo", 0b111), ("Cleo", 0b111)])
-}
-
-fn open_saved(cake: Str) -> BrowserTab {
-  tab = open_blank_tab()
-  tab.store(:local, "party", cake)
-  tab.visit("/")
-  tab
+fn small_cake() -> Party {
+  three_bars(8, [("Zed", 0b010), ("Ada", 0b111), ("Bo", 0b111), ("Cleo", 0b111)])
 }
 
 test "removing a guest after a loop leaves the others on the cuts that are kept" {
@@ -55,7 +44,7 @@ test "removing a guest who's in neither bar moves nobody, and nor do Undo and Re
 }
 
 test "guests who share a name keep their own seats" {
-  tab = open_saved(cake_of(8, [("Sam", 0b010), ("Sam", 0b111), ("Bo", 0b111), ("Sam", 0b111)]))
+  tab = open_saved(three_bars(8, [("Sam", 0b010), ("Sam", 0b111), ("Bo", 0b111), ("Sam", 0b111)]))
   loop_round(tab)
   tab.click(css(".guest-list tbody tr:nth-child(1) button"))
   expect seats(tab) == "1 Sam, 4 Bo, 7 Sam"
@@ -73,7 +62,7 @@ test "guests who swap names keep their own seats" {
 }
 
 test "the Guests control takes someone off the list without moving the others" {
-  tab = open_saved(cake_of(4, [("Ada", 0b111), ("Bo", 0b101), ("Cleo", 0b101), ("Dev", 0b101)]))
+  tab = open_saved(three_bars(4, [("Ada", 0b111), ("Bo", 0b101), ("Cleo", 0b101), ("Dev", 0b101)]))
   loop_round(tab)
   expect seats(tab) == "1 Ada, 2 Bo, 3 Cleo, 4 Dev"
   tab.click("One guest fewer")
@@ -89,7 +78,7 @@ test "a removal in another tab moves nobody in this one" {
 
 // Bo is here for the first bar only. So after a loop, a third guest who had a seat gets step 4,
 // which is nearest to it, and one who had none gets step 7.
-fn cake_for_two() -> Text { cake_of(8, [("Ada", 0b111), ("Bo", 0b001)]) }
+fn cake_for_two() -> Party { three_bars(8, [("Ada", 0b111), ("Bo", 0b001)]) }
 
 test "a newcomer had no seat, even with the name of someone who's gone" {
   tab = open_saved(cake_for_two())
@@ -135,9 +124,7 @@ type ListEdit =
 data Tagged { tier: Tier, tags: List<Int> }
 data ModelBar { steps: Steps = 2, cuts: List<Step> = [], seat_by_tag: Map<Int, Step> = Map() }
 
-fn saved_tier(tab: BrowserTab) -> Tier {
-  json.decode<Party>(tab.stored(:local, "party") else "").tiers[0]
-}
+fn saved_tier(tab: BrowserTab) -> Tier { stored_cake(tab).tiers[0] }
 
 // Cutting and handing out have their own claims and tests. This models who's who.
 fn model_bar(list: Tagged, bar: Bar, before: ModelBar) -> ModelBar {
@@ -209,7 +196,7 @@ test "a seat follows its own guest across the loop, however the list is edited" 
   set_time_limit(120s)
   seed = each(0..12)
   var rng = random.new(seed)
-  tab = open_saved(cake_of(8, [
+  tab = open_saved(three_bars(8, [
     ("Zed", 0), ("Ada", 0b110), ("Sam", 0b111), ("Bo", 0b101), ("Cleo", 0b111),
   ]))
   editor = if seed % 3 == 0 { open_tab("/") } else { tab }

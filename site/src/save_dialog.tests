@@ -1,9 +1,8 @@
-import json
 import test_tabs { BrowserTab, css, open_blank_tab, open_tab, role, wait }
 import ./drum { Sound }
 import ./helpers {
   QuietSpeaker, choose_recipe, claves, earlier_cakes, finish_saving, invite, link_to_this_cake,
-  loop_round, open_dialog, save, save_midi, steps_of,
+  loop_round, open_dialog, open_saved, save, save_midi, steps_of,
 }
 import ./midi_reader { read_midi }
 import ./speaker { Speaker }
@@ -166,10 +165,8 @@ test "Havana's are rounds 1 and 2, or with the conga muted, round 1 alone" {
 }
 
 test "repeating rounds of over 64 bars are off, and the other choices still work" {
-  tab = open_blank_tab()
   party = claves(5, [(16, none, [1, 3, 4, 4, 4]), (16, none, [1, 5, 3, 3, 3])])
-  tab.store(:local, "party", json.encode(party))
-  tab.visit("/")
+  tab = open_saved(party)
   open_dialog(tab)
   expect tab.is_visible("Rounds 1 to 12")
   expect finish_saving(tab, ["The repeating rounds", "MIDI"]).0 == "cake-120bpm-60bars.mid"
@@ -184,9 +181,7 @@ test "repeating rounds of over 64 bars are off, and the other choices still work
 
 test "the repeating rounds, twice over, are the cuts that the page goes on to play" {
   set_time_limit(120s)
-  tab = open_blank_tab()
-  tab.store(:local, "party", json.encode(claves(3, [(16, none, [1, 3, 4])])))
-  tab.visit("/")
+  tab = open_saved(claves(3, [(16, none, [1, 3, 4])]))
   tab.set_frame_rate(1)
   tab.click("Play")
   wait(6.5s)

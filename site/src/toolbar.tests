@@ -2,7 +2,7 @@ import json
 import test_tabs { css, open_tab, wait }
 import ./helpers {
   choose_earlier, choose_recipe, drag_guests_to, earlier_cakes, guests_by_bar, invite,
-  link_to_this_cake,
+  link_to_this_cake, stored_cake,
 }
 
 with test_tabs
@@ -33,7 +33,7 @@ test "each surprise is a different cake" {
   var seen = Set<Text>()
   for _ in 0..3 {
     tab.click("Surprise me")
-    seen.add(json.encode(json.decode<Party>(tab.stored(:local, "party") else "").rebaked(0)))
+    seen.add(json.encode(stored_cake(tab).rebaked(0)))
   }
 
   expect seen.size == 3

@@ -1,8 +1,7 @@
-import json
 import test_tabs { BrowserTab, becomes_true, css, open_blank_tab, open_tab, role, wait }
 import ./helpers {
   QuietSpeaker, choose_earlier, choose_recipe, claves, link_to_this_cake, loop_round, open_dialog,
-  save_midi, steps_of,
+  open_saved, save_midi, steps_of, store_cake,
 }
 import ./speaker { Speaker }
 import ./tier { Flavor }
@@ -305,7 +304,7 @@ test "the wheels fit a finger, and stay under it however long the words get" {
   set_time_limit(120s)
   tab = open_blank_tab()
   tab.add_touch_screen()
-  tab.store(:local, "party", json.encode(claves(2, [(32, 0, [13, 21])])))
+  store_cake(tab, claves(2, [(32, 0, [13, 21])]))
   tab.resize(each(320, 360, 430, 600, 960, 1280), 900)
   tab.visit("/")
   tab.tap("Bar 2")
@@ -352,9 +351,7 @@ test "a wheel's tooltip doesn't go on describing an earlier bar" {
 }
 
 test "the music goes on through a choice, and is soon heard with the favorite's cuts" {
-  tab = open_blank_tab()
-  tab.store(:local, "party", json.encode(claves(2, [(8, 0, [3])])))
-  tab.visit("/")
+  tab = open_saved(claves(2, [(8, 0, [3])]))
   tab.set_frame_rate(2)
   tab.click("Play")
   wait(1s)
