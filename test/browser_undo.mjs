@@ -1,16 +1,13 @@
 #!/usr/bin/env node
 // A script can run the browser's Undo without the page being asked first. A page test can't.
 import assert from "node:assert/strict"
-import { readFileSync } from "node:fs"
-import { after, test } from "node:test"
+import { test } from "node:test"
 import { startChromium } from "./support/chromium.mjs"
 
-const onlookerScript = readFileSync(new URL("support/onlooker.js", import.meta.url), "utf8")
-const chromium = await startChromium(process.env.SITE)
-after(() => chromium.close())
+const chromium = await startChromium("onlooker.js")
 
 test("an Undo or a Redo that the page can't stop renames nobody", async () => {
-  const seen = await chromium.run(onlookerScript, async () => {
+  const seen = await chromium.run({}, async () => {
     const { all, settle } = onlooker
     await settle()
     all(".name")[0].focus()

@@ -1,19 +1,14 @@
 #!/usr/bin/env node
 // Takes pictures of the built page with forced colors, which a page test can't turn on.
 import assert from "node:assert/strict"
-import { readFileSync } from "node:fs"
-import { after, test } from "node:test"
+import { test } from "node:test"
 import { startChromium } from "./support/chromium.mjs"
 
-const onlookerScript = readFileSync(new URL("support/onlooker.js", import.meta.url), "utf8")
-const chromium = await startChromium(process.env.SITE)
-after(() => chromium.close())
+const chromium = await startChromium("onlooker.js")
 
 async function openWithTheme(scheme) {
-  const tab = await chromium.open(`localStorage.clear();\n${onlookerScript}`)
-  await tab.call("Emulation.setDeviceMetricsOverride", {
-    width: 1280, height: 1000, deviceScaleFactor: 1, mobile: false,
-  })
+  const tab = await chromium.open()
+  await tab.resize(1280, 1000)
   await tab.call("Emulation.setEmulatedMedia", {
     features: [{ name: "forced-colors", value: "active" }, { name: "prefers-color-scheme", value: scheme }],
   })

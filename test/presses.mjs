@@ -2,14 +2,10 @@
 // A browser drops a click if the element that was pressed is taken out of the page meanwhile, even
 // to be put back. A page test can try a few points, and this tries all of the built page's.
 import assert from "node:assert/strict"
-import { readFileSync } from "node:fs"
-import { after, test } from "node:test"
+import { test } from "node:test"
 import { startChromium } from "./support/chromium.mjs"
 
-const scripts = ["support/studio.js", "support/onlooker.js"]
-  .map(name => readFileSync(new URL(name, import.meta.url), "utf8"))
-const chromium = await startChromium(process.env.SITE)
-after(() => chromium.close())
+const chromium = await startChromium("studio.js", "onlooker.js")
 
 // Plays into the second round, and returns the kinds of control that would have lost a click.
 async function lostClicks() {
@@ -54,10 +50,7 @@ const tiers = [
 ]
 
 test("no click is lost when a bar or a round goes by, wherever it was pressed", async () => {
-  const party = JSON.stringify({ tiers, bars: 3, tempo: 180 })
-  const tab = await chromium.open([`localStorage.party = ${JSON.stringify(party)}`, ...scripts].join(";\n"))
-  await tab.call("Emulation.setDeviceMetricsOverride", {
-    width: 1280, height: 1000, deviceScaleFactor: 1, mobile: false,
-  })
+  const tab = await chromium.open({ party: { tiers, bars: 3, tempo: 180 } })
+  await tab.resize(1280, 1000)
   assert.deepEqual(await tab.run(lostClicks), { lost: [], position: "Bar 2 of 3 Round 2" })
 })

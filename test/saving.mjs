@@ -1,14 +1,10 @@
 #!/usr/bin/env node
 // Saves files from the built page, with its real workers. A page test has only simulated ones.
 import assert from "node:assert/strict"
-import { readFileSync } from "node:fs"
-import { after, test } from "node:test"
+import { test } from "node:test"
 import { startChromium } from "./support/chromium.mjs"
 
-const scripts = ["support/studio.js", "support/saver.js"]
-  .map(name => readFileSync(new URL(name, import.meta.url), "utf8"))
-const chromium = await startChromium(process.env.SITE)
-after(() => chromium.close())
+const chromium = await startChromium("studio.js", "saver.js")
 
 // A tier of the glass, which rings longest. The last headcount goes on to the sixteenth bar.
 function tier(flavor, steps, headcounts) {
@@ -18,17 +14,12 @@ function tier(flavor, steps, headcounts) {
   return { flavor, steps, pin: null, guests, drum: "glass" }
 }
 
-function perform(party, steps, setup = "") {
-  const stored = `localStorage.party = ${JSON.stringify(JSON.stringify(party))}`
-  return chromium.run([stored, ...scripts, setup].join(";\n"), steps)
-}
-
 // The bottom tier repeats every four rounds, which makes 64 bars at the slowest tempo.
 const full = ["chocolate", "strawberry", "pistachio", "blueberry"].map(it => tier(it, 32, [32]))
 const largest = { tiers: [tier("lemon", 16, [1, 3, 4]), ...full], bars: 16, tempo: 50 }
 
 test("the largest files are made while the page is free to go on playing", async () => {
-  const [sound, loop, midi] = await perform(largest, async () => {
+  const [sound, loop, midi] = await chromium.run({ party: largest }, async () => {
     await studio.click("Play")
     const files = []
     for (const form of ["Sound", "Sound that loops", "MIDI"]) {
@@ -51,7 +42,7 @@ test("the largest files are made while the page is free to go on playing", async
 test("the worker follows the favorites, on a cake that has nearly all it can", async () => {
   const favorites = Array.from({ length: 32 }, (_, place) => [place + 1, 0])
   const tiers = [largest.tiers[0], ...full.map(it => ({ ...it, favorites }))]
-  const file = await perform({ ...largest, tiers }, async () => {
+  const file = await chromium.run({ party: { ...largest, tiers } }, async () => {
     await studio.click("3") // This is the third bar, which has four guests.
     await studio.click("Play")
     document.querySelector(".turn").click()
@@ -68,11 +59,11 @@ test("with no worker, a file is still made, unless that would hold up the music"
     constructor(_, options) { super("gone.js", options) }
   }`
 
-  const { paused, playing } = await perform(party, async () => {
+  const { paused, playing } = await chromium.run({ party, setup: noWorker }, async () => {
     const paused = await saver.save("The repeating rounds", "MIDI")
     await studio.click("Play")
     return { paused, playing: await saver.save("This bar", "MIDI") }
-  }, noWorker)
+  })
 
   assert.equal(paused.name, "cake-120bpm-12bars.mid")
   assert.match(playing.toast, /Pause it, and try again/)

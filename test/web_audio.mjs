@@ -1,13 +1,10 @@
 #!/usr/bin/env node
 // Plays the built page through Web Audio, and measures what comes out. A page test can't hear that.
 import assert from "node:assert/strict"
-import { readFileSync } from "node:fs"
-import { after, test } from "node:test"
+import { test } from "node:test"
 import { startChromium } from "./support/chromium.mjs"
 
-const studioScript = readFileSync(new URL("support/studio.js", import.meta.url), "utf8")
-const chromium = await startChromium(process.env.SITE)
-after(() => chromium.close())
+const chromium = await startChromium("studio.js")
 
 const flavors = ["lemon", "chocolate", "strawberry", "pistachio", "blueberry"]
 
@@ -15,9 +12,7 @@ const flavors = ["lemon", "chocolate", "strawberry", "pistachio", "blueberry"]
 function perform({ drums, steps: tierSteps, names }, steps, ...args) {
   const guests = names.map(name => [name, 1])
   const tiers = drums.map((drum, i) => ({ flavor: flavors[i], steps: tierSteps, pin: 0, guests, drum }))
-  const party = JSON.stringify({ tiers, bars: 1, tempo: 120 })
-  const setup = `localStorage.party = ${JSON.stringify(party)};\n${studioScript}`
-  return chromium.run(setup, `() => (${steps})(${args})`)
+  return chromium.run({ party: { tiers, bars: 1, tempo: 120 } }, steps, ...args)
 }
 
 const tresillo = { drums: ["clave"], steps: 8, names: ["Ada", "Bo", "Cleo"] }

@@ -5,6 +5,7 @@ import { mkdtemp, readFile, rm } from "node:fs/promises"
 import { createServer } from "node:http"
 import { tmpdir } from "node:os"
 import { extname, join } from "node:path"
+import { after } from "node:test"
 
 const types = { ".html": "text/html", ".js": "text/javascript", ".css": "text/css" }
 
@@ -45,8 +46,11 @@ function connect(input, output) {
   }
 }
 
-export async function startChromium(site) {
-  const server = await serve(site)
+// `support` names the files in this folder that each tab runs, in order, before the page's own
+// script. Chromium is closed after the last test.
+export async function startChromium(...support) {
+  const scripts = await Promise.all(support.map(name => readFile(new URL(name, import.meta.url), "utf8")))
+  const server = await serve(process.env.SITE)
   const profile = await mkdtemp(join(tmpdir(), "cake-"))
   const flags = ["--headless", "--remote-debugging-pipe", "--disable-background-networking"]
 
@@ -56,19 +60,29 @@ export async function startChromium(site) {
     stdio: ["ignore", "ignore", "ignore", "pipe", "pipe"],
   })
   const send = connect(child.stdio[3], child.stdio[4])
+  after(async () => {
+    send("Browser.close")
+    await once(child, "close")
+    await rm(profile, { recursive: true, force: true, maxRetries: 10 })
+  })
 
-  // Opens the page in a new tab, with the script `setup` before its own.
-  async function open(setup) {
+  // Opens the page in a new tab, with `party` as the saved cake, or else as on a first visit. The
+  // script `setup` runs after the support files.
+  async function open({ party, setup = "" } = {}) {
+    const store = party ? `localStorage.party = ${JSON.stringify(JSON.stringify(party))}` : ""
+    const source = ["localStorage.clear()", store, ...scripts, setup].join(";\n")
     const { targetId } = await send("Target.createTarget", { url: "about:blank" })
     const { sessionId } = await send("Target.attachToTarget", { targetId, flatten: true })
     const call = (method, params) => send(method, params, sessionId)
     await call("Page.enable")
-    await call("Page.addScriptToEvaluateOnNewDocument", { source: setup })
+    await call("Page.addScriptToEvaluateOnNewDocument", { source })
     await call("Page.navigate", { url: `http://127.0.0.1:${server.address().port}/index.html` })
 
     return {
       call,
       close: () => send("Target.closeTarget", { targetId }),
+      resize: (width, height) =>
+        call("Emulation.setDeviceMetricsOverride", { width, height, deviceScaleFactor: 1, mobile: false }),
 
       // Runs the function `steps` in the page, and returns its result.
       async run(steps, ...args) {
@@ -86,16 +100,10 @@ export async function startChromium(site) {
   return {
     open,
 
-    // Runs the function `steps` in a tab of its own.
-    async run(setup, steps) {
-      const tab = await open(setup)
-      return tab.run(steps).finally(tab.close)
-    },
-
-    async close() {
-      send("Browser.close")
-      await once(child, "close")
-      await rm(profile, { recursive: true, force: true, maxRetries: 10 })
+    // Runs the function `steps` in a tab of its own, which is opened with `options`.
+    async run(options, steps, ...args) {
+      const tab = await open(options)
+      return tab.run(steps, ...args).finally(tab.close)
     },
   }
 }
