@@ -116,6 +116,10 @@ pub fn names(tab: BrowserTab) -> List<Text> {
   List.filled_by(tab.count(css(".name")), place => tab.value("Name of guest {place + 1}"))
 }
 
+pub fn shares(tab: BrowserTab) -> List<Text> { tab.texts(css(".share")) }
+
+pub fn tempo_shown(tab: BrowserTab) -> Int { tab.value("Tempo").to_int() else panic("no tempo") }
+
 pub fn invite(tab: BrowserTab, name: Str) {
   tab.type("New guest's name", name)
   tab.press("enter")
