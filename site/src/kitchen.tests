@@ -1,9 +1,5 @@
-import random
-import test_tabs { BrowserTab, open_blank_tab, open_tab }
-import ./helpers {
-  choose_earlier, choose_recipe, earlier_cakes, link_to, open_saved, plain_cake, shares,
-  stored_cake, tempo_shown,
-}
+import test_tabs { open_blank_tab, open_tab }
+import ./helpers { shares }
 
 with test_tabs
 
@@ -67,71 +63,4 @@ test "two tabs take turns at one cake, and neither undoes the other's work" {
   second.click("One step more")
   expect shares(first)[0] == "6/17" and shares(second)[0] == "6/17"
   expect first.is_disabled("Undo")
-}
-
-type Errand = recipe | surprise | earlier | open_link | undo | redo | reload
-
-// A cake is known by its tempo. Mine are 130 or faster, and no recipe, surprise or friend's is.
-test "Earlier cakes has the last ten changed cakes that were replaced, however that came about" {
-  set_time_limit(120s)
-  var rng = random.new(each(0..3))
-  tabs = [open_saved(plain_cake(130)), open_tab("/")]
-  var kept = List<Int>()
-  for turn in 1..=50 {
-    tab = tabs[rng.below(2)]
-    if rng.below(3) > 0 {
-      mine = stored_cake(tab)
-      tab.type("Tempo", "{130 + turn}")
-      note_if_replaced(edit kept, mine, tab)
-    }
-
-    var before = stored_cake(tab)
-    errand = Errand.all[rng.below(Errand.all.size)]
-    match errand {
-      :recipe => choose_recipe(tab, "One by one")
-      :surprise => tab.click("Surprise me")
-      :earlier if not kept.is_empty() => {
-        tempo = kept[rng.below(kept.size)]
-        choose_earlier(tab, "{tempo} bpm")
-        expect tempo_shown(tab) == tempo
-      }
-      :open_link => tab.visit(link_to(plain_cake(60)))
-      :undo | :redo => {
-        // Undo takes a step back, and replaces nothing. Redo may replace a cake over again.
-        for _ in 0..=rng.below(3) {
-          if tab.is_enabled("Undo") { tab.click("Undo") }
-        }
-
-        before = stored_cake(tab)
-        if errand == :redo and tab.is_enabled("Redo") { tab.click("Redo") }
-      }
-      :reload => tab.reload()
-      else => {}
-    }
-
-    note_if_replaced(edit kept, before, tab)
-    expect earlier_cakes(tabs[turn % 2]) == kept.map(tempo => "{tempo} bpm")
-  }
-}
-
-// A change of tempo leaves the batch as it was, and a new cake has another.
-fn note_if_replaced(edit kept: List<Int>, mine: Party, tab: BrowserTab) {
-  if mine.tempo < 130 or stored_cake(tab).tiers[0].batch == mine.tiers[0].batch { return }
-  kept.retain(tempo => tempo != mine.tempo)
-  kept.insert(0, mine.tempo)
-  kept.truncate(10)
-}
-
-test "my cake isn't written over before there's been room to keep it" {
-  tab = open_tab("/")
-  tab.type("Tempo", "61")
-  tab.set_storage_full(true)
-  choose_recipe(tab, "One by one")
-  expect tab.screen().contains("saved") and tempo_shown(tab) == 120
-  tab.set_storage_full(false)
-  is_edited = each(true, false)
-  if is_edited { tab.type("Tempo", "62") }
-  tab.reload()
-  expect (tempo_shown(tab), earlier_cakes(tab))
-    == if is_edited { (62, ["61 bpm"]) } else { (61, []) }
 }

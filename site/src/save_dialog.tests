@@ -21,6 +21,19 @@ test "it always begins on this round as sound, and a loop leaves out the tail" {
   expect samples_in(save(tab, [])) == ("cake-104bpm-8bars.wav", 867_074)
 }
 
+test "the sound is saved at the cake's own length and tempo" {
+  tab = open_tab("/")
+  for _ in 0..7 { tab.click("Remove the last bar") }
+  tab.type("Tempo", "120")
+  tab.click("Save sound")
+  tab.click("Save")
+  wait(100ms)
+
+  // One bar of two seconds, and 1.2 more to ring out.
+  expect tab.downloads().map(file => (file.name, file.body.size))
+    == [("cake-120bpm-1bar.wav", 44 + 2 * 141_120)]
+}
+
 test "it says how many bars and seconds I'd get, and Cancel saves nothing" {
   tab = open_tab("/")
   tab.click("Bar 3")
