@@ -1,5 +1,5 @@
-import test_tabs { css, open_tab, role, wait }
-import ./helpers { QuietSpeaker, angles, friends_link }
+import test_tabs { css, open_tab }
+import ./helpers { QuietSpeaker, angles }
 
 with test_tabs
 
@@ -41,44 +41,6 @@ test "the fullest controls fit a phone, and the cake stays in sight above them" 
   expect tab.bounding_box("Save sound").y == tab.bounding_box("Recipes").y
   tab.focus("New guest's name")
   expect tab.bounding_box(css(".cake")).y >= 0.0
-}
-
-// Mute's words never change, and each of the others' change in some of these ways.
-test "a tooltip stays while it's true and no longer, whatever changes"
-    with Speaker = QuietSpeaker {} {
-  set_time_limit(120s)
-  tab = open_tab("/")
-  tab.set_frame_rate(2)
-  (target, by_key) = each(
-    (css(".turn:nth-child(1)"), false),
-    (css(".turn:nth-child(2)"), true),
-    (css(".tier.strawberry :nth-child(1 of .step)"), false),
-    (css(".bar:nth-child(1)"), false),
-    (role(:button, "Mute"), false),
-  )
-
-  cause = each("music", "another tab", "link")
-  if cause == "music" { tab.click("Play") }
-  if by_key { tab.press_in(css(".turn:nth-child(1)"), "tab") } else { tab.hover(target) }
-
-  wait(500ms)
-  before = tab.attribute(target, "data-tip") else ""
-  expect tab.texts(role(:tooltip)) == [before]
-  match cause {
-    "music" => wait(2s)
-    "link" => tab.visit(friends_link())
-    else => {
-      other = open_tab("/")
-      other.click("One guest more")
-      other.type("Pin", "Step 4")
-      other.press("tab")
-    }
-  }
-
-  wait(500ms)
-  now = tab.attribute(target, "data-tip") else ""
-  shown = tab.texts(role(:tooltip))
-  expect shown == [now] or (shown == [] and (now != before or cause == "link"))
 }
 
 test "nothing breaks under random use" with Speaker = QuietSpeaker {} {

@@ -1,6 +1,6 @@
 // Ways to make a cake, to work the page and to read it back, for the tests.
 import json
-import test_tabs { BrowserTab, becomes_true, css, open_blank_tab, role, wait }
+import test_tabs { BrowserTab, becomes_true, css, open_blank_tab, open_tab, role, wait }
 import ./division { Step, Steps, divide }
 import ./drum { Drum, Sound }
 import ./excerpt { Excerpt }
@@ -148,6 +148,24 @@ pub fn loop_round(tab: BrowserTab) {
   expect becomes_true(5s, () => tab.has_text(css(".position"), "Bar 1 of"))
   tab.click("Pause")
   expect tab.texts(css(".position")) == ["Bar 1 of {bars} Round {round + 1}"]
+}
+
+pub fn open_havana(tier: Str) -> BrowserTab {
+  tab = open_tab("/")
+  choose_recipe(tab, "Havana")
+  tab.click(tier)
+  tab
+}
+
+// Wheels are counted from 1.
+pub fn wheel(nth: Int) -> Text { ".turn:nth-child({nth})" }
+
+pub fn choose_wheel(tab: BrowserTab, nth: Int) { tab.click(css(wheel(nth))) }
+
+pub fn hearts(tab: BrowserTab) -> List<Int> {
+  List
+    .filled_by(tab.count(css(".turn")), place => place + 1)
+    .filter(nth => tab.count(css("{wheel(nth)} .heart")) == 1)
 }
 
 pub fn link_to_this_cake(tab: BrowserTab) -> Text {

@@ -1,7 +1,7 @@
-import test_tabs { BrowserTab, becomes_true, css, open_blank_tab, open_tab, role, wait }
+import test_tabs { BrowserTab, css, open_blank_tab, open_tab, role, wait }
 import ./helpers {
-  QuietSpeaker, choose_earlier, choose_recipe, claves, link_to_this_cake, loop_round, open_dialog,
-  open_saved, save_midi, steps_of, store_cake,
+  QuietSpeaker, choose_earlier, choose_recipe, choose_wheel, claves, hearts, link_to_this_cake,
+  loop_round, open_dialog, open_havana, open_saved, save_midi, steps_of, store_cake, wheel,
 }
 import ./speaker { Speaker }
 import ./tier { Flavor }
@@ -55,17 +55,6 @@ test "a tier with no guests has no turns to compare" {
   expect reason_on(tab) == "With no guests, this tier stays whole." and tab.count(css(".turn")) == 0
 }
 
-// Wheels are counted from 1.
-fn wheel(nth: Int) -> Text { ".turn:nth-child({nth})" }
-
-fn choose_wheel(tab: BrowserTab, nth: Int) { tab.click(css(wheel(nth))) }
-
-fn hearts(tab: BrowserTab) -> List<Int> {
-  List
-    .filled_by(tab.count(css(".turn")), place => place + 1)
-    .filter(nth => tab.count(css("{wheel(nth)} .heart")) == 1)
-}
-
 // A tier's cuts, as the cake shows them.
 fn pattern(tab: BrowserTab, flavor: Flavor) -> Text {
   (steps, cuts) = (tab.count(css(".tier.{flavor.name} .step")), steps_of(tab, flavor, ".cut"))
@@ -81,13 +70,6 @@ fn patterns(tab: BrowserTab, flavor: Flavor) -> List<Text> {
   }
 
   found
-}
-
-fn open_havana(tier: Str) -> BrowserTab {
-  tab = open_tab("/")
-  choose_recipe(tab, "Havana")
-  tab.click(tier)
-  tab
 }
 
 const usual_clave = "x...x..x..x..x.."
@@ -316,38 +298,6 @@ test "the wheels fit a finger, and stay under it however long the words get" {
   }
 
   expect not tab.overflows_horizontally(css("html"))
-}
-
-test "a wheel's tooltip doesn't keep the pointer from the wheel below" {
-  set_time_limit(120s)
-  tab = open_tab("/")
-  tab.type("Steps", "32")
-  tab.point_at(css(wheel(8)), 12.0, 12.0)
-  wait(1s)
-  expect tab.count(role(:tooltip)) == 1
-  tab.point_at(css(wheel(24)), 12.0, 12.0)
-  wait(1s)
-  tab.pointer_down()
-  tab.pointer_up()
-  expect hearts(tab) == [24]
-}
-
-test "a wheel's tooltip doesn't go on describing an earlier bar" {
-  set_time_limit(120s)
-  tab = open_havana("3/8 Pistachio Bass")
-  tab.set_frame_rate(2)
-  choose_wheel(tab, 6)
-  for target in ["Bar 4", "Play"] { tab.click(target) }
-  tab.hover(css(wheel(6)))
-  wait(1s)
-  expect tab.texts(role(:tooltip))
-    == ["This turn keeps 3 old cuts, and is chosen. It's your favorite."]
-  for bar in 5..=8 {
-    expect becomes_true(3s, () => tab.is_visible("Bar {bar} of 8"))
-    wait(1s)
-    kept = if bar == 5 { "1 old cut" } else { "2 old cuts" }
-    expect tab.texts(role(:tooltip)).all(it => it == "This turn keeps {kept}, but misses the pin")
-  }
 }
 
 test "the music goes on through a choice, and is soon heard with the favorite's cuts" {
