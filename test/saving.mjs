@@ -53,12 +53,12 @@ test("the worker follows the favorites, on a cake that has nearly all it can", a
   assert.equal(file.name, "cake-50bpm-16bars.mid")
 })
 
+const noWorker = `window.Worker = class extends Worker {
+  constructor(_, options) { super("gone.js", options) }
+}`
+
 test("with no worker, a file is still made, unless that would hold up the music", async () => {
   const party = { tiers: [tier("lemon", 16, [1, 3, 4])], bars: 3, tempo: 120 }
-  const noWorker = `window.Worker = class extends Worker {
-    constructor(_, options) { super("gone.js", options) }
-  }`
-
   const { paused, playing } = await chromium.run({ party, setup: noWorker }, async () => {
     const paused = await saver.save("The repeating rounds", "MIDI")
     await studio.click("Play")
@@ -67,4 +67,17 @@ test("with no worker, a file is still made, unless that would hold up the music"
 
   assert.equal(paused.name, "cake-120bpm-12bars.mid")
   assert.match(playing.toast, /Pause it, and try again/)
+})
+
+test("with no worker, the repeating rounds are found only while the music is paused", async () => {
+  const { playing, paused } = await chromium.run({ setup: noWorker }, async () => {
+    await studio.click("Play")
+    const playing = await saver.lookAt("The repeating rounds")
+    await studio.click("Pause")
+    return { playing, paused: await saver.lookAt("The repeating rounds") }
+  })
+
+  const advice = "They couldn't be found while the music plays. Pause it, and try again."
+  assert.deepEqual(playing, { isOn: false, hint: advice })
+  assert.deepEqual(paused, { isOn: true, hint: "Round 2 alone" })
 })

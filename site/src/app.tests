@@ -14,6 +14,12 @@ test "the first screen has a cake with a cut and a name for each guest" {
   expect tab.count(css(".cake .candle")) == 3
 }
 
+test "a screen reader is told each tier's slices and steps" {
+  expect open_tab("/").name_of(css(".cake"))
+    == "The cake. Strawberry has 5 slices on 16 steps. Pistachio has 4 slices on 16 steps. "
+      + "Chocolate has 3 slices on 8 steps. Lemon has 2 slices on 8 steps."
+}
+
 test "slices, names, berries and candles are drawn at their own steps" {
   tab = open_tab("/")
 

@@ -100,6 +100,24 @@ test "Earlier cakes has the newest ten, and one that's replaced again moves to t
   expect earlier_cakes(tab) == ["63 bpm", "80 bpm", "62 bpm"] + from_71_to_63[..7]
 }
 
+test "Undo and Redo of choosing the tenth earlier cake leave the list alone" with test_tabs {
+  set_time_limit(120s)
+  tab = open_tab("/")
+  for tempo in 61..=71 {
+    choose_recipe(tab, "Birthday")
+    tab.type("Tempo", "{tempo}")
+  }
+
+  expect earlier_cakes(tab) == List.filled_by(10, place => "{70 - place} bpm")
+  choose_earlier(tab, "61 bpm")
+  from_71_to_62 = List.filled_by(10, place => "{71 - place} bpm")
+  expect earlier_cakes(tab) == from_71_to_62
+  tab.click("Undo")
+  expect tempo_shown(tab) == 71 and earlier_cakes(tab) == from_71_to_62
+  tab.click("Redo")
+  expect tempo_shown(tab) == 61 and earlier_cakes(tab) == from_71_to_62
+}
+
 test "a recipe isn't kept if its change was undone, or a slider was dragged and put back"
     with test_tabs {
   set_time_limit(120s)

@@ -96,6 +96,12 @@ fn angles_as_drawn(tab: BrowserTab, selector: Str) -> List<F64> {
   found
 }
 
+// A tier's cuts, as the cake shows them.
+pub fn pattern(tab: BrowserTab, flavor: Flavor) -> Text {
+  (steps, cuts) = (tab.count(css(".tier.{flavor.name} .step")), steps_of(tab, flavor, ".cut"))
+  List.filled_by(steps, step => if cuts.has(step) { "x" } else { "." }).join("")
+}
+
 // Who's on each cut, clockwise, with steps counted from 1.
 pub fn seats(tab: BrowserTab, flavor: Flavor = :lemon) -> Text {
   names = tab.texts(css(".tier.{flavor.name} .slice"))
@@ -125,12 +131,18 @@ pub fn invite(tab: BrowserTab, name: Str) {
   tab.press("enter")
 }
 
-// Moves the pointer along the Guests slider, whose thumb is 16 pixels wide.
-pub fn drag_guests_to(tab: BrowserTab, guests: Int) {
-  (box, steps) =
-    (tab.bounding_box(css("#guests")), tab.value("Steps").to_float() else panic("no steps"))
-  tab.point_at(css("#guests"), 8.0 + (box.width - 16.0) * F64(guests) / steps, box.height / 2.0)
+// Moves the pointer to a number on one of a tier's sliders, whose thumb is 16 pixels wide.
+fn drag_to(tab: BrowserTab, slider: Str, number: Int, least: Int, most: Int) {
+  box = tab.bounding_box(slider)
+  x = 8.0 + (box.width - 16.0) * F64(number - least) / F64(most - least)
+  tab.point_at(slider, x, box.height / 2.0)
 }
+
+pub fn drag_guests_to(tab: BrowserTab, guests: Int) {
+  drag_to(tab, css("#guests"), guests, 0, tab.value("Steps").to_int() else panic("no steps"))
+}
+
+pub fn drag_steps_to(tab: BrowserTab, steps: Steps) { drag_to(tab, css("#steps"), steps, 2, 32) }
 
 pub fn choose_recipe(tab: BrowserTab, recipe: Str) {
   tab.click("Recipes")

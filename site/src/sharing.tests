@@ -6,6 +6,13 @@ import ./helpers {
 
 with test_tabs
 
+// test/clipboard.mjs has a browser that refuses.
+test "Copy link says that it has copied the link" {
+  tab = open_tab("/")
+  tab.click("Copy link")
+  expect tab.has_text(css(".toast"), "A link to this cake has been copied.")
+}
+
 fn link_to_six_guests() -> Text {
   friend = open_tab("/", browser: "friend")
   friend.click("One guest more")

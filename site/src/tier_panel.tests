@@ -1,6 +1,6 @@
 import random
 import test_tabs { BrowserTab, becomes_true, css, open_blank_tab, open_tab, role, wait }
-import ./helpers { QuietSpeaker, angles, choose_recipe, drag_guests_to, guests_by_bar }
+import ./helpers { QuietSpeaker, angles, choose_recipe, drag_guests_to, guests_by_bar, names }
 import ./speaker { Speaker }
 
 with test_tabs, Speaker = QuietSpeaker {}
@@ -105,6 +105,18 @@ test "a cake has from one tier to five" {
   expect tab.count(css(".tier")) == 5 and not tab.is_visible("Add a tier")
   for _ in 0..4 { tab.click("Remove this tier") }
   expect tab.texts(css(".sound")) == ["Clap"] and tab.is_disabled("Remove this tier")
+}
+
+test "a new tier has a spare flavor, a sound of its own and three guests, pinned on the downbeat" {
+  (recipe, label, guests) = each(
+    ("Havana", "3/8 Blueberry Glass", "Joy, Kofi, Lou"),
+    ("Clockwork", "3/8 Chocolate Conga", "Tess, Uma, Vic"),
+  )
+  tab = open_tab("/")
+  choose_recipe(tab, recipe)
+  tab.click("Add a tier")
+  expect tab.name_of(css("[aria-selected=true]")) == label
+  expect names(tab).join(", ") == guests and tab.value("Pin") == "0"
 }
 
 fn guests_dial(tab: BrowserTab) -> List<Text> {

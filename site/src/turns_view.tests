@@ -1,7 +1,8 @@
 import test_tabs { BrowserTab, css, open_blank_tab, open_tab, role, wait }
 import ./helpers {
   QuietSpeaker, choose_earlier, choose_recipe, choose_wheel, claves, hearts, link_to_this_cake,
-  loop_round, open_dialog, open_havana, open_saved, save_midi, steps_of, store_cake, wheel,
+  drag_steps_to, loop_round, open_dialog, open_havana, open_saved, pattern, save_midi, store_cake,
+  wheel,
 }
 import ./speaker { Speaker }
 import ./tier { Flavor }
@@ -22,6 +23,13 @@ test "the first bar has no old cuts, and a known rhythm is named" {
   // This is how many cuts x..x..x. shares with itself, turned by 0 to 7 steps.
   expect tab.texts(css(".turn text")) == ["3", "0", "1", "2", "0", "2", "1", "0"]
   expect tab.count(css(".turn.ruled-out")) == 5
+}
+
+test "a tier with no pin starts from the top" {
+  tab = open_tab("/")
+  tab.click("4/16 Pistachio Hi-hat")
+  expect reason_on(tab)
+    == "4 slices of 4 steps. There are no old cuts to keep, so it starts from the top."
 }
 
 test "a pattern that repeats is only weighed once each way" {
@@ -53,12 +61,6 @@ test "a tier with no guests has no turns to compare" {
   expect tab.count(css(".turn")) == 16
   tab.type("Guests in bar 1", "0")
   expect reason_on(tab) == "With no guests, this tier stays whole." and tab.count(css(".turn")) == 0
-}
-
-// A tier's cuts, as the cake shows them.
-fn pattern(tab: BrowserTab, flavor: Flavor) -> Text {
-  (steps, cuts) = (tab.count(css(".tier.{flavor.name} .step")), steps_of(tab, flavor, ".cut"))
-  List.filled_by(steps, step => if cuts.has(step) { "x" } else { "." }).join("")
 }
 
 // It leaves the last bar showing.
@@ -175,6 +177,24 @@ test "a tier has a favorite for each number of guests, until its steps change" {
   expect bass(tab) == favored
 }
 
+test "Steps that's dragged away and back without letting go leaves the pin and the favorite" {
+  set_time_limit(120s)
+  tab = open_tab("/")
+  tab.type("Pin", "Step 4")
+  choose_wheel(tab, 4)
+  expect pattern(tab, :strawberry) == "x..x..x...x..x.."
+  drag_steps_to(tab, 16)
+  tab.pointer_down()
+  drag_steps_to(tab, 9)
+
+  // The Pin menu's values count from 0.
+  expect (tab.value("Steps"), tab.value("Pin")) == ("9", "2") and hearts(tab) == []
+  drag_steps_to(tab, 16)
+  tab.pointer_up()
+  expect (tab.value("Steps"), tab.value("Pin")) == ("16", "3") and hearts(tab) == [4]
+  expect pattern(tab, :strawberry) == "x..x..x...x..x.."
+}
+
 test "the words and the wheel's name say when the cuts are my favorite" {
   tab = open_tab("/")
   tab.click("3/8 Chocolate Kick")
@@ -215,6 +235,18 @@ test "a favorite that would cost an old cut waits, and the words say so" {
   expect reason_on(tab).ends_with("keeps every old cut. Your favorite would keep none.")
   tab.click("Back to the start")
   expect pattern(tab, :strawberry) == ".x...x..x..x..x."
+}
+
+test "a favorite that's dropped in a later round goes on sounding until Back to the start" {
+  tab = open_havana("5/16 Strawberry Clave")
+  choose_wheel(tab, 7)
+  loop_round(tab)
+  expect hearts(tab) == [7]
+  choose_wheel(tab, 7)
+  expect pattern(tab, :strawberry) == bossa_nova and hearts(tab) == []
+  expect reason_on(tab).ends_with("This turn keeps every old cut.")
+  tab.click("Back to the start")
+  expect pattern(tab, :strawberry) == usual_clave
 }
 
 test "a favorite outlasts other edits, and a time when no bar has that many guests" {

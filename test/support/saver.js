@@ -20,12 +20,28 @@ window.saver = (() => {
     return { took: Date.now() - start, longestStall }
   }
 
+  const choice = label => document.querySelector(`input[aria-label="${label}"]`)
+
+  // Opens the dialog, and waits until it has looked for the repeating rounds.
+  async function open() {
+    await studio.click("Save sound")
+    await until(() => document.querySelector("dialog")?.textContent.includes("Finding") === false)
+  }
+
+  // Returns whether a choice is on, and what it says. Nothing is saved.
+  async function lookAt(label) {
+    await open()
+    const { disabled, labels } = choice(label)
+    const seen = { isOn: !disabled, hint: labels[0].querySelector("small").textContent }
+    await studio.click("Cancel")
+    return seen
+  }
+
   // Returns the file's name and size, or else the toast that says why there's none.
   async function save(...choices) {
     file = null
-    await studio.click("Save sound")
-    await until(() => document.querySelector("dialog")?.textContent.includes("Finding") === false)
-    for (const label of choices) document.querySelector(`input[aria-label="${label}"]`).click()
+    await open()
+    for (const label of choices) choice(label).click()
 
     const toast = () => document.querySelector(".toast")?.textContent
     const saving = until(() => file || toast())
@@ -35,5 +51,5 @@ window.saver = (() => {
     return { ...file, toast: toast(), ...times }
   }
 
-  return { save }
+  return { lookAt, save }
 })()
