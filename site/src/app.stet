@@ -31,7 +31,7 @@ view Page() {
     </header>
     <main>
       <section class="stage" aria-label="The cake">
-        <div class="stand"><CakeView cake={playhead.cake}/><KnifeView/></div>
+        <div class="stand"><CakeView plan={playhead.plan}/><KnifeView/></div>
         <Legend/>
         <div class="deck"><Transport/><BarStrip/></div>
       </section>

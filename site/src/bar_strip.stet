@@ -5,12 +5,12 @@ import ./guest { Bar, max_bars }
 import ./kitchen
 import ./player
 import ./playhead
-import ./round { Cake }
+import ./round { BarPlan }
 
 pub view BarStrip() {
   <div class="bar-strip" role="group" aria-label="Bars">
     <div class="bars">
-      for bar, cake in playhead.round key bar { <BarButton bar={bar} cake={cake}/> }
+      for bar, plan in playhead.round key bar { <BarButton bar={bar} plan={plan}/> }
     </div>
     <div class="length">
       <button
@@ -35,8 +35,8 @@ pub view BarStrip() {
   </div>
 }
 
-view BarButton(bar: Bar, cake: Cake) {
-  guests = cake.layers.sum(layer => layer.serving.guests.size)
+view BarButton(bar: Bar, plan: BarPlan) {
+  guests = plan.layers.sum(layer => layer.serving.guests.size)
 
   <button
     class="plain bar"
@@ -46,8 +46,8 @@ view BarButton(bar: Bar, cake: Cake) {
     on.click={player.go_to(bar)}
   >
     <svg viewBox="-275 -275 550 550" aria-hidden="true">
-      for level, layer in cake.layers key layer.tier.flavor {
-        radius = ring(level, cake.layers.size).outer
+      for level, layer in plan.layers key layer.tier.flavor {
+        radius = ring(level, plan.layers.size).outer
         <g class={layer.tier.flavor.name}>
           <circle r={radius}/>
           for cut in layer.serving.division.cuts {

@@ -3,18 +3,18 @@ import ./division { Step }
 import ./geometry { Ring, angle_of, fitted_name, point, reading_degrees, ring, wedge }
 import ./kitchen
 import ./player
-import ./round { Cake, Layer }
+import ./round { BarPlan, Layer }
 
-pub view CakeView(cake: Cake) {
-  <svg class="cake" viewBox="-330 -330 660 660" role="img" aria-label={description(cake)}>
+pub view CakeView(plan: BarPlan) {
+  <svg class="cake" viewBox="-330 -330 660 660" role="img" aria-label={description(plan)}>
     <Plate/>
-    for level, layer in cake.layers key layer.tier.flavor {
-      <TierView layer={layer} ring={ring(level, cake.layers.size)}/>
+    for level, layer in plan.layers key layer.tier.flavor {
+      <TierView layer={layer} ring={ring(level, plan.layers.size)}/>
     }
-    for level, layer in cake.layers key layer.tier.flavor {
+    for level, layer in plan.layers key layer.tier.flavor {
       if layer.tier.pin is some(pin) {
         <Candle
-          radius={ring(level, cake.layers.size).outer - rim}
+          radius={ring(level, plan.layers.size).outer - rim}
           angle={angle_of(pin, layer.tier.steps)}
         />
       }
@@ -25,8 +25,8 @@ pub view CakeView(cake: Cake) {
 // How far in from a tier's edge its steps are piped.
 const rim = 9.0
 
-fn description(cake: Cake) -> Text {
-  tiers = cake.layers.map(layer => {
+fn description(plan: BarPlan) -> Text {
+  tiers = plan.layers.map(layer => {
     slices = layer.serving.division.cuts.size.with_noun("slice", "slices")
     "{layer.tier.flavor.label} has {slices} on {layer.tier.steps} steps."
   })

@@ -8,7 +8,7 @@ import ./guest { Bars, Guest, Name, max_bars }
 import ./link
 import ./midi_reader { MidiFile, read_midi }
 import ./party { Party, Tempo }
-import ./round { Cake, plan_round }
+import ./round { BarPlan, plan_round }
 import ./speaker { Speaker }
 import ./tier { Flavor, Tier }
 
@@ -222,7 +222,9 @@ pub fn save(tab: BrowserTab, choices: [Str]) -> (Text, List<u8>) {
 
 pub fn save_midi(tab: BrowserTab, span: Str) -> MidiFile { read_midi(save(tab, [span, "MIDI"]).1) }
 
-pub fn first_round(party: Party) -> Excerpt { Excerpt { party, bars: plan_round(party, Cake {}) } }
+pub fn first_round(party: Party) -> Excerpt {
+  Excerpt { party, bars: plan_round(party, BarPlan {}) }
+}
 
 // A Tier that's generated whole seldom has more than a few guests, since their ids have to differ.
 pub data DrawnTier {

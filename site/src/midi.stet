@@ -142,9 +142,9 @@ fn tier_track(excerpt: Excerpt, level: Int) -> Track {
     track.add(0, [program_change | channel, program])
   }
 
-  for bar, cake in excerpt.bars {
+  for bar, plan in excerpt.bars {
     top = bar * ticks_per_bar
-    for note in notes_of(cake.layers[level]) {
+    for note in notes_of(plan.layers[level]) {
       track.add(top + note.start, [note_on | channel, u8(note.key), note.velocity])
       track.add(top + note.end, [note_off | channel, u8(note.key), 0])
     }

@@ -4,7 +4,7 @@ import ./helpers { DrawnTier, claves, first_round }
 import ./midi_reader { MidiFile, MidiNote, read_midi }
 import ./party { Party }
 import ./recipes { Recipe }
-import ./round { Cake }
+import ./round { BarPlan }
 import ./score { hits }
 import ./synth { render }
 import ./tier { Tier }
@@ -87,8 +87,8 @@ fn expect_the_pages_hits(party: Party) {
     channels.add(channel)
 
     var expected = List<MidiNote>()
-    for bar, cake in excerpt.bars {
-      for hit in hits(Cake { layers: cake.layers.filter(layer => layer.tier == tier) }) {
+    for bar, plan in excerpt.bars {
+      for hit in hits(BarPlan { layers: plan.layers.filter(layer => layer.tier == tier) }) {
         start = (F64(bar) + F64(hit.at) / 1_000_000.0) * 3840.0
         expected.push(MidiNote {
           start: rounded(start),

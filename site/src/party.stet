@@ -1,4 +1,5 @@
-// Everything that a person chooses: the cake, its guests, and how long and how fast it plays.
+// Everything that a person chooses: the tiers, their guests, and how long and how fast it plays.
+// The page calls a Party a cake, and so do the names and comments here.
 import json { Json }
 import ./drum { Drum }
 import ./guest { Bars, Name, max_bars }

@@ -31,8 +31,8 @@ var cues = 0
 // How far round the knife is, from 0 to 1.
 pub live angle = F64(@knife.tick) / F64(ticks_per_bar)
 
-live this_bar = hits(playhead.cake)
-live next_bar = hits(playhead.cake_after(@sequel))
+live this_bar = hits(playhead.plan)
+live next_bar = hits(playhead.plan_after(@sequel))
 live ticks_per_second = F64(ticks_per_bar) / kitchen.party.bar_seconds()
 
 // The step that the knife is on, if it's moving, on a tier that has this many.
@@ -75,7 +75,7 @@ task play {
     )
   }
 
-  for sound in Set.of(playhead.round.flat_map(cake => hits(cake)).map(hit => hit.sound)) {
+  for sound in Set.of(playhead.round.flat_map(plan => hits(plan)).map(hit => hit.sound)) {
     Speaker.prepare(sound)
   }
 

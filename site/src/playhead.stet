@@ -2,26 +2,26 @@
 import ./excerpt { Snapshot }
 import ./guest { Bar }
 import ./kitchen
-import ./round { Cake, plan_round }
+import ./round { BarPlan, plan_round }
 
 // Where the knife goes when it comes to the end of a bar.
 pub type Sequel = same_bar | next_bar | next_round
 
 var wanted_bar: Bar = 0
 
-// The cake as the last round left it.
-var leftover = Cake {}
+// The bar that this round follows on from. In the first round it has no layers.
+var end_of_last_round = BarPlan {}
 
 pub var round_number = 1
 
 // Whether the knife goes round one bar again and again.
 pub var is_holding = false
 
-pub live round = plan_round(kitchen.party, @leftover)
+pub live round = plan_round(kitchen.party, @end_of_last_round)
 
 // The bar that was showing may have been removed.
 pub live bar: Bar = min(@wanted_bar, kitchen.party.bars - 1)
-pub live cake = @round[@bar]
+pub live plan = @round[@bar]
 
 live is_last_bar = @bar + 1 == kitchen.party.bars
 
@@ -38,10 +38,10 @@ pub fn snapshot() -> Snapshot {
 }
 
 // What `advance` will show. If the next bar has been removed, the next round follows.
-pub fn cake_after(way: Sequel) -> Cake {
-  if way == :same_bar { return @cake }
+pub fn plan_after(way: Sequel) -> BarPlan {
+  if way == :same_bar { return @plan }
   if way == :next_bar and not @is_last_bar { return @round[@bar + 1] }
-  plan_round(kitchen.party, @cake)[0]
+  plan_round(kitchen.party, @plan)[0]
 }
 
 pub fn advance(way: Sequel) {
@@ -51,7 +51,7 @@ pub fn advance(way: Sequel) {
     return
   }
 
-  @leftover = @cake
+  @end_of_last_round = @plan
   @round_number += 1
   @wanted_bar = 0
 }
@@ -66,7 +66,7 @@ task forget_removed_bar {
 pub fn go_to(bar: Bar) { @wanted_bar = bar }
 
 pub fn rewind() {
-  @leftover = Cake {}
+  @end_of_last_round = BarPlan {}
   @round_number = 1
   @wanted_bar = 0
 }

@@ -22,8 +22,8 @@ pub fn record_loop(excerpt: Excerpt) -> List<u8> {
 fn mix(excerpt: Excerpt, seconds: F64) -> List<F64> {
   var track = List.filled(samples_in(seconds), 0.0)
   var rendered = Map<Sound, List<F32>>()
-  for bar, cake in excerpt.bars {
-    for hit in hits(cake) {
+  for bar, plan in excerpt.bars {
+    for hit in hits(plan) {
       if not rendered.has(hit.sound) { rendered[hit.sound] = render(hit.sound) }
       start =
         samples_in((F64(bar) + F64(hit.at) / F64(ticks_per_bar)) * excerpt.party.bar_seconds())

@@ -2,21 +2,21 @@
 import ./division { Step, max_steps }
 import ./excerpt { Snapshot }
 import ./party { Party }
-import ./round { Cake, plan_round }
+import ./round { BarPlan, plan_round }
 
 pub const max_repeat_bars = 64
 
 // `first` is the number that the page gives the first of these rounds.
-pub data Repeat { first: Int, rounds: List<List<Cake>> }
+pub data Repeat { first: Int, rounds: List<List<BarPlan>> }
 
 pub fn Repeat.last(self) -> Int { @first + @rounds.size - 1 }
 
-pub fn Repeat.bars(self) -> List<Cake> { @rounds.flat_map(round => round) }
+pub fn Repeat.bars(self) -> List<BarPlan> { @rounds.flat_map(round => round) }
 
 // In every bar, each tier that's heard is cut at just the same steps.
-spec fn is_same_groove(round: [Cake], other: [Cake]) -> Bool {
-  round.size == other.size and every bar, cake in round {
-    cake.layers.size == other[bar].layers.size and every level, layer in cake.layers {
+spec fn is_same_groove(round: [BarPlan], other: [BarPlan]) -> Bool {
+  round.size == other.size and every bar, plan in round {
+    plan.layers.size == other[bar].layers.size and every level, layer in plan.layers {
       layer.tier.is_muted or every step: Step {
         layer.serving.division.cuts.has(step)
           == other[bar].layers[level].serving.division.cuts.has(step)
@@ -27,7 +27,7 @@ spec fn is_same_groove(round: [Cake], other: [Cake]) -> Bool {
 
 // Each round is the one that's planned after the one before. The one after the last has the cuts
 // of the first, and no earlier one has.
-spec fn goes_round(rounds: [List<Cake>], party: Party) -> Bool {
+spec fn goes_round(rounds: [List<BarPlan>], party: Party) -> Bool {
   not rounds.is_empty()
     and rounds.all(round => round.size == party.bars)
     and is_same_groove(rounds[0], plan_round(party, rounds[rounds.size - 1][party.bars - 1]))
@@ -45,7 +45,7 @@ pub fn find_repeat(snapshot: Snapshot) -> Repeat? {
 
   party = snapshot.party
   most_rounds = max_repeat_bars / party.bars
-  var rounds: List<List<Cake>> = [snapshot.round]
+  var rounds: List<List<BarPlan>> = [snapshot.round]
 
   // A tier's cuts in a round follow from those of the bar before, which can lie in only as many
   // ways as it has steps. So every tier has settled after `max_steps` rounds, and a repeat that
@@ -72,11 +72,11 @@ pub fn find_repeat(snapshot: Snapshot) -> Repeat? {
   none
 }
 
-fn has_same_cuts(round: [Cake], other: [Cake]) -> Bool {
+fn has_same_cuts(round: [BarPlan], other: [BarPlan]) -> Bool {
   claim result == is_same_groove(round, other)
 
-  round.size == other.size and every bar, cake in round {
-    cake.layers.size == other[bar].layers.size and every level, layer in cake.layers {
+  round.size == other.size and every bar, plan in round {
+    plan.layers.size == other[bar].layers.size and every level, layer in plan.layers {
       layer.tier.is_muted
         or layer.serving.division.is_cut_like(other[bar].layers[level].serving.division)
     }

@@ -5,7 +5,7 @@ import ./party { Party }
 import ./recipes { Recipe }
 
 fn snapshot_in(party: Party, round_number: Int) -> Snapshot {
-  var round = plan_round(party, Cake {})
+  var round = plan_round(party, BarPlan {})
   for _ in 1..round_number { round = plan_round(party, round[party.bars - 1]) }
   Snapshot { party, round, round_number, bar: 0 }
 }
@@ -60,16 +60,16 @@ test "a silent cake repeats at once" {
   expect repeat_from(party, 2) == (2, 2, 3)
 }
 
-fn patterns(bars: [Cake]) -> List<Text> {
+fn patterns(bars: [BarPlan]) -> List<Text> {
   bars
-    .flat_map(cake => cake.layers.filter(layer => not layer.tier.is_muted))
+    .flat_map(plan => plan.layers.filter(layer => not layer.tier.is_muted))
     .map(layer => layer.serving.division.pattern())
 }
 
 // Plays on for as long as the repeat takes, and then once more round it.
 fn expect_as_the_page_plays(snapshot: Snapshot) {
   party = snapshot.party
-  var played: List<Cake> = snapshot.round, seen = Map<List<Text>, Int>()
+  var played: List<BarPlan> = snapshot.round, seen = Map<List<Text>, Int>()
   while not seen.has(patterns(played[played.size - party.bars..])) {
     seen[patterns(played[played.size - party.bars..])] = played.size - party.bars
     played += plan_round(party, played[played.size - 1])

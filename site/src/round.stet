@@ -10,41 +10,41 @@ pub data Layer { tier: Tier, serving: Serving } where serving.division.steps == 
 // The name of the guest whose slice begins at this cut.
 pub fn Layer.name_at(self, cut: Step) -> Str { @serving.guest_at(cut).label() }
 
-// The cake in one bar, from the bottom tier to the top.
-pub data Cake { layers: List<Layer> = [] }
+// How the cake is cut in one bar, from the bottom tier to the top.
+pub data BarPlan { layers: List<Layer> = [] }
 
-pub fn Cake.layer(self, flavor: Flavor) -> read Layer? {
+pub fn BarPlan.layer(self, flavor: Flavor) -> read Layer? {
   @layers.first_where(layer => layer.tier.flavor == flavor)
 }
 
-// The cake in each bar. When the music loops, the first bar has to keep the most cuts of the last,
-// so `before` is the cake that the last round left. For the first round it has no layers.
-pub fn plan_round(party: Party, before: Cake) -> List<Cake> {
+// Plans each bar. When the music loops, the first bar has to keep the most cuts of the last, so
+// `before` is the last bar of the round before. For the first round it has no layers.
+pub fn plan_round(party: Party, before: BarPlan) -> List<BarPlan> {
   claim result.size == party.bars
-  claim every bar, cake in result {
-    cake.layers.size == party.tiers.size and every level, tier in party.tiers {
+  claim every bar, plan in result {
+    plan.layers.size == party.tiers.size and every level, tier in party.tiers {
       last = if bar == 0 {
-        leftover(before, tier)
+        last_serving(before, tier)
       } else {
         some(result[bar - 1].layers[level].serving)
       }
 
-      cake.layers[level].tier == tier
-        and is_served_well(cake.layers[level].serving, tier, bar, cuts_of(last))
-        and keeps_seats(cake.layers[level].serving, last)
-        and reseats_nearby(cake.layers[level].serving, last)
+      plan.layers[level].tier == tier
+        and is_served_well(plan.layers[level].serving, tier, bar, cuts_of(last))
+        and keeps_seats(plan.layers[level].serving, last)
+        and reseats_nearby(plan.layers[level].serving, last)
     }
   }
 
   // Each tier is served just as it would be alone.
   claim every level, tier in party.tiers {
-    if serve_bars(tier, party.bars, leftover(before, tier)) returns alone {
-      every bar, cake in result { cake.layers[level].serving == alone[bar] }
+    if serve_bars(tier, party.bars, last_serving(before, tier)) returns alone {
+      every bar, plan in result { plan.layers[level].serving == alone[bar] }
     }
   }
 
-  by_tier = party.tiers.map(tier => serve_bars(tier, party.bars, leftover(before, tier)))
-  List.filled_by(party.bars, bar => Cake {
+  by_tier = party.tiers.map(tier => serve_bars(tier, party.bars, last_serving(before, tier)))
+  List.filled_by(party.bars, bar => BarPlan {
     layers: List.filled_by(party.tiers.size, level => Layer {
       tier: party.tiers[level],
       serving: by_tier[level][bar],
@@ -53,7 +53,7 @@ pub fn plan_round(party: Party, before: Cake) -> List<Cake> {
 }
 
 // What's chosen for one tier, such as a favorite, changes no cut or seat on another.
-pub proof fn tiers_are_independent(party: Party, other: Party, level: Int, before: Cake) {
+pub proof fn tiers_are_independent(party: Party, other: Party, level: Int, before: BarPlan) {
   require 0 <= level < party.tiers.size, level < other.tiers.size, party.bars == other.bars
   require identical(party.tiers[level], other.tiers[level])
   claim if plan_round(party, before) returns round {
@@ -64,7 +64,7 @@ pub proof fn tiers_are_independent(party: Party, other: Party, level: Int, befor
 }
 
 // A tier only has its own old cuts, and they mean nothing once its steps have been changed.
-fn leftover(before: Cake, tier: Tier) -> Serving? {
+fn last_serving(before: BarPlan, tier: Tier) -> Serving? {
   spec own = before.layers.filter(
     layer => (layer.tier.flavor, layer.tier.batch, layer.tier.steps)
       == (tier.flavor, tier.batch, tier.steps)

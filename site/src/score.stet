@@ -1,7 +1,7 @@
 // Turns cuts into drum hits, and says when each is due. Times here are in whole ticks, so that
 // rounding can't lose or repeat a hit.
 import ./drum { Drum, Sound }
-import ./round { Cake, Layer }
+import ./round { BarPlan, Layer }
 
 part proofs/score
 
@@ -44,22 +44,22 @@ spec fn beats_of(layer: Layer) -> [(Int, Drum)] {
 spec fn beats_in(played: [Hit]) -> [(Int, Drum)] { played.map(hit => (hit.at, hit.sound.drum)) }
 
 // A hit for each cut on each tier that isn't muted, timed from the top of the bar.
-pub fn hits(cake: Cake) -> List<Hit> {
-  claim beats_in(result) == cake.layers.flat_map(beats_of)
+pub fn hits(plan: BarPlan) -> List<Hit> {
+  claim beats_in(result) == plan.layers.flat_map(beats_of)
 
   // The knife meets every hit within its bar, and none is silent.
   claim every hit in result { 0 <= hit.at < ticks_per_bar and 0.5 <= hit.gain <= 1.0 }
 
   var found = List<Hit>()
-  for level, layer in cake.layers {
+  for level, layer in plan.layers {
     // The tiers below this one have all of their hits.
-    invariant beats_in(found) == cake.layers[..level].flat_map(beats_of)
+    invariant beats_in(found) == plan.layers[..level].flat_map(beats_of)
 
     if layer.tier.is_muted { continue }
     division = layer.serving.division
     for index, cut in division.cuts {
       invariant beats_in(found)
-        == cake.layers[..level].flat_map(beats_of) + beats_of(layer)[..index]
+        == plan.layers[..level].flat_map(beats_of) + beats_of(layer)[..index]
 
       gain = accent_of(layer, index).gain
       sound = layer.tier.drum.sound_for(layer.name_at(cut))

@@ -6,7 +6,7 @@ fn tresillo(is_muted: Bool = false) -> List<Hit> {
   var tier = Tier(:lemon, :marimba, 8, 0)
   tier.invite_enough_for([3], [])
   tier.is_muted = is_muted
-  hits(plan_round(Party { tiers: [tier], bars: 1, tempo: 120 }, Cake {})[0])
+  hits(plan_round(Party { tiers: [tier], bars: 1, tempo: 120 }, BarPlan {})[0])
 }
 
 test "each cut is a hit, with its guest's note, and the pinned one is loudest" {

@@ -45,7 +45,7 @@ pub view TierPanel() {
 }
 
 view TabLabel(flavor: Flavor) {
-  layer = playhead.cake.layer(flavor) else return
+  layer = playhead.plan.layer(flavor) else return
 
   <span class="tab-label {flavor.name}" class.silent={layer.tier.is_muted}>
     <span class="share">"{layer.serving.guests.size}/{layer.tier.steps}"</span>

@@ -9,7 +9,7 @@ import ./playhead
 import ./rotation { Rotation }
 
 pub view TurnsView() {
-  live layer = playhead.cake.layers[kitchen.level]
+  live layer = playhead.plan.layers[kitchen.level]
   live division = @layer.serving.division
   live turns = distinct_turns(@layer)
 
