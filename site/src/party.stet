@@ -77,8 +77,8 @@ pub fn Party.add_tier(edit self, batch: Int) {
   }
 
   flavor = @spare_flavor() else return
-  favorites = [Drum.clave, Drum.glass, Drum.conga, Drum.shaker, Drum.bass]
-  drum = favorites.first_where(drum => @tiers.all(tier => tier.drum != drum)) else Drum.clave
+  preferred_drums = [Drum.clave, Drum.glass, Drum.conga, Drum.shaker, Drum.bass]
+  drum = preferred_drums.first_where(drum => @tiers.all(tier => tier.drum != drum)) else Drum.clave
   var tier = Tier(flavor, drum, 8, 0)
   tier.invite_enough_for([3], names_on(@tiers))
 

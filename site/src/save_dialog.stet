@@ -1,10 +1,10 @@
-// Asks which bars to save, and in which form.
+// Asks which bars to save, and in which form, and downloads the file.
 import widgets/dialog
+import widgets/toasts
 import ./background
 import ./excerpt { Excerpt, Snapshot }
 import ./file_form { FileForm }
 import ./repeat { Repeat, find_repeat, max_repeat_bars }
-import ./sharing
 
 type Span = bar | round | repeat
 
@@ -20,6 +20,21 @@ fn Search.sentence(self) -> Text {
     }
     :too_long => "They come to over {max_repeat_bars} bars, which is too many to save."
     :failed => "They couldn't be found while the music plays. Pause it, and try again."
+  }
+}
+
+// A long recording takes seconds to make, so a worker does that while the music goes on. This is
+// outside the dialog, which may have closed by then.
+pub action download(excerpt: Excerpt, form: FileForm) {
+  queue if running
+
+  if await background.run(() => form.bytes(excerpt)) is some(bytes) {
+    Files.download(Files.from_bytes(form.file_name(excerpt), form.content_type, bytes))
+  } else {
+    toasts.show(
+      "The file couldn't be made while the music plays. Pause it, and try again.",
+      kind: :error,
+    )
   }
 }
 
@@ -51,7 +66,7 @@ pub view SaveDialog(snapshot: Snapshot, on.close) {
   action save() {
     skip if running
 
-    sharing.download(@excerpt, @form)
+    download(@excerpt, @form)
 
     // If it closed at once, the second click of a double click would edit the cake behind it.
     await sleep(500ms)

@@ -46,7 +46,8 @@ pub spec fn cuts_of(serving: Serving?) -> [Step] {
   if serving is some(it) { it.division.cuts } else { [] }
 }
 
-// This is all that the brief asks of a bar, besides what's true of any Division.
+// The bar has one cut for each guest who's here, turned to honor the pin and keep the most old
+// cuts, as the brief asks. It also follows this page's own rules for ties and favorites.
 pub spec fn is_served_well(serving: Serving, tier: Tier, bar: Bar, previous: [Step]) -> Bool {
   serving.division.steps == tier.steps
     and serving.division.cuts.size == tier.guests.count(guest => guest.is_here[bar])

@@ -1,10 +1,7 @@
-// Passing a cake on to a friend.
+// Passing a cake on to a friend by a link, and opening a friend's.
 import browser
 import router
 import widgets/toasts
-import ./background
-import ./excerpt { Excerpt }
-import ./file_form { FileForm }
 import ./kitchen
 import ./link
 import ./player
@@ -17,20 +14,6 @@ pub action copy_link() {
     toasts.show("A link to this cake has been copied.", kind: :success)
   } else {
     toasts.show("This browser wouldn't copy the link.", kind: :error)
-  }
-}
-
-// A long recording takes seconds to make, so a worker does that while the music goes on.
-pub action download(excerpt: Excerpt, form: FileForm) {
-  queue if running
-
-  if await background.run(() => form.bytes(excerpt)) is some(bytes) {
-    Files.download(Files.from_bytes(form.file_name(excerpt), form.content_type, bytes))
-  } else {
-    toasts.show(
-      "The file couldn't be made while the music plays. Pause it, and try again.",
-      kind: :error,
-    )
   }
 }
 

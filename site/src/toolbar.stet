@@ -68,7 +68,7 @@ view SaveSound() {
   <button
     class="ghost"
     data-tip="Save some bars as a WAV file, a loop or MIDI"
-    aria-busy={sharing.download.running}
+    aria-busy={save_dialog.download.running}
     on.click={@opened_on = playhead.snapshot()}
   >
     <Icon name={icons.download}/>
