@@ -15,47 +15,71 @@ pub fn slice_sizes(division: Division) -> Text {
   "{bigs.with_noun("slice", "slices")} of {small + 1} steps, and {smalls} of {small}."
 }
 
-pub fn reason(layer: Layer) -> Text {
-  if layer.serving.guests.is_empty() { return "" }
-  favorite =
-    distinct_turns(layer).first_where(turn => turn.is_favorite) else return usual_reason(layer)
-  if favorite.division.is_cut_like(layer.serving.division) {
-    why = if layer.serving.previous.is_empty() {
-      "There are no old cuts to keep."
-    } else {
-      usual_reason(layer)
-    }
-
-    return "{why} These cuts are your favorite."
-  }
-
-  if not favorite.honors_pin { return "{usual_reason(layer)} Your favorite misses the pin." }
-  fewer = if favorite.kept == 0 { "none" } else { "only {favorite.kept}" }
-  "{usual_reason(layer)} Your favorite would keep {fewer}."
-}
-
-fn usual_reason(layer: Layer) -> Text {
-  (kept, before) = (layer.serving.kept(), layer.serving.previous.size)
-  if before == 0 {
-    start = if layer.tier.pin is none { "top" } else { "pin" }
-    return "There are no old cuts to keep, so it starts from the {start}."
-  }
-
-  if kept == before { return "This turn keeps every old cut." }
-  most = distinct_turns(layer).map(turn => turn.kept).max() else kept
-  limit = if most > kept { "Without the pin it could keep {most}." } else { "No turn keeps more." }
-  "This turn keeps {kept} of {before.with_noun("old cut", "old cuts")}. {limit}"
-}
-
 // The rotations that were weighed. A pattern that repeats has fewer of them than it has steps.
 pub fn distinct_turns(layer: Layer) -> List<Rotation> {
   if layer.serving.guests.is_empty() { return [] }
 
   (tier, guests) = (layer.tier, layer.serving.guests.size)
   all = rotations(tier.steps, guests, tier.pin, layer.serving.previous, tier.favorite(guests))
-  first = all[0].division.pattern()
-  repeat = all[1..].find_where(turn => turn.division.pattern() == first) else return all
+  repeat = all[1..].find_where(turn => turn.division.is_cut_like(all[0].division)) else return all
   all[..=repeat]
+}
+
+// What became of the tier's favorite for this many guests.
+type Fate = no_favorite | played | misses_pin | keeps_fewer(kept: Int)
+
+fn fate_of_favorite(layer: Layer, turns: [Rotation]) -> Fate {
+  favorite = turns.first_where(turn => turn.is_favorite) else return :no_favorite
+  if favorite.division.is_cut_like(layer.serving.division) { return :played }
+  if favorite.honors_pin { :keeps_fewer(favorite.kept) } else { :misses_pin }
+}
+
+// Why the layer is cut as it is. `turns` has its distinct turns.
+pub fn reason(layer: Layer, turns: [Rotation]) -> Text {
+  if layer.serving.guests.is_empty() { return "" }
+  fate = fate_of_favorite(layer, turns)
+  old_cuts = about_old_cuts(layer, turns, fate)
+  match fate {
+    :no_favorite => old_cuts
+    :played => "{old_cuts} These cuts are your favorite."
+    :misses_pin => "{old_cuts} Your favorite misses the pin."
+    :keeps_fewer(0) => "{old_cuts} Your favorite would keep none."
+    :keeps_fewer(kept) => "{old_cuts} Your favorite would keep only {kept}."
+  }
+}
+
+fn about_old_cuts(layer: Layer, turns: [Rotation], fate: Fate) -> Text {
+  (kept, before) = (layer.serving.kept(), layer.serving.previous.size)
+  if before == 0 {
+    // A favorite that's played needn't start from either of these.
+    start = if layer.tier.pin is none { "top" } else { "pin" }
+    outcome = if fate == :played { "" } else { ", so it starts from the {start}" }
+    return "There are no old cuts to keep{outcome}."
+  }
+
+  if kept == before { return "This turn keeps every old cut." }
+  most = turns.map(turn => turn.kept).max() else kept
+  limit = if most > kept { "Without the pin it could keep {most}." } else { "No turn keeps more." }
+  "This turn keeps {kept} of {before.with_noun("old cut", "old cuts")}. {limit}"
+}
+
+// A wheel's name, which is also its tooltip.
+pub fn turn_summary(turn: Rotation, is_chosen: Bool) -> Text {
+  verdict = if is_chosen {
+    ", and is chosen"
+  } else if turn.honors_pin {
+    ""
+  } else {
+    ", but misses the pin"
+  }
+
+  favor = if turn.is_favorite { ". It's your favorite." } else { "" }
+  "This turn keeps {turn.kept.with_noun("old cut", "old cuts")}{verdict}{favor}"
+}
+
+// What a wheel shows, for someone who can't see it.
+pub fn cut_steps(division: Division) -> Text {
+  "Steps that are cut: {division.cuts.sorted().map(cut => "{cut + 1}").join(", ")}"
 }
 
 // A cake has no name, so it goes by its tempo and the names that were typed.

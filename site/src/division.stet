@@ -137,7 +137,8 @@ pub fn Division.earliest_first_cut(self) -> Step {
     else panic("its own first cut gives it")
 }
 
-// The rhythm as drummers write it, such as "x..x..x.".
+// The rhythm as drummers write it, such as "x..x..x.". It's for tests to read, and the page
+// compares cuts by `is_cut_like`.
 pub fn Division.pattern(self) -> Text {
   List.filled_by(@steps, step => if @cuts.has(step) { "x" } else { "." }).join("")
 }

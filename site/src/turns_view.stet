@@ -1,7 +1,7 @@
 // Shows every way that the chosen tier could have been turned, and why one of them was. A
 // person can choose one as their favorite.
 import icons { Icon }
-import ./commentary { distinct_turns, reason, slice_sizes, tradition }
+import ./commentary { cut_steps, distinct_turns, reason, slice_sizes, tradition, turn_summary }
 import ./division { Division, Step }
 import ./geometry { angle_of, point }
 import ./kitchen
@@ -20,7 +20,7 @@ pub view TurnsView() {
         <small class="tradition">"Same slices as the {name}"</small>
       }
     </h2>
-    <p class="reason">"{slice_sizes(@division)} {reason(@layer)}"</p>
+    <p class="reason">"{slice_sizes(@division)} {reason(@layer, @turns)}"</p>
     <small class="muted">
       "Each wheel is a turn, with the old cuts it keeps. Choose one as your favorite. Faint ones miss the pin."
     </small>
@@ -33,7 +33,7 @@ pub view TurnsView() {
           <Turn
             turn={turn}
             previous={@layer.serving.previous}
-            is_chosen={turn.division.pattern() == @division.pattern()}
+            is_chosen={turn.division.is_cut_like(@division)}
           />
         } else {
           <span class="turn-gap"></span>
@@ -53,24 +53,14 @@ view Turn(turn: Rotation, previous: List<Step>, is_chosen: Bool) {
     kitchen.change_tier(tier => tier.toggle_favorite(division))
   }
 
-  verdict = if is_chosen {
-    ", and is chosen"
-  } else if turn.honors_pin {
-    ""
-  } else {
-    ", but misses the pin"
-  }
-
-  favor = if turn.is_favorite { ". It's your favorite." } else { "" }
-  summary = "This turn keeps {turn.kept.with_noun("old cut", "old cuts")}{verdict}{favor}"
-  cut_steps = turn.division.cuts.sorted().map(cut => "{cut + 1}").join(", ")
+  summary = turn_summary(turn, is_chosen)
 
   <button
     class="plain turn"
     class.chosen={is_chosen}
     class.ruled-out={not turn.honors_pin}
     aria-label={summary}
-    aria-description="Steps that are cut: {cut_steps}"
+    aria-description={cut_steps(turn.division)}
     aria-pressed={turn.is_favorite}
     data-tip={summary}
     on.pointerdown={@pressed = turn.division}
