@@ -21,7 +21,7 @@ pub fn keep(edit cakes: List<Party>, cake: Party) {
     }
   }
 
-  newest = cake.rebaked(0)
+  newest = cake.without_past()
   cakes.retain(other => other != newest)
   cakes.insert(0, newest)
   cakes.truncate(max_kept)

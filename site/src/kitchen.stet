@@ -44,8 +44,10 @@ pub live earlier_cakes = @saved_earlier.value
 var chosen: Flavor? = none
 var history = undo.History<Cakes>.new(max_steps: 200)
 
-// The gesture that's going on, and the cakes as they were before it.
-var ongoing: (Gesture, Cakes)? = none
+// A gesture that has changed something and isn't over, and the cakes as they were before it.
+data Ongoing { gesture: Gesture, before: Cakes }
+
+var ongoing: Ongoing? = none
 
 // If the chosen tier has gone, the bottom one stands in.
 pub live level = @party.tiers.find_where(tier => tier.flavor == @chosen) else 0
@@ -77,14 +79,14 @@ pub fn change_tier(make_change: fn(edit Tier)) {
 // and back again leaves the guest list and the pin just as they were, and it's all one step to
 // undo.
 pub fn adjust(gesture: Gesture, make_change: fn(edit Party)) {
-  if @ongoing?.0 != gesture { end_gesture() }
-  before = @ongoing?.1 else @cakes
+  if @ongoing?.gesture != gesture { end_gesture() }
+  before = @ongoing?.before else @cakes
   var changed = before.showing()
   make_change(edit changed)
   if changed == @party { return }
   if @ongoing is none {
     @history.record(@cakes)
-    @ongoing = (gesture, before)
+    @ongoing = Ongoing { gesture, before }
   }
 
   go_on_to(Cakes(changed, is_changed: before.own.is_changed or changed != before.own.party.value))
@@ -105,7 +107,7 @@ pub fn add_tier() {
 
 // Choosing the cake that's already showing isn't a step to undo.
 pub fn start_over_with(fresh: Party, is_changed: Bool) {
-  if fresh.rebaked(0) != @party.rebaked(0) {
+  if fresh.without_past() != @party.without_past() {
     @history.record(@cakes)
     go_on_to(Cakes(fresh.rebaked(new_batch()), is_changed))
   }

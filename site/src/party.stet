@@ -59,13 +59,22 @@ pub fn Party.skip_ids_of(edit self, other: Party) {
   }
 }
 
-// A new cake that's just like this one, but has none of its past.
+// A new cake that's just like this one, but whose tiers are of another batch, and so have no old
+// cuts.
 pub fn Party.rebaked(self, batch: Int) -> Party {
   claim (result.bars, result.tempo) == (@bars, @tempo)
   claim result.tiers.size == @tiers.size
     and every level, tier in @tiers { result.tiers[level] == tier.rebaked(batch) }
 
   Party { ..self, tiers: @tiers.map(tier => tier.rebaked(batch)) }
+}
+
+// The cake with just what a person chose. Its batches and ids, which tell of how it came about, are
+// the same for every such cake, so two that are just alike are equal.
+pub fn Party.without_past(self) -> Party {
+  claim identical(result, @rebaked(0))
+
+  @rebaked(0)
 }
 
 // Puts a tier on top, if there's a flavor left. It has three guests, so that it's heard at once.

@@ -30,7 +30,7 @@ test "each surprise is a different cake" {
   var seen = Set<Text>()
   for _ in 0..3 {
     tab.click("Surprise me")
-    seen.add(json.encode(stored_cake(tab).rebaked(0)))
+    seen.add(json.encode(stored_cake(tab).without_past()))
   }
 
   expect seen.size == 3
