@@ -1,45 +1,29 @@
 // The party that's being edited, those that it has replaced, and the tier that the controls are
 // for.
-import format { Flat }
-import json { Json }
 import router
-import storage
 import extra/undo
-import ./earlier
 import ./party { Party }
-import ./recipes { Recipe }
+import ./shelf { OwnCake, browser_shelf }
 import ./tier { Flavor, Tier }
 
 // A drag of a slider, or a burst of typing.
 pub type Gesture = steps | guests | tempo | name(place: Int)
-
-// `is_changed` is false for a recipe or a surprise that's untouched, which isn't worth keeping. A
-// cake that's saved without it counts as changed.
-data OwnCake { party: Flat<Party>, is_changed: Bool = true }
-OwnCake is Json
 
 // A friend's cake is shown in front of the person's own. Only `own` is ever saved, and a step to
 // undo has both, so that it brings back a cake that a friend's has replaced.
 data Cakes { own: OwnCake, borrowed: Party? = none }
 
 fn Cakes.new(take party: Party, is_changed: Bool = true) -> Cakes {
-  Cakes { own: OwnCake { party: Flat(party), is_changed } }
+  Cakes { own: OwnCake(party, is_changed) }
 }
 
 fn Cakes.showing(self) -> Party { @borrowed else @own.party.value }
 
-live saved = storage.slot(
-  "party",
-  Cakes(Recipe.birthday.party(), is_changed: false).own,
-  on.outside_change: follow_other_tab(),
-)
+live saved = browser_shelf(on.outside_change: follow_other_tab())
 
-live saved_earlier =
-  storage.slot("earlier", List<Party>(), from_text: earlier.read, to_text: earlier.write)
-
-var cakes = Cakes { own: @saved.value }
+var cakes = Cakes { own: @saved.own }
 pub live party = @cakes.showing()
-pub live earlier_cakes = @saved_earlier.value
+pub live earlier_cakes = @saved.earlier_cakes
 
 var chosen: Flavor? = none
 var history = undo.History<Cakes>.new(max_steps: 200)
@@ -134,7 +118,7 @@ pub fn redo_change() {
 fn go_on_to(take next: Cakes) {
   mine = @cakes.own.party.value
   if @cakes.own.is_changed and not next.own.party.value.is_version_of(mine) {
-    @saved_earlier.change(list => earlier.keep(edit list, mine))
+    @saved.keep_in_earlier(mine)
   }
 
   show(next)
@@ -144,20 +128,11 @@ fn show(take next: Cakes) {
   // Undo, or a slider that's dragged back, can take away a guest who had a seat in the last round.
   next.own.party.value.skip_ids_of(@party)
   if edit next.borrowed is some(borrowed) { borrowed.skip_ids_of(@party) }
-  if next.own != @cakes.own { save(next.own) }
+  if next.own != @cakes.own { @saved.save_own(next.own) }
   @cakes = next
 
   // The cake is no longer the one in the link, which a reload would otherwise bring back.
   if router.fragment() != "" { router.replace("./") }
-}
-
-// If there was no room for the list, the saved cake may be the only copy of one that it has kept.
-fn save(own: OwnCake) {
-  if @saved_earlier.has_failed {
-    @saved_earlier.change(_ => {})
-  }
-
-  if not @saved_earlier.has_failed { @saved.set(own) }
 }
 
 // Shows a friend's cake, or with none, the person's own again. A friend's doesn't replace the one
@@ -171,7 +146,7 @@ pub fn borrow(shared: Party?) {
 
 fn follow_other_tab() {
   end_gesture()
-  @cakes.own = @saved.value
+  @cakes.own = @saved.own
 
   // Undo mustn't erase the other tab's work, but it's still the way back from a friend's cake.
   @history.clear()
