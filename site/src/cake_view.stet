@@ -1,7 +1,7 @@
 // The cake, seen from above. Whatever a click on it does, the tier's controls do with the keys.
+import ./chosen
 import ./division { Step }
 import ./geometry { Ring, angle_of, fitted_name, point, reading_degrees, ring, wedge }
-import ./kitchen
 import ./player
 import ./round { BarPlan, Layer }
 
@@ -58,8 +58,8 @@ view TierView(layer: Layer, ring: Ring) {
     class="tier {layer.tier.flavor.name}"
     role="presentation"
     class.silent={layer.tier.is_muted}
-    class.chosen={layer.tier.flavor == kitchen.tier.flavor}
-    on.click={kitchen.choose(layer.tier.flavor)}
+    class.chosen={layer.tier.flavor == chosen.tier.flavor}
+    on.click={chosen.choose(layer.tier.flavor)}
   >
     <Shadow radius={ring.outer + 3.0}/>
     <circle class="beads" r={ring.outer} pathLength={(ring.outer * 0.6).round()}/>
@@ -134,8 +134,8 @@ view Piping(layer: Layer, ring: Ring, step: Step, is_struck: Bool) {
     transform="translate({at.x} {at.y}) scale({size})"
     data-tip={if is_pinned { "Take the pin out" } else { "Pin step {step + 1}" }}
     on.click={
-      kitchen.choose(layer.tier.flavor)
-      kitchen.change_tier(tier => tier.set_pin(if is_pinned { none } else { step }))
+      chosen.choose(layer.tier.flavor)
+      chosen.change_tier(tier => tier.set_pin(if is_pinned { none } else { step }))
     }
   >
     <circle class="target" r="13"/>

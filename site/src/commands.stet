@@ -4,10 +4,11 @@ import icons { Icon }
 import widgets/dialog
 import widgets/shortcuts { Command }
 import ./browser_undo
+import ./chosen
 import ./kitchen
 import ./player
 import ./playhead
-import ./toolbar
+import ./start_over
 
 type Action = play | previous_bar | next_bar | hold | mute | surprise | undo | redo | help
 
@@ -52,8 +53,8 @@ pub fn press(key: KeyEvent) {
     :previous_bar => player.go_to(max(playhead.bar - 1, 0))
     :next_bar => player.go_to(min(playhead.bar + 1, kitchen.party.bars - 1))
     :hold => playhead.toggle_hold()
-    :mute => kitchen.toggle_mute()
-    :surprise => toolbar.bake_surprise()
+    :mute => chosen.toggle_mute()
+    :surprise => start_over.with_surprise()
     :undo => kitchen.undo_change()
     :redo => kitchen.redo_change()
     :help => @shows_help = true

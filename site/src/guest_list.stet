@@ -3,6 +3,7 @@ import fields
 import icons { Icon }
 import extra/data_table { Column }
 import ./browser_undo
+import ./chosen
 import ./division { max_steps }
 import ./guest { Bar, Guest, Name, fresh_name, max_name_bytes }
 import ./kitchen
@@ -12,8 +13,8 @@ import ./playhead
 data Row { place: Int, name: Text, label: Text, is_here: List<Bool> }
 Row is fields.Fields
 
-live rows = List.filled_by(kitchen.tier.guests.size, place => {
-  guest = kitchen.tier.guests[place]
+live rows = List.filled_by(chosen.tier.guests.size, place => {
+  guest = chosen.tier.guests[place]
   Row { place, name: guest.name, label: guest.label(), is_here: guest.is_here }
 })
 
@@ -51,7 +52,7 @@ pub view GuestList() {
           <button
             class="icon small ghost"
             aria-label="Remove {row.label}"
-            on.click={kitchen.change_tier(tier => tier.uninvite(row.place))}
+            on.click={chosen.change_tier(tier => tier.uninvite(row.place))}
           >
             <Icon name={icons.x}/>
           </button>
@@ -64,7 +65,7 @@ pub view GuestList() {
 
 view NameField(row: Row) {
   fn rename(name: Str) {
-    kitchen.adjust_tier(
+    chosen.adjust_tier(
       :name(row.place),
       tier => tier.rename(row.place, name.first_bytes(max_name_bytes)),
     )
@@ -89,7 +90,7 @@ view Attendance(row: Row, bar: Bar) {
     class.now={bar == playhead.bar}
     aria-label="{row.label} in bar {bar + 1}"
     checked={row.is_here[bar]}
-    on.change={kitchen.change_tier(tier => tier.set_here(row.place, bar, checked))}
+    on.change={chosen.change_tier(tier => tier.set_here(row.place, bar, checked))}
   />
 }
 
@@ -104,8 +105,8 @@ view Invitation() {
     }
 
     guest = Guest { ..Guest(name, playhead.bar), is_typed: not @typed.is_blank() }
-    if kitchen.tier.is_full() { return }
-    kitchen.change_tier(tier => tier.invite(guest))
+    if chosen.tier.is_full() { return }
+    chosen.change_tier(tier => tier.invite(guest))
     @typed = ""
   }
 
@@ -117,11 +118,11 @@ view Invitation() {
       maxlength="16"
       value={edit @typed}
     />
-    <button disabled={kitchen.tier.is_full()}>
+    <button disabled={chosen.tier.is_full()}>
       <Icon name={icons.user_plus}/>
       "Invite from bar {playhead.bar + 1}"
     </button>
-    if kitchen.tier.is_full() {
+    if chosen.tier.is_full() {
       <small>"The list is full, since a tier has room for one guest to a step."</small>
     }
   </form>

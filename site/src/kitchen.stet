@@ -1,10 +1,8 @@
-// The party that's being edited, those that it has replaced, and the tier that the controls are
-// for.
+// The cake that's showing, the ways to change it, and Undo.
 import router
 import extra/undo
 import ./party { Party }
 import ./shelf { OwnCake, browser_shelf }
-import ./tier { Flavor, Tier }
 
 // A drag of a slider, or a burst of typing.
 pub type Gesture = steps | guests | tempo | name(place: Int)
@@ -25,7 +23,6 @@ var cakes = Cakes { own: @saved.own }
 pub live party = @cakes.showing()
 pub live earlier_cakes = @saved.earlier_cakes
 
-var chosen: Flavor? = none
 var history = undo.History<Cakes>.new(max_steps: 200)
 
 // A gesture that has changed something and isn't over, and the cakes as they were before it.
@@ -33,17 +30,8 @@ data Ongoing { gesture: Gesture, before: Cakes }
 
 var ongoing: Ongoing? = none
 
-// If the chosen tier has gone, the bottom one stands in.
-pub live level = @party.tiers.find_where(tier => tier.flavor == @chosen) else 0
-pub live tier = @party.tiers[@level]
-
 pub live can_undo = @history.can_undo()
 pub live can_redo = @history.can_redo()
-
-pub fn choose(flavor: Flavor) {
-  end_gesture()
-  @chosen = flavor
-}
 
 // Makes a change as one step to undo.
 pub fn change(make_change: fn(edit Party)) {
@@ -53,10 +41,6 @@ pub fn change(make_change: fn(edit Party)) {
   if changed == @party { return }
   @history.record(@cakes)
   go_on_to(Cakes(changed))
-}
-
-pub fn change_tier(make_change: fn(edit Tier)) {
-  change(party => party.change_tier(@level, tier => make_change(edit tier)))
 }
 
 // Makes a change in place of the others since the gesture began. So a slider that's dragged too far
@@ -76,31 +60,19 @@ pub fn adjust(gesture: Gesture, make_change: fn(edit Party)) {
   go_on_to(Cakes(changed, is_changed: before.own.is_changed or changed != before.own.party.value))
 }
 
-pub fn adjust_tier(gesture: Gesture, make_change: fn(edit Tier)) {
-  adjust(gesture, party => party.change_tier(@level, tier => make_change(edit tier)))
-}
-
 pub fn end_gesture() { @ongoing = none }
 
-pub fn toggle_mute() { change_tier(tier => tier.is_muted = not tier.is_muted) }
-
-pub fn add_tier() {
-  choose(@party.spare_flavor() else return)
-  change(party => party.add_tier(new_batch()))
-}
-
-// Choosing the cake that's already showing isn't a step to undo.
-pub fn start_over_with(fresh: Party, is_changed: Bool) {
-  if fresh.without_past() != @party.without_past() {
-    @history.record(@cakes)
-    go_on_to(Cakes(fresh.rebaked(new_batch()), is_changed))
-  }
-
-  choose(fresh.tiers[0].flavor)
+// Puts another cake in place of the person's own, as one step to undo. It does nothing if that cake
+// is already showing.
+pub fn replace_cake(fresh: Party, is_changed: Bool) {
+  end_gesture()
+  if fresh.without_past() == @party.without_past() { return }
+  @history.record(@cakes)
+  go_on_to(Cakes(fresh.rebaked(new_batch()), is_changed))
 }
 
 // It's drawn at random, so that neither Undo nor another tab can lead to one being used again.
-fn new_batch() -> Int { Random.below(1 << 48) }
+pub fn new_batch() -> Int { Random.below(1 << 48) }
 
 pub fn undo_change() {
   end_gesture()

@@ -12,7 +12,7 @@ import ./recipes { Recipe }
 pub data OwnCake { party: Flat<Party>, is_changed: Bool = true }
 pub OwnCake is Json
 
-pub fn OwnCake.new(take party: Party, is_changed: Bool) -> OwnCake {
+pub fn OwnCake.new(take party: Party, is_changed: Bool = true) -> OwnCake {
   OwnCake { party: Flat(party), is_changed }
 }
 
@@ -20,7 +20,7 @@ pub fn OwnCake.new(take party: Party, is_changed: Bool) -> OwnCake {
 pub helper browser_shelf(on.outside_change) {
   live own_slot = storage.slot(
     "party",
-    OwnCake(Recipe.birthday.party(), false),
+    OwnCake(Recipe.birthday.party(), is_changed: false),
     on.outside_change: on.outside_change(),
   )
 

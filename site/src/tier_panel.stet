@@ -1,6 +1,7 @@
 // The controls for one tier, and the tabs that choose it.
 import icons { Icon }
 import widgets/tabs
+import ./chosen
 import ./dial { Dial }
 import ./division { Step, Steps, max_steps, min_steps }
 import ./drum { Drum }
@@ -13,14 +14,14 @@ import ./tier { Flavor }
 import ./turns_view { TurnsView }
 
 pub view TierPanel() {
-  <section class="panel {kitchen.tier.flavor.name}" aria-label="Tiers">
+  <section class="panel {chosen.tier.flavor.name}" aria-label="Tiers">
     <div class="tier-tabs">
       <tabs.Tabs
         id="tiers"
         aria-label="Tier"
         items={kitchen.party.tiers.map(tier => tier.flavor)}
-        selected={kitchen.tier.flavor}
-        on.select={kitchen.choose(value)}
+        selected={chosen.tier.flavor}
+        on.select={chosen.choose(value)}
       >
         view label(flavor) { <TabLabel flavor={flavor}/> }
       </tabs.Tabs>
@@ -29,17 +30,17 @@ pub view TierPanel() {
           class="icon ghost"
           aria-label="Add a tier"
           data-tip="Add a tier"
-          on.click={kitchen.add_tier()}
+          on.click={chosen.add_tier()}
         >
           <Icon name={icons.plus}/>
         </button>
       }
     </div>
     <tabs.Panel id="tiers" class="tier-body">
-      <Numbers key={kitchen.tier.flavor}/>
+      <Numbers key={chosen.tier.flavor}/>
       <Choices/>
       <TurnsView/>
-      <GuestList key={kitchen.tier.flavor}/>
+      <GuestList key={chosen.tier.flavor}/>
     </tabs.Panel>
   </section>
 }
@@ -57,7 +58,7 @@ view TabLabel(flavor: Flavor) {
 view Numbers() {
   // The number of steps that a person has just asked for in vain.
   var refused: Int? = none
-  live fewest = kitchen.tier.fewest_steps(kitchen.party.bars)
+  live fewest = chosen.tier.fewest_steps(kitchen.party.bars)
 
   // Guests stays with the bar where a drag began, as long as there is such a bar.
   var grabbed: Bar? = none
@@ -66,7 +67,7 @@ view Numbers() {
   fn set_steps(wanted: Int) {
     steps = Steps.of(wanted) else return
     bars = kitchen.party.bars
-    kitchen.adjust_tier(:steps, tier => tier.set_steps(steps, bars))
+    chosen.adjust_tier(:steps, tier => tier.set_steps(steps, bars))
     @refused = if steps < @fewest { steps } else { none }
   }
 
@@ -75,7 +76,7 @@ view Numbers() {
     bars = kitchen.party.bars
     kitchen.adjust(:guests, party => {
       taken = names_on(party.tiers)
-      party.change_tier(kitchen.level, tier => tier.set_headcount(wanted, @bar, bars, taken))
+      party.change_tier(chosen.level, tier => tier.set_headcount(wanted, @bar, bars, taken))
     })
 
     @refused = none
@@ -91,7 +92,7 @@ view Numbers() {
       id="steps"
       label="Steps"
       unit="step"
-      number={kitchen.tier.steps}
+      number={chosen.tier.steps}
       least={min_steps}
       most={max_steps}
       on.slide={set_steps(value)}
@@ -101,9 +102,9 @@ view Numbers() {
       id="guests"
       label="Guests in bar {@bar + 1}"
       unit="guest"
-      number={kitchen.tier.headcount(@bar)}
+      number={chosen.tier.headcount(@bar)}
       least={0}
-      most={kitchen.tier.steps}
+      most={chosen.tier.steps}
       on.grab={@grabbed = @bar}
       on.slide={set_headcount(value)}
       on.release={let_go()}
@@ -117,12 +118,12 @@ view Numbers() {
 }
 
 view Choices() {
-  live tier = kitchen.tier
+  live tier = chosen.tier
 
   <div class="choices">
     <label>
       "Sound"
-      <select value={@tier.drum} on.change={kitchen.change_tier(tier => tier.drum = value)}>
+      <select value={@tier.drum} on.change={chosen.change_tier(tier => tier.drum = value)}>
         for drum in Drum.all { <option value={drum.name}>{drum.label}</option> }
       </select>
     </label>
@@ -130,7 +131,7 @@ view Choices() {
       "Pin"
       <select
         value="{@tier.pin else -1}"
-        on.change={kitchen.change_tier(tier => tier.set_pin(Step.of(value.to_int() else -1)))}
+        on.change={chosen.change_tier(tier => tier.set_pin(Step.of(value.to_int() else -1)))}
       >
         <option value="-1">"No pin"</option>
         for step in 0..@tier.steps {
@@ -145,7 +146,7 @@ view Choices() {
       aria-label="Mute"
       data-tip="Mute"
       aria-pressed={@tier.is_muted}
-      on.click={kitchen.toggle_mute()}
+      on.click={chosen.toggle_mute()}
     >
       <Icon name={if @tier.is_muted { icons.volume_x } else { icons.volume_2 }}/>
     </button>

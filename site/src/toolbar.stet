@@ -4,19 +4,11 @@ import widgets/menus
 import ./commentary { cake_title, guests_in_each_bar, tier_shares }
 import ./excerpt { Snapshot }
 import ./kitchen
-import ./party { Party }
-import ./player
 import ./playhead
-import ./recipes { Recipe, surprise }
+import ./recipes { Recipe }
 import ./save_dialog { SaveDialog }
 import ./sharing
-
-fn start_over_with(fresh: Party, is_changed: Bool = false) {
-  kitchen.start_over_with(fresh, is_changed)
-  player.rewind()
-}
-
-pub fn bake_surprise() { start_over_with(surprise(Random.below(1_000_000_000))) }
+import ./start_over
 
 pub view Toolbar() {
   <div class="toolbar">
@@ -26,13 +18,13 @@ pub view Toolbar() {
         "Recipes"
       }
       for recipe in Recipe.all {
-        <menus.MenuItem aria-label={recipe.label} on.click={start_over_with(recipe.party())}>
+        <menus.MenuItem aria-label={recipe.label} on.click={start_over.with_recipe(recipe)}>
           <span class="recipe">{recipe.label} <small>{recipe.blurb}</small></span>
         </menus.MenuItem>
       }
     </menus.Menu>
     <EarlierCakes/>
-    <button class="ghost" data-tip="Make up a new cake" on.click={bake_surprise()}>
+    <button class="ghost" data-tip="Make up a new cake" on.click={start_over.with_surprise()}>
       <Icon name={icons.dices}/>
       <span class="words">"Surprise me"</span>
     </button>
@@ -86,7 +78,7 @@ view EarlierCakes() {
       <span class="words">"Earlier cakes"</span>
     }
     for place, cake in kitchen.earlier_cakes key place {
-      <menus.MenuItem on.click={start_over_with(cake, is_changed: true)}>
+      <menus.MenuItem on.click={start_over.with_earlier(cake)}>
         <span class="recipe earlier-cake">
           <b>{cake_title(cake)}</b>
           <small>{tier_shares(cake)}</small>

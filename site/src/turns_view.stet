@@ -1,15 +1,15 @@
 // Shows every way that the chosen tier could have been turned, and why one of them was. A
 // person can choose one as their favorite.
 import icons { Icon }
+import ./chosen
 import ./commentary { cut_steps, distinct_turns, reason, slice_sizes, tradition, turn_summary }
 import ./division { Division, Step }
 import ./geometry { angle_of, point }
-import ./kitchen
 import ./playhead
 import ./rotation { Rotation }
 
 pub view TurnsView() {
-  live layer = playhead.plan.layers[kitchen.level]
+  live layer = playhead.plan.layers[chosen.level]
   live division = @layer.serving.division
   live turns = distinct_turns(@layer)
 
@@ -49,8 +49,8 @@ view Turn(turn: Rotation, previous: List<Step>, is_chosen: Bool) {
 
   fn choose() {
     division = @pressed.take() else turn.division
-    if division.steps != kitchen.tier.steps { return }
-    kitchen.change_tier(tier => tier.toggle_favorite(division))
+    if division.steps != chosen.tier.steps { return }
+    chosen.change_tier(tier => tier.toggle_favorite(division))
   }
 
   summary = turn_summary(turn, is_chosen)

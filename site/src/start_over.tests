@@ -35,3 +35,9 @@ test "each surprise is a different cake" {
 
   expect seen.size == 3
 }
+
+test "choosing the recipe that's already showing still goes to its bottom tier and first bar" {
+  tab = open_tab("/")
+  for target in ["3/8 Chocolate Kick", "Bar 6", "Recipes", "Birthday"] { tab.click(target) }
+  expect tab.value("Sound") == "marimba" and tab.is_visible("Bar 1 of 8")
+}
