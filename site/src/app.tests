@@ -1,5 +1,5 @@
-import test_tabs { css, open_tab }
-import ./helpers { QuietSpeaker, angles }
+import test_tabs { css, open_tab, wait }
+import ./helpers { QuietSpeaker, angles, finish_saving, open_dialog, pattern }
 
 with test_tabs
 
@@ -47,6 +47,26 @@ test "the fullest controls fit a phone, and the cake stays in sight above them" 
   expect tab.bounding_box("Save sound").y == tab.bounding_box("Recipes").y
   tab.focus("New guest's name")
   expect tab.bounding_box(css(".cake")).y >= 0.0
+}
+
+test "the example in README.md goes as it says" with Speaker = QuietSpeaker {} {
+  set_time_limit(120s)
+  tab = open_tab("/")
+  tab.click("3/8 Chocolate Kick")
+  expect pattern(tab, :chocolate) == "x..x..x."
+  tab.click("Bar 5")
+  expect pattern(tab, :chocolate) == "x.x.x.x."
+  expect tab.has_text(css(".reason"), "This turn keeps 2 of 3 old cuts.")
+  tab.click("One guest more")
+  expect pattern(tab, :chocolate) == "xx.x.xx." and tab.value("Guests in bar 5") == "5"
+  expect tab.has_text(css(".reason"), "This turn keeps every old cut.")
+  tab.set_frame_rate(2)
+  tab.click("Play")
+  wait(1s)
+  open_dialog(tab)
+  tab.click("Sound that loops")
+  expect tab.is_visible("8 bars, 18.5 seconds")
+  expect finish_saving(tab, []).0 == "cake-104bpm-8bars-loop.wav"
 }
 
 test "nothing breaks under random use" with Speaker = QuietSpeaker {} {
