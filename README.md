@@ -17,7 +17,7 @@ This example goes from a first visit to a saved loop. In a pattern, x is a cut, 
 
 1. The page opens on a cake called Birthday. Choose the **Kick** tab, which is the chocolate tier. Three guests share its eight steps, so it's cut `x..x..x.`.
 2. Click the small cake for bar **5**. A fourth guest has come, and the cuts are `x.x.x.x.`. "Why these cuts?" says "This turn keeps 2 of 3 old cuts."
-3. Press the **+** beside "Guests in bar 5". With five guests the cuts are `xx.x.xx.`, which keeps all three.
+3. Press the **+** under "Guests in bar 5". With five guests the cuts are `xx.x.xx.`, which keeps all three.
 4. Press **Play** to hear it. Once through the eight bars is a *round*.
 5. Press **Save sound**, choose **Sound that loops**, and press **Save**. You get that round as cake-104bpm-8bars-loop.wav, which lasts 18.5 seconds.
 
